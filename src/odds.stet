@@ -1,0 +1,124 @@
+// Exact probability distributions.
+import big { Nat }
+import ./chance { Chance, divide_exactly }
+
+// What may happen, and in how many of `total` equally likely ways. Whole numbers over one
+// denominator keep the arithmetic exact, with no fractions to reduce.
+pub type Odds<T: Key + Copy + Owned> { pub readonly ways: Map<T, Nat>, pub readonly total: Nat }
+  claim @total.value() > 0
+  // The chances total exactly one.
+  claim all_ways(@ways) == @total.value()
+
+pub spec fn all_ways<T: Key + Copy + Owned>(tally: Map<T, Nat>) -> Int {
+  tally.entry_list().sum(entry => entry.value.value())
+}
+
+pub spec fn ways_of<T: Key + Copy + Owned>(tally: Map<T, Nat>, outcome: T) -> Int {
+  if tally.get(outcome) is some(ways) { ways.value() } else { 0 }
+}
+
+pub spec fn ways_where<T: Key + Copy + Owned>(
+  entries: [MapEntry<T, Nat>],
+  test: fn(T) -> Bool,
+) -> Int {
+  entries.sum(entry => if test(entry.key) { entry.value.value() } else { 0 })
+}
+
+// Counts more ways for an outcome to happen.
+pub fn add_ways<T: Key + Copy + Owned>(edit tally: Map<T, Nat>, outcome: T, more: Nat) {
+  claim all_ways(tally) == all_ways(old tally) + more.value()
+  claim every other: T {
+    ways_of(tally, other)
+      == ways_of(old tally, other) + if other == outcome { more.value() } else { 0 }
+  }
+
+  edit ways = tally.get_or_insert(outcome, Nat.zero())
+  ways = ways.add(more)
+}
+
+pub fn certainly<T: Key + Copy + Owned>(outcome: T) -> Odds<T> {
+  claim ways_of(result.ways, outcome) == result.total.value()
+
+  var ways = Map<T, Nat>()
+  add_ways(edit ways, outcome, Nat.from_u64(1))
+  Odds { ways, total: Nat.from_u64(1) }
+}
+
+// The chances that were given add up to `above / below`, which isn't one.
+pub data WrongTotal { above: Nat, below: Nat }
+
+// Puts the chances over their least common denominator, leaving out what can't happen.
+pub fn from_chances<T: Key + Copy + Owned>(chances: Map<T, Chance>) -> Odds<T> {
+  var total = Nat.from_u64(1)
+  for _, chance in chances {
+    denominator = divide_exactly(chance.total, chance.ways.gcd(chance.total))
+    total = total.mul(divide_exactly(denominator, denominator.gcd(total)))
+  }
+
+  var ways = Map<T, Nat>(), sum = Nat.zero()
+  for outcome, chance in chances {
+    if chance.ways.is_zero() { continue }
+    share = divide_exactly(chance.ways.mul(total), chance.total)
+    add_ways(edit ways, outcome, share)
+    sum = sum.add(share)
+  }
+
+  if sum.is_zero() or sum.compare(total) != 0 { fail WrongTotal { above: sum, below: total } }
+  Odds { ways, total }
+}
+
+// The odds of what `join` makes of two independent outcomes.
+pub fn combine<A: Key + Copy + Owned, B: Key + Copy + Owned, T: Key + Copy + Owned>(
+  first: Odds<A>,
+  second: Odds<B>,
+  join: pure fn(A, B) -> T uses nothing,
+) -> Odds<T> {
+  claim result.total.value() == first.total.value() * second.total.value()
+
+  // Every pair of outcomes is counted once, toward just the outcome that it leads to.
+  claim every outcome: T {
+    ways_of(result.ways, outcome) == first.ways.entry_list().sum(
+      a => a.value.value() * ways_where(second.ways.entry_list(), b => join(a.key, b) == outcome)
+    )
+  }
+
+  firsts = first.ways.entry_list()
+  seconds = second.ways.entry_list()
+  var ways = Map<T, Nat>()
+  for i, a in firsts {
+    invariant all_ways(ways) == firsts[..i].sum(done => done.value.value()) * second.total.value()
+    invariant every outcome: T {
+      ways_of(ways, outcome) == firsts[..i].sum(
+        done => done.value.value() * ways_where(seconds, b => join(done.key, b) == outcome)
+      )
+    }
+
+    spec before = ways
+    for j, b in seconds {
+      invariant all_ways(ways)
+        == all_ways(before) + a.value.value() * seconds[..j].sum(done => done.value.value())
+      invariant every outcome: T {
+        ways_of(ways, outcome)
+          == ways_of(before, outcome)
+            + a.value.value() * ways_where(seconds[..j], done => join(a.key, done) == outcome)
+      }
+
+      add_ways(edit ways, join(a.key, b.key), a.value.mul(b.value))
+    }
+  }
+
+  Odds { ways, total: first.total.mul(second.total) }
+}
+
+// The chance of a number that's no more than `limit`.
+pub fn chance_by(odds: Odds<Int>, limit: Int) -> Chance {
+  claim result.total == odds.total
+  claim result.ways.value() == ways_where(odds.ways.entry_list(), outcome => outcome <= limit)
+
+  var sum = Nat.zero()
+  for outcome, ways in odds.ways {
+    if outcome <= limit { sum = sum.add(ways) }
+  }
+
+  Chance { ways: sum, total: odds.total }
+}
