@@ -1,0 +1,47 @@
+// Which tasks wait for which.
+import graph
+
+// Tasks are numbered so that each comes after all that it needs, which leaves no room for a circle.
+pub data Network { needs: List<List<Int>> }
+  where every task, earlier in needs {
+    every need in earlier { 0 <= need < task }
+  }
+
+pub fn Network.size(self) -> Size { @needs.size }
+
+// Each of these tasks needs the next, and the last needs the first.
+pub data Circle { tasks: List<Int> }
+
+// A network, and the number that each of its tasks had before they were put in order.
+pub data Arranged { network: Network, originals: List<Int> }
+
+// Renumbers tasks that were listed in any order, or fails with a Circle.
+pub fn arrange(needs: [List<Int>]) -> Arranged {
+  order = graph.Graph.of_lists(needs).reverse_toposort() catch cycle {
+    fail Circle { tasks: cycle.nodes.map(Int) }
+  }
+
+  originals = order.map(Int)
+  var numbers = List.filled(needs.size, 0)
+  for number, original in originals { numbers[original] = number }
+
+  renumbered = originals.map(original => renumber(needs[original], numbers))
+  Arranged { network: Network { needs: renumbered }, originals }
+}
+
+// The new numbers of some tasks, in order and with no repeats.
+pub fn renumber(tasks: [Int], numbers: [Int]) -> List<Int> {
+  var renumbered = tasks.map(task => numbers[task]).sorted()
+  renumbered.dedup()
+  renumbered
+}
+
+// For each task, the tasks that need it, in order.
+pub fn Network.followers(self) -> List<List<Int>> {
+  var followers = List.filled(@size(), List<Int>())
+  for task, needs in @needs {
+    for need in needs { followers[need].push(task) }
+  }
+
+  followers
+}
