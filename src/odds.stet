@@ -122,3 +122,7 @@ pub fn chance_by(odds: Odds<Int>, limit: Int) -> Chance {
 
   Chance { ways: sum, total: odds.total }
 }
+
+pub fn highest(odds: Odds<Int>) -> Int {
+  odds.ways.keys().max() else panic("chances that total one have an outcome")
+}

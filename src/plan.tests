@@ -1,0 +1,50 @@
+fn refusal(text: Str) -> Text {
+  _ = parse(text) catch e {
+    return if e.line is some(line) { "{line}: {e.message}" } else { e.message }
+  }
+
+  "accepted"
+}
+
+test "tasks are read in any order, among comments and blank lines" {
+  plan = parse(
+    "\u{feff}# A bridge\r\ntask open after piers,déck: 0\r\n\r\n task piers : 3 25%, 4 3/4, 9 0% # wet\ntask déck: 2"
+  )
+  expect plan.names == ["piers", "déck", "open"]
+  expect plan.network.needs == [[], [], [0, 1]]
+  expect plan.durations.map(each => each.ways.keys()) == [[3, 4], [2], [0]]
+  expect odds.chance_by(plan.durations[0], 3).fraction() == "1/4"
+}
+
+test "a circle is shown, without the tasks that only lead to it" {
+  expect refusal("task a after a: 1") == "1: circular dependency: a after a"
+  expect refusal("task end after a: 1\ntask a after c: 1\ntask b after a: 1\ntask c after b: 1")
+    == "2: circular dependency: a after c after b after a"
+}
+
+test "a task's chances have to total exactly one" {
+  expect refusal("task a: 1 33.3%, 2 33.3%, 3 33.3%")
+    == "1: the chances total 999/1000, but have to total exactly 1"
+  expect refusal("task a: 1 60%, 2 60%") == "1: the chances total 6/5, but have to total exactly 1"
+  expect refusal("task a: 1 0%") == "1: the chances total 0, but have to total exactly 1"
+  expect refusal("task a: 1 1/3, 2 1/3, 3 1/3") == "accepted"
+}
+
+test "other mistakes in tasks" {
+  expect refusal(each("", "# nothing\n")) == "the plan has no tasks"
+  expect refusal("task a: 1\ntask a: 2") == "2: task a is already on line 1"
+  expect refusal("task a after b: 1") == "1: there's no task named b"
+  expect refusal("task a\u{1b}: 1") == "1: a name can't hold a control character"
+  expect refusal(each("task: 1", "task a b: 1", "task a after: 1"))
+    .starts_with("1: expected `task NAME")
+  expect refusal("task a").starts_with("1: expected a colon and durations")
+  expect refusal(each("task a:", "task a: 1, 2", "task a: 1 100%,"))
+    .starts_with("1: expected weeks and a chance")
+  expect refusal("task a: 1.5") == "1: expected a whole number of weeks, but found 1.5"
+  expect refusal("task a: -1 100%") == "1: expected a whole number of weeks, but found -1"
+  expect refusal("task a: 1 50%, 1 50%") == "1: the duration 1 is listed twice"
+  expect refusal("task a: 1 50, 2 50")
+    == "1: expected a chance of at most one, such as 12.5% or 1/3, but found 50"
+  expect refusal("task a: 9223372036854775807\ntask b: 1")
+    == "2: the durations add up to more weeks than can be counted"
+}
