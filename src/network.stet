@@ -45,3 +45,13 @@ pub fn Network.followers(self) -> List<List<Int>> {
 
   followers
 }
+
+// The tasks that need nothing.
+pub fn Network.first_tasks(self) -> List<Int> {
+  var first = List<Int>()
+  for task, needs in @needs {
+    if needs.is_empty() { first.push(task) }
+  }
+
+  first
+}

@@ -126,3 +126,7 @@ pub fn chance_by(odds: Odds<Int>, limit: Int) -> Chance {
 pub fn highest(odds: Odds<Int>) -> Int {
   odds.ways.keys().max() else panic("chances that total one have an outcome")
 }
+
+pub fn lowest(odds: Odds<Int>) -> Int {
+  odds.ways.keys().min() else panic("chances that total one have an outcome")
+}
