@@ -1,0 +1,27 @@
+import ./model
+import ./plan
+
+fn expect_as_modeled(tasks: [model.Task]) {
+  project = plan.parse(model.plan_text(tasks))
+  answer = model.solve(tasks)
+  weeks = finish(project.network, project.durations)
+  for week in -1..=answer.latest() {
+    expect odds.chance_by(weeks, week).fraction() == answer.chance_by(week)
+  }
+}
+
+test "a shared task takes the same time on both its paths" {
+  // Drawing it once for each path would give 1/4.
+  project = plan.parse("task a: 1 50%, 5 50%\ntask b after a: 1\ntask c after a: 1")
+  expect odds.chance_by(finish(project.network, project.durations), 2).fraction() == "1/2"
+}
+
+test "random projects go as the model says" (seed: u64) {
+  expect_as_modeled(model.random_project(seed))
+}
+
+test "every network of five tasks goes as the model says" {
+  for links in 0..model.five_task_networks {
+    for shortest in [0, 1] { expect_as_modeled(model.five_task_project(links, shortest)) }
+  }
+}
