@@ -1,4 +1,5 @@
 // Which tasks wait for which.
+import bitset { BitSet }
 import graph
 
 // Tasks are numbered so that each comes after all that it needs, which leaves no room for a circle.
@@ -54,4 +55,19 @@ pub fn Network.first_tasks(self) -> List<Int> {
   }
 
   first
+}
+
+// Leaves out each need that a task has through another of its needs anyway. No duration is
+// negative, so that changes neither the finish nor which tasks lie on a longest path.
+pub fn Network.without_shortcuts(self) -> Network {
+  var ancestors = List<BitSet>(), direct = List<List<Int>>()
+  for needs in @needs {
+    var earlier = BitSet.new()
+    for need in needs { earlier.add_all(ancestors[need]) }
+    direct.push(needs.filter(need => not earlier.has(need)))
+    for need in needs { earlier.add(need) }
+    ancestors.push(earlier)
+  }
+
+  Network { needs: direct }
 }

@@ -1,7 +1,7 @@
 // Writes the answers for people to read.
 import unicode
-import ./cases
 import ./chance { Chance }
+import ./forecast
 import ./odds { Odds }
 import ./plan { Plan }
 import ./weekly
@@ -16,7 +16,7 @@ fn Notation.show(self, chance: Chance) -> Text {
 }
 
 pub fn write(plan: Plan, notation: Notation) -> Text {
-  finish_section(cases.finish(plan.network, plan.durations), notation)
+  finish_section(forecast.finish(plan.network, plan.durations), notation)
 }
 
 // Has every week from the earliest finish to the latest. A run of weeks in which the project can't

@@ -4,9 +4,15 @@ import ./plan
 fn expect_as_modeled(tasks: [model.Task]) {
   project = plan.parse(model.plan_text(tasks))
   answer = model.solve(tasks)
-  weeks = finish(project.network, project.durations)
-  for week in -1..=answer.latest() {
-    expect odds.chance_by(weeks, week).fraction() == answer.chance_by(week)
+
+  // Splitting into cases has to be right by itself too, since few small networks have a large core.
+  for weeks in [
+    finish(project.network, project.durations),
+    cases.finish(project.network, project.durations),
+  ] {
+    for week in -1..=answer.latest() {
+      expect odds.chance_by(weeks, week).fraction() == answer.chance_by(week)
+    }
   }
 }
 
