@@ -10,21 +10,24 @@ import ./steps { Step }
 
 // The time at each gate, counted from the earliest week in which the project could still finish.
 // So two pasts that differ only by a delay to everything are the same case.
-type Case = List<Int>
+pub type Case = List<Int>
+
+// The one case before any task has started.
+pub const at_start: List<Case> = [[0]]
 
 // Where a case leads for one duration: the next case's number, and how much later the earliest
 // finish has become.
-data Move { case: Int, delay: Int }
+pub data Move { case: Int, delay: Int }
 
 // The cases after a step, and a move for each duration of each case before it.
-type Split { cases: List<Case>, durations: Set<Int>, moves: List<Move> }
+pub type Split { pub readonly cases: List<Case>, durations: Set<Int>, moves: List<Move> }
 
-fn Split.move(self, case: Int, weeks: Int) -> Move {
+pub fn Split.move(self, case: Int, weeks: Int) -> Move {
   choice = @durations.position(weeks) else panic("the task can take that long")
   @moves[case * @durations.size + choice]
 }
 
-fn split_cases(cases: [Case], step: Step, durations: Odds<Int>) -> Split {
+pub fn split_cases(cases: [Case], step: Step, durations: Odds<Int>) -> Split {
   var numbers = Map<Case, Int>(), moves = List<Move>()
   for case in cases {
     for weeks, _ in durations.ways {
@@ -63,7 +66,7 @@ fn advance(case: Case, step: Step, weeks: Int) -> (Case, Int) {
 
 // The odds of each length of the network's longest path.
 pub fn finish(network: Network, durations: [Odds<Int>]) -> Odds<Int> {
-  var cases: List<Case> = [[0]]
+  var cases = at_start
   var reached = odds.certainly(Move { case: 0, delay: 0 })
   for step in steps.lay_out(network, durations) {
     split = split_cases(cases, step, durations[step.task])

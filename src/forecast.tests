@@ -14,12 +14,30 @@ fn expect_as_modeled(tasks: [model.Task]) {
       expect odds.chance_by(weeks, week).fraction() == answer.chance_by(week)
     }
   }
+
+  uncollapsed = critical.in_network(project.network, project.durations)
+  for chances in [
+    criticality(project.network, project.durations),
+    critical.chances(uncollapsed, project.durations),
+  ] {
+    for number, _ in tasks {
+      task = project.names.find("t{number}") else panic("the plan has every task")
+      expect chances[task].fraction()
+        == model.fraction(answer.critical_ways(number), answer.total())
+    }
+  }
 }
 
 test "a shared task takes the same time on both its paths" {
   // Drawing it once for each path would give 1/4.
   project = plan.parse("task a: 1 50%, 5 50%\ntask b after a: 1\ntask c after a: 1")
   expect odds.chance_by(finish(project.network, project.durations), 2).fraction() == "1/2"
+}
+
+test "tied paths are all longest, and a task on two of them counts once" {
+  project = plan.parse("task a: 1 50%, 2 50%\ntask b: 1\ntask c after a: 1\ntask d after a, b: 1")
+  expect criticality(project.network, project.durations).map(chance => chance.fraction())
+    == ["1", "1/2", "1", "1"]
 }
 
 test "random projects go as the model says" (seed: u64) {

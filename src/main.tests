@@ -21,6 +21,11 @@ test "the report, from a file or from standard input" with scenarios {
          7        16.67%        83.33%
          8        16.67%          100%
 
+    Chance of lying on a longest path
+      survey    100%
+      road      100%
+      rail    50.00%
+
     """
   with_tool(() => {
     expect run_command("forked") == CommandResult { stdout: expected }

@@ -68,7 +68,7 @@ pub fn plan_text(tasks: [Task]) -> Text {
 }
 
 // How the project goes, with every task's duration chosen.
-data Outcome { weight: Int, finish: Int }
+data Outcome { weight: Int, finish: Int, on_longest_path: Set<Int> }
 
 pub data Answer { outcomes: List<Outcome> }
 
@@ -94,7 +94,8 @@ pub fn solve(tasks: [Task]) -> Answer {
 
 fn outcome_of(paths: [List<Int>], weeks: [Int], weight: Int) -> Outcome {
   finish = paths.map(path => path.sum(task => weeks[task])).max() else panic("there's a task")
-  Outcome { weight, finish }
+  longest = paths.filter(path => path.sum(task => weeks[task]) == finish)
+  Outcome { weight, finish, on_longest_path: Set.of(longest.flat_map(path => path)) }
 }
 
 pub fn Answer.total(self) -> Int { @outcomes.sum(outcome => outcome.weight) }
@@ -104,6 +105,10 @@ pub fn Answer.ways_by(self, week: Int) -> Int {
 }
 
 pub fn Answer.chance_by(self, week: Int) -> Text { fraction(@ways_by(week), @total()) }
+
+pub fn Answer.critical_ways(self, task: Int) -> Int {
+  @outcomes.sum(outcome => if outcome.on_longest_path.has(task) { outcome.weight } else { 0 })
+}
 
 pub fn Answer.latest(self) -> Int {
   @outcomes.map(outcome => outcome.finish).max() else panic("there's an outcome")

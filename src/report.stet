@@ -16,7 +16,8 @@ fn Notation.show(self, chance: Chance) -> Text {
 }
 
 pub fn write(plan: Plan, notation: Notation) -> Text {
-  finish_section(forecast.finish(plan.network, plan.durations), notation)
+  finish = forecast.finish(plan.network, plan.durations)
+  [finish_section(finish, notation), criticality_section(plan, notation)].join("\n")
 }
 
 // Has every week from the earliest finish to the latest. A run of weeks in which the project can't
@@ -37,6 +38,15 @@ fn finish_section(finish: Odds<Int>, notation: Notation) -> Text {
 
 fn range_text(first: Int, last: Int) -> Text {
   if first == last { "{first}" } else { "{first}-{last}" }
+}
+
+// Has the likeliest tasks first.
+fn criticality_section(plan: Plan, notation: Notation) -> Text {
+  chances = forecast.criticality(plan.network, plan.durations)
+  var tasks = List.filled_by(chances.size, task => task)
+  tasks.sort_with((a, b) => chances[a].compare(chances[b]) > 0)
+  rows: List<List<Text>> = tasks.map(task => [plan.names[task], notation.show(chances[task])])
+  section("Chance of lying on a longest path", rows, [:left, :right])
 }
 
 fn section(title: Str, rows: [List<Text>], alignments: [unicode.Align]) -> Text {

@@ -1,0 +1,149 @@
+// Works out how often each task lies on a longest path.
+//
+// That depends on what comes after a task as well as before it, so this works backward: from the
+// project's end through the cases, and then from each block into its parts.
+import big { Nat }
+import ./cases { Case, Split }
+import ./chance { Chance }
+import ./collapse { Collapsed, Link }
+import ./network { Network }
+import ./odds { Odds, add_ways }
+import ./steps { Step }
+
+// For each length of a task or a block, the number of ways in which all the other tasks can go and
+// leave it on a longest path. A length is missing if there's none.
+pub type CriticalWays = Map<Int, Nat>
+
+// For one case, the number of ways in which the tasks still to come can go and have longest paths
+// run through just these gates. They're counted by whole sets of gates, so that a task that leads
+// to two tied paths is counted once.
+type Futures = Map<List<Int>, Nat>
+
+// A step, the cases before it, and how likely those are.
+type Stage { step: Step, cases: List<Case>, reached: Odds<Int>, split: Split }
+
+pub fn in_network(network: Network, durations: [Odds<Int>]) -> List<CriticalWays> {
+  var critical = List.filled(network.size(), CriticalWays())
+  var stages = stages_of(network, durations)
+
+  // After the last step there's one case, and one gate, at which every longest path ends.
+  var futures: List<Futures> = [Map.of_pairs([([0], Nat.from_u64(1))])]
+  while stages.pop() is some(stage) {
+    task = stage.step.task
+    futures = stage.go_back(durations[task], futures, edit critical[task])
+  }
+
+  critical
+}
+
+fn stages_of(network: Network, durations: [Odds<Int>]) -> List<Stage> {
+  var stages = List<Stage>(), current = cases.at_start, reached = odds.certainly(0)
+  for step in steps.lay_out(network, durations) {
+    split = cases.split_cases(current, step, durations[step.task])
+    next =
+      odds.combine(reached, durations[step.task], (case, weeks) => split.move(case, weeks).case)
+    stages.push(Stage {
+      step,
+      cases: replace(edit current, split.cases),
+      reached: replace(edit reached, next),
+      split,
+    })
+  }
+
+  stages
+}
+
+// Returns the futures of the cases before the step, and counts the ways in which its task is
+// critical.
+fn Stage.go_back(
+  self,
+  durations: Odds<Int>,
+  after: [Futures],
+  edit critical: CriticalWays,
+) -> List<Futures> {
+  var before = List<Futures>()
+  for number, case in @cases {
+    var futures = Futures()
+    for weeks, own_ways in durations.ways {
+      for gates, later_ways in after[@split.move(number, weeks).case] {
+        (is_critical, earlier_gates) = trace_back(@step, case, weeks, gates)
+        add_ways(edit futures, earlier_gates, own_ways.mul(later_ways))
+        if is_critical {
+          add_ways(edit critical, weeks, @reached.ways[number].mul(later_ways))
+        }
+      }
+    }
+
+    before.push(futures)
+  }
+
+  before
+}
+
+// Follows the longest paths back from these gates, to whatever set their times. Returns whether
+// one goes through the step's task, and the earlier gates that they go through.
+fn trace_back(step: Step, case: Case, weeks: Int, gates: [Int]) -> (Bool, List<Int>) {
+  end = case[step.gate] + weeks
+  var is_critical = false, earlier = List<Int>()
+  for gate in gates {
+    match step.gates[gate].opening {
+      :unchanged(before) => earlier.push(before)
+      :after_task => is_critical = true
+      :after_both(before) => {
+        if end >= case[before] { is_critical = true }
+        if case[before] >= end { earlier.push(before) }
+      }
+    }
+  }
+
+  if is_critical { earlier.push(step.gate) }
+  earlier.sort()
+  earlier.dedup()
+  (is_critical, earlier)
+}
+
+// Undoes the merges, to get from the ways for the core's blocks to those for the tasks.
+pub fn in_tasks(
+  collapsed: Collapsed,
+  lengths: [Odds<Int>],
+  core: [CriticalWays],
+) -> List<CriticalWays> {
+  var critical = List.filled(lengths.size, CriticalWays())
+  for task, block in collapsed.core_blocks { critical[block] = core[task] }
+
+  for merge in reverse collapsed.merges {
+    whole = critical.pop() else panic("each merge made a block")
+    (first, second) = (merge.first, merge.second)
+    critical[first] = in_part(whole, merge.link, lengths[first], lengths[second])
+    critical[second] = in_part(whole, merge.link, lengths[second], lengths[first])
+  }
+
+  critical
+}
+
+// A part is critical when its block is, unless it's the shorter of two parallel branches.
+fn in_part(whole: CriticalWays, link: Link, part: Odds<Int>, other: Odds<Int>) -> CriticalWays {
+  var critical = CriticalWays()
+  for length, _ in part.ways {
+    for other_length, other_ways in other.ways {
+      if link is :parallel and length < other_length { continue }
+      if whole.get(link.length(length, other_length)) is some(outside_ways) {
+        add_ways(edit critical, length, other_ways.mul(outside_ways))
+      }
+    }
+  }
+
+  critical
+}
+
+// Weighs each task's critical ways by its own odds.
+pub fn chances(critical: [CriticalWays], durations: [Odds<Int>]) -> List<Chance> {
+  var total = Nat.from_u64(1)
+  for own in durations { total = total.mul(own.total) }
+
+  List.filled_by(durations.size, task => {
+    var ways = Nat.zero()
+    for weeks, others in critical[task] { ways = ways.add(durations[task].ways[weeks].mul(others)) }
+    Chance { ways, total }
+  })
+}
