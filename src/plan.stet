@@ -4,16 +4,31 @@ import ./network { Network }
 import ./odds { Odds }
 
 // A task's name and durations are at its number in the network.
-pub data Plan { names: List<Text>, durations: List<Odds<Int>>, network: Network }
-  where names.size == network.size(), durations.size == network.size()
+pub data Plan {
+  names: List<Text>,
+  durations: List<Odds<Int>>,
+  network: Network,
+  deadline: Int?,
+  speedups: List<Speedup>,
+} where names.size == network.size(), durations.size == network.size()
+
+pub type Price = Decimal(2)
+
+// For its price, a task gets these durations in place of its own.
+pub data Speedup { name: Text, task: Int, price: Price, durations: Odds<Int> }
 
 // Why a plan is refused.
 pub data Mistake { line: Int?, message: Text }
 
 type TaskLine { line: Int, name: Text, needs: List<Text>, durations: Odds<Int> }
+type SpeedupLine { line: Int, name: Text, task: Text, price: Price, durations: Odds<Int> }
 
 // What the lines have said so far. A line may name a task that's further down.
-type Draft { tasks: Map<Text, TaskLine> = Map() }
+type Draft {
+  tasks: Map<Text, TaskLine> = Map(),
+  speedups: Map<Text, SpeedupLine> = Map(),
+  deadline: Int? = none,
+}
 
 pub fn parse(text: Str) -> Plan {
   var draft = Draft {}
@@ -33,11 +48,18 @@ fn Draft.add_line(edit self, line: Int, content: Str) {
   match words {
     ["task", name] => @add_task(line, name, [], durations)
     ["task", name, "after", _, ..] => @add_task(line, name, words[3..], durations)
-    else => fail mistake(
-      line,
-      "expected `task NAME: DURATIONS` or `task NAME after NAME, NAME: DURATIONS`",
-    )
+    ["speedup", name, "on", task, "costs", price] =>
+      @add_speedup(line, name, task, price, durations)
+    ["deadline", week] if durations is none => @set_deadline(line, week)
+    else => fail mistake(line, "expected {expected_form(words.first() else "")}")
   }
+}
+
+table expected_form(first_word: Str) -> Str {
+  "task"     => "`task NAME: DURATIONS` or `task NAME after NAME, NAME: DURATIONS`"
+  "speedup"  => "`speedup NAME on TASK costs PRICE: DURATIONS`, with no commas in the price"
+  "deadline" => "`deadline WEEK`"
+  else       => "a line that begins with task, speedup or deadline"
 }
 
 fn Draft.add_task(edit self, line: Int, name: Str, needs: [Text], durations: Str?) {
@@ -47,6 +69,29 @@ fn Draft.add_task(edit self, line: Int, name: Str, needs: [Text], durations: Str
   }
 
   @tasks[name] = TaskLine { line, name, needs, durations: parse_durations(line, durations) }
+}
+
+fn Draft.add_speedup(edit self, line: Int, name: Str, task: Str, price_text: Str, durations: Str?) {
+  check_name(line, name)
+  if @speedups.get(name) is some(first) {
+    fail mistake(line, "speedup {name} is already on line {first.line}")
+  }
+
+  price = Price.read(price_text)
+    else fail mistake(line, "expected a price such as 1200 or 99.50, but found {price_text}")
+  if price < 0 { fail mistake(line, "a price can't be negative") }
+  @speedups[name] = SpeedupLine {
+    line,
+    name,
+    task,
+    price,
+    durations: parse_durations(line, durations),
+  }
+}
+
+fn Draft.set_deadline(edit self, line: Int, week: Str) {
+  if @deadline is not none { fail mistake(line, "the plan already has a deadline") }
+  @deadline = parse_weeks(line, week)
 }
 
 fn check_name(line: Int, name: Str) {
@@ -93,6 +138,13 @@ fn Draft.finish(self) -> Plan {
     fail Mistake { line: none, message: "the plan has no tasks" }
   }
 
+  if @deadline is none and not @speedups.is_empty() {
+    fail mistake(
+      @speedups.value_at(0).line,
+      "a speedup needs a `deadline WEEK` line to be judged by",
+    )
+  }
+
   @check_weeks_fit()
 
   needs = tasks.map(task => task.needs.map(need => @position_of(task.line, need)))
@@ -101,10 +153,18 @@ fn Draft.finish(self) -> Plan {
     fail mistake(tasks[circle.tasks[0]].line, "circular dependency: {names.join(" after ")}")
   }
 
+  speedups = @speedups.map((name, offer) => {
+    task = arranged.originals.find(@position_of(offer.line, offer.task))
+      else panic("every task is arranged")
+    Speedup { name, task, price: offer.price, durations: offer.durations }
+  })
+
   Plan {
     names: arranged.originals.map(task => tasks[task].name),
     durations: arranged.originals.map(task => tasks[task].durations),
     network: arranged.network,
+    deadline: @deadline,
+    speedups,
   }
 }
 
@@ -112,11 +172,15 @@ fn Draft.position_of(self, line: Int, name: Str) -> Int {
   @tasks.position(name) else fail mistake(line, "there's no task named {name}")
 }
 
-// No path is longer than all the tasks together, so after this no sum of weeks can overflow.
+// No path is longer than all the tasks and speedups together, so after this no sum of weeks can
+// overflow.
 fn Draft.check_weeks_fit(self) {
   var total = 0
-  for _, task in @tasks {
-    total = total.checked_add(odds.highest(task.durations))
-      else fail mistake(task.line, "the durations add up to more weeks than can be counted")
-  }
+  for _, task in @tasks { total = plus_longest(total, task.line, task.durations) }
+  for _, speedup in @speedups { total = plus_longest(total, speedup.line, speedup.durations) }
+}
+
+fn plus_longest(total: Int, line: Int, durations: Odds<Int>) -> Int {
+  total.checked_add(odds.highest(durations))
+    else fail mistake(line, "the durations add up to more weeks than can be counted")
 }

@@ -48,3 +48,35 @@ test "other mistakes in tasks" {
   expect refusal("task a: 9223372036854775807\ntask b: 1")
     == "2: the durations add up to more weeks than can be counted"
 }
+
+test "a speedup stays with its task when the tasks are put in order" {
+  plan =
+    parse("speedup rush on b costs 99.5: 1 1/2, 2 1/2\ntask b after a: 3\ntask a: 1\ndeadline 3")
+  [speedup] = plan.speedups else panic("the plan has one speedup")
+  expect (speedup.name, plan.names[speedup.task], "{speedup.price}") == ("rush", "b", "99.50")
+  expect speedup.durations.ways.keys() == [1, 2]
+  expect plan.deadline == 3
+}
+
+test "mistakes in deadlines and speedups" {
+  start = "task a: 2\ndeadline 1\n"
+  expect refusal(start + "milestone a")
+    == "3: expected a line that begins with task, speedup or deadline"
+  expect refusal(start + "deadline 1") == "3: the plan already has a deadline"
+  expect refusal(each("deadline", "deadline: 3", "deadline 3: 4", "deadline 1,000"))
+    == "1: expected `deadline WEEK`"
+  expect refusal("deadline soon") == "1: expected a whole number of weeks, but found soon"
+  expect refusal("task a: 2\nspeedup s on a costs 1: 1")
+    == "2: a speedup needs a `deadline WEEK` line to be judged by"
+  expect refusal(start + "speedup s on b costs 1: 1") == "3: there's no task named b"
+  expect refusal(start + "speedup s on a costs 1,000: 1").starts_with("3: expected `speedup NAME")
+  expect refusal(start + "speedup s on a costs -1: 1") == "3: a price can't be negative"
+  expect refusal(start + "speedup s on a costs 1.001: 1")
+    == "3: expected a price such as 1200 or 99.50, but found 1.001"
+  expect refusal(start + "speedup s on a costs 1: 1 50%")
+    == "3: the chances total 1/2, but have to total exactly 1"
+  expect refusal(start + "speedup s on a costs 1: 1\nspeedup s on a costs 2: 0")
+    == "4: speedup s is already on line 3"
+  expect refusal(start + "speedup s on a costs 1: 9223372036854775807")
+    == "3: the durations add up to more weeks than can be counted"
+}
