@@ -43,6 +43,15 @@ pub fn Chance.compare(self, other: Chance) -> Int {
   @ways.mul(other.total).compare(other.ways.mul(@total))
 }
 
+// How much more this chance is than one that's no greater.
+pub fn Chance.minus(self, smaller: Chance) -> Chance {
+  require @compare(smaller) >= 0
+
+  ways =
+    @ways.mul(smaller.total).checked_sub(smaller.ways.mul(@total)) else panic("it's no greater")
+  Chance { ways, total: @total.mul(smaller.total) }
+}
+
 // A chance as a person is shown it. `about` holds hundredths of a percent.
 type Rounded = impossible | nearly_impossible | about(Int) | nearly_certain | certain
 

@@ -9,6 +9,8 @@ import ./report
 //
 //   task design: 3 75%, 6 25%
 //   task build after design: 8 2/3, 10 1/3
+//   deadline 12
+//   speedup overtime on build costs 5000: 7 2/3, 9 1/3
 data Options {
   plan: cli.FileOrDash?,
   exact: Bool,  // print chances as exact fractions

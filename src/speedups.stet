@@ -1,0 +1,57 @@
+// Judges paid speedups by what they do to the whole project's chance of meeting its deadline.
+import ./chance { Chance, is_less_likely }
+import ./forecast
+import ./odds
+import ./plan { Plan, Price, Speedup }
+
+// What a speedup costs, and the chance of meeting the deadline if it alone is bought.
+pub data Offer { price: Price, on_time: Chance }
+
+pub fn appraise(plan: Plan, speedup: Speedup, deadline: Int) -> Offer {
+  var durations = plan.durations
+  durations[speedup.task] = speedup.durations
+  finish = forecast.finish(plan.network, durations)
+  Offer { price: speedup.price, on_time: odds.chance_by(finish, deadline) }
+}
+
+// The position of the offer that most improves on the odds `as_planned`, if any does.
+pub fn best(offers: [Offer], as_planned: Chance) -> Int? {
+  // Nobody is told to pay for nothing, or that nothing helps when something does.
+  claim if result is some(chosen) {
+    0 <= chosen < offers.size and is_less_likely(as_planned, offers[chosen].on_time)
+  }
+
+  claim if result is none {
+    every offer in offers { not is_less_likely(as_planned, offer.on_time) }
+  }
+
+  // No other offer does more, or as much for less.
+  claim if result is some(chosen) {
+    every offer in offers { not beats(offer, offers[chosen]) }
+  }
+
+  var chosen: Int? = none
+  for at, offer in offers {
+    invariant if chosen is some(leader) {
+      0 <= leader < at
+        and is_less_likely(as_planned, offers[leader].on_time)
+        and every earlier in offers[..at] { not beats(earlier, offers[leader]) }
+    } else {
+      every earlier in offers[..at] { not is_less_likely(as_planned, earlier.on_time) }
+    }
+
+    if chosen is some(leader) {
+      order = offer.on_time.compare(offers[leader].on_time)
+      if order > 0 or (order == 0 and offer.price < offers[leader].price) { chosen = at }
+    } else if offer.on_time.compare(as_planned) > 0 {
+      chosen = at
+    }
+  }
+
+  chosen
+}
+
+spec fn beats(a: Offer, b: Offer) -> Bool {
+  is_less_likely(b.on_time, a.on_time)
+    or (not is_less_likely(a.on_time, b.on_time) and a.price < b.price)
+}
