@@ -6,6 +6,7 @@
 // and not with the length of the project.
 import ./network { Network }
 import ./odds { Odds }
+import ./route
 import ./steps { Step }
 
 // The time at each gate, counted from the earliest week in which the project could still finish.
@@ -44,12 +45,7 @@ fn advance(case: Case, step: Step, weeks: Int) -> (Case, Int) {
   end = case[step.gate] + weeks
   var times = List<Int>(), delay = 0
   for gate in step.gates {
-    time = match gate.opening {
-      :unchanged(before) => case[before]
-      :after_task => end
-      :after_both(before) => max(case[before], end)
-    }
-
+    time = gate.opening.time(case, end)
     times.push(time)
     delay = max(delay, time + gate.left.least)
   }
@@ -68,7 +64,7 @@ fn advance(case: Case, step: Step, weeks: Int) -> (Case, Int) {
 pub fn finish(network: Network, durations: [Odds<Int>]) -> Odds<Int> {
   var cases = at_start
   var reached = odds.certainly(Move { case: 0, delay: 0 })
-  for step in steps.lay_out(network, durations) {
+  for step in route.choose(network, durations) {
     split = split_cases(cases, step, durations[step.task])
     reached = odds.combine(reached, durations[step.task], (so_far, weeks) => {
       move = split.move(so_far.case, weeks)

@@ -8,6 +8,7 @@ import ./chance { Chance }
 import ./collapse { Collapsed, Link }
 import ./network { Network }
 import ./odds { Odds, add_ways }
+import ./route
 import ./steps { Step }
 
 // For each length of a task or a block, the number of ways in which all the other tasks can go and
@@ -38,7 +39,7 @@ pub fn in_network(network: Network, durations: [Odds<Int>]) -> List<CriticalWays
 
 fn stages_of(network: Network, durations: [Odds<Int>]) -> List<Stage> {
   var stages = List<Stage>(), current = cases.at_start, reached = odds.certainly(0)
-  for step in steps.lay_out(network, durations) {
+  for step in route.choose(network, durations) {
     split = cases.split_cases(current, step, durations[step.task])
     next =
       odds.combine(reached, durations[step.task], (case, weeks) => split.move(case, weeks).case)

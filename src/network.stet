@@ -57,17 +57,31 @@ pub fn Network.first_tasks(self) -> List<Int> {
   first
 }
 
+// For each task, all that it waits for, directly or not.
+pub fn Network.ancestors(self) -> List<BitSet> {
+  var ancestors = List<BitSet>()
+  for needs in @needs {
+    var earlier = BitSet.new()
+    for need in needs {
+      earlier.add(need)
+      earlier.add_all(ancestors[need])
+    }
+
+    ancestors.push(earlier)
+  }
+
+  ancestors
+}
+
 // Leaves out each need that a task has through another of its needs anyway. No duration is
 // negative, so that changes neither the finish nor which tasks lie on a longest path.
 pub fn Network.without_shortcuts(self) -> Network {
-  var ancestors = List<BitSet>(), direct = List<List<Int>>()
-  for needs in @needs {
-    var earlier = BitSet.new()
-    for need in needs { earlier.add_all(ancestors[need]) }
-    direct.push(needs.filter(need => not earlier.has(need)))
-    for need in needs { earlier.add(need) }
-    ancestors.push(earlier)
-  }
+  ancestors = @ancestors()
+  direct = @needs.map(needs => {
+    var implied = BitSet.new()
+    for need in needs { implied.add_all(ancestors[need]) }
+    needs.filter(need => not implied.has(need))
+  })
 
   Network { needs: direct }
 }

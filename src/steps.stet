@@ -13,22 +13,52 @@ pub data Step { task: Int, gate: Int, gates: List<Gate> }
 // them.
 pub type Opening = unchanged(Int) | after_task | after_both(Int)
 
+// A gate's time, given those at the earlier gates and the end of the step's task.
+pub fn Opening.time(self, before: [Int], end: Int) -> Int {
+  match self {
+    :unchanged(gate) => before[gate]
+    :after_task => end
+    :after_both(gate) => max(before[gate], end)
+  }
+}
+
 pub data Gate { opening: Opening, left: Span }
 
 // The fewest and the most weeks that there can be from some point to the project's end.
 pub data Span { least: Int, most: Int }
 
-pub fn lay_out(network: Network, durations: [Odds<Int>]) -> List<Step> {
+// The tasks that stand at each gate.
+pub type Groups = List<List<Int>>
+
+// What lies ahead of each task.
+pub type Outlook { followers: List<List<Int>>, left: List<Span> }
+
+pub fn Outlook.new(network: Network, durations: [Odds<Int>]) -> Outlook {
   followers = followers_with_end(network)
-  left = weeks_left(followers, durations)
-  var groups: List<List<Int>> = [network.first_tasks()]
+  Outlook { left: weeks_left(followers, durations), followers }
+}
+
+// The step for a task whose needs have all passed, and who stands where after it.
+pub fn Outlook.pass(self, groups: Groups, task: Int) -> (Step, Groups) {
+  gate = groups.find_where(group => group.has(task)) else panic("all that it needs has passed")
+  var gates = List<Gate>(), after = Groups()
+  for (opening, group) in take regroup(groups, task, @followers[task]) {
+    gates.push(Gate { opening, left: longest_of(group, @left) })
+    after.push(group)
+  }
+
+  (Step { task, gate, gates }, after)
+}
+
+// The steps for an order that has each task after all that it needs.
+pub fn lay_out(network: Network, durations: [Odds<Int>], order: [Int]) -> List<Step> {
+  outlook = Outlook.new(network, durations)
+  var groups: Groups = [network.first_tasks()]
   var steps = List<Step>()
-  for task in 0..network.size() {
-    gate = groups.find_where(group => group.has(task)) else panic("all that it needs has passed")
-    regrouped = regroup(groups, task, followers[task])
-    gates = regrouped.map(((opening, group)) => Gate { opening, left: longest_of(group, left) })
-    steps.push(Step { task, gate, gates })
-    groups = regrouped.map(((_, group)) => group)
+  for task in order {
+    (step, after) = outlook.pass(groups, task)
+    steps.push(step)
+    groups = after
   }
 
   steps
@@ -83,7 +113,7 @@ fn regroup(groups: [List<Int>], passed: Int, followers: [Int]) -> List<(Opening,
 
 test "two branches that share a task stand at one gate until one of them waits for more" {
   network = Network { needs: [[], [], [0], [0, 1]] }
-  steps = lay_out(network, [1, 2, 3, 4].map(weeks => odds.certainly(weeks)))
+  steps = lay_out(network, [1, 2, 3, 4].map(weeks => odds.certainly(weeks)), [0, 1, 2, 3])
   expect steps.map(step => step.gate) == [0, 0, 0, 0]
   expect steps.map(step => step.gates.map(gate => gate.opening)) == [
     [:unchanged(0), :after_task],
