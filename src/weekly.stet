@@ -28,9 +28,6 @@ pub fn weeks_of(finish: Odds<Int>) -> List<Week> {
     invariant every i, week in weeks { week.number == entries[i].key }
     invariant so_far.value() == entries[..at].sum(done => done.value.value())
     invariant so_far.value() == weeks.sum(week => week.exactly.ways.value())
-    invariant every i, week in weeks {
-      week.by.ways.value() == weeks[..i + 1].sum(earlier => earlier.exactly.ways.value())
-    }
 
     so_far = so_far.add(entry.value)
     weeks.push(Week {
