@@ -63,8 +63,8 @@ fn Chance.rounded(self) -> Rounded {
       and 2 * (hundredths * @total.value() - 10_000 * @ways.value()).abs() <= @total.value()
   }
 
-  claim if result is :nearly_impossible { 10_000 * @ways.value() < @total.value() }
-  claim if result is :nearly_certain { 10_000 * @ways.value() > 9_999 * @total.value() }
+  claim if result is :nearly_impossible { 20_000 * @ways.value() < @total.value() }
+  claim if result is :nearly_certain { 20_000 * @ways.value() >= 19_999 * @total.value() }
 
   if @ways.is_zero() { return :impossible }
   if @ways.compare(@total) == 0 { return :certain }

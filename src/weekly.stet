@@ -19,7 +19,7 @@ pub fn weeks_of(finish: Odds<Int>) -> List<Week> {
     week.by.ways.value() == result[..at + 1].sum(earlier => earlier.exactly.ways.value())
   }
 
-  claim every at in 1..result.size { result[at - 1].number <= result[at].number }
+  claim every at in 1..result.size { result[at - 1].number < result[at].number }
 
   entries = finish.ways.entry_list().sorted_by(entry => entry.key)
   var weeks = List<Week>(), so_far = Nat.zero()
