@@ -66,8 +66,8 @@ that are cross-linked at the same time. With three durations for every task:
 | 100 tasks, each after up to three of the eight before it | 1 s | 200 MB |
 | 5,000 parallel tasks | 1 s | 60 MB |
 | A chain of 1,000 tasks | 4 s | 800 MB |
-| 100 tasks, linked at random | 5 to 30 s | up to 2.5 GB |
-| Five cross-linked teams of 20 tasks | 1 s to several minutes | up to many GB |
+| 100 tasks, linked at random | 5 to 50 s | 1 to 5 GB |
+| Five cross-linked teams of 20 tasks | 1 s to over 100 s | up to 6 GB or more |
 
 A plan that's more tangled than these can run out of memory. Each speedup works out the finish again.
 
