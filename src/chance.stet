@@ -46,6 +46,9 @@ pub fn Chance.compare(self, other: Chance) -> Int {
 // How much more this chance is than one that's no greater.
 pub fn Chance.minus(self, smaller: Chance) -> Chance {
   require @compare(smaller) >= 0
+  claim result.total.value() == @total.value() * smaller.total.value()
+  claim result.ways.value()
+    == @ways.value() * smaller.total.value() - smaller.ways.value() * @total.value()
 
   ways =
     @ways.mul(smaller.total).checked_sub(smaller.ways.mul(@total)) else panic("it's no greater")
@@ -58,9 +61,12 @@ type Rounded = impossible | nearly_impossible | about(Int) | nearly_certain | ce
 fn Chance.rounded(self) -> Rounded {
   claim (result is :impossible) == (@ways.value() == 0)
   claim (result is :certain) == (@ways.value() == @total.value())
+
+  // An exact half goes up.
   claim if result is :about(hundredths) {
     0 < hundredths < 10_000
-      and 2 * (hundredths * @total.value() - 10_000 * @ways.value()).abs() <= @total.value()
+      and (2 * hundredths - 1) * @total.value() <= 20_000 * @ways.value()
+      and 20_000 * @ways.value() < (2 * hundredths + 1) * @total.value()
   }
 
   claim if result is :nearly_impossible { 20_000 * @ways.value() < @total.value() }

@@ -24,6 +24,18 @@ test "a percentage is rounded to the nearest hundredth, but never to 0 or 100" {
   expect Chance.of(7, 7).percent() == "100%"
 }
 
+test "an exact half goes up, whether the digit before it is odd or even" {
+  expect Chance.of(1, 32).percent() == "3.13%"
+  expect Chance.of(3, 32).percent() == "9.38%"
+  expect Chance.of(21, 20_000).percent() == "0.11%"
+}
+
+test "the difference of two chances" {
+  expect Chance.of(1, 2).minus(Chance.of(1, 3)).fraction() == "1/6"
+  expect Chance.of(1, 2).minus(Chance.of(2, 4)).fraction() == "0"
+  expect Chance.of(3, 3).minus(Chance.of(0, 5)).fraction() == "1"
+}
+
 test "chances compare by value" {
   expect Chance.of(1, 2).compare(Chance.of(3, 6)) == 0
   expect Chance.of(33, 100).compare(Chance.of(1, 3)) == -1

@@ -30,12 +30,18 @@ pub fn best(offers: [Offer], as_planned: Chance) -> Int? {
     every offer in offers { not beats(offer, offers[chosen]) }
   }
 
+  // Of those that do as much for the same price, it's the first.
+  claim if result is some(chosen) {
+    every earlier in offers[..chosen] { beats(offers[chosen], earlier) }
+  }
+
   var chosen: Int? = none
   for at, offer in offers {
     invariant if chosen is some(leader) {
       0 <= leader < at
         and is_less_likely(as_planned, offers[leader].on_time)
-        and every earlier in offers[..at] { not beats(earlier, offers[leader]) }
+        and (every earlier in offers[..at] { not beats(earlier, offers[leader]) })
+        and every earlier in offers[..leader] { beats(offers[leader], earlier) }
     } else {
       every earlier in offers[..at] { not is_less_likely(as_planned, earlier.on_time) }
     }
