@@ -106,6 +106,10 @@ pub fn fraction_text(above: Nat, below: Nat) -> Text {
 }
 
 pub fn divide_exactly(multiple: Nat, factor: Nat) -> Nat {
+  claim result.value() * factor.value() == multiple.value()
+  claim (result.value() > 0) == (multiple.value() > 0)
+  claim factor.value() > 0 and result.value() == multiple.value() / factor.value()
+
   division = multiple.div_rem(factor) else panic("a factor isn't zero")
   if not division.remainder.is_zero() { panic("a factor leaves no remainder") }
   division.quotient

@@ -8,6 +8,8 @@ pub type Odds<T: Key + Copy + Owned> { pub readonly ways: Map<T, Nat>, pub reado
   claim @total.value() > 0
   // The chances total exactly one.
   claim all_ways(@ways) == @total.value()
+  // Only what can happen is listed.
+  claim every _, count in @ways { count.value() > 0 }
 
 pub spec fn all_ways<T: Key + Copy + Owned>(tally: Map<T, Nat>) -> Int {
   tally.entry_list().sum(entry => entry.value.value())
@@ -32,6 +34,10 @@ pub fn add_ways<T: Key + Copy + Owned>(edit tally: Map<T, Nat>, outcome: T, more
       == ways_of(old tally, other) + if other == outcome { more.value() } else { 0 }
   }
 
+  claim every other: T {
+    tally.has(other) == (other == outcome or (old tally).has(other))
+  }
+
   edit ways = tally.get_or_insert(outcome, Nat.zero())
   ways = ways.add(more)
 }
@@ -47,23 +53,61 @@ pub fn certainly<T: Key + Copy + Owned>(outcome: T) -> Odds<T> {
 // The chances that were given add up to `above / below`, which isn't one.
 pub data WrongTotal { above: Nat, below: Nat }
 
+spec fn share_of(chance: Chance, total: Nat) -> Int {
+  chance.ways.value() * total.value() / chance.total.value()
+}
+
 // Puts the chances over their least common denominator, leaving out what can't happen.
 pub fn from_chances<T: Key + Copy + Owned>(chances: Map<T, Chance>) -> Odds<T> {
+  // Each outcome has just the chance that was given for it, and nothing else can happen.
+  claim if succeeds {
+    every outcome, chance in chances {
+      ways_of(result.ways, outcome) * chance.total.value()
+        == chance.ways.value() * result.total.value()
+    }
+  }
+
+  claim if succeeds {
+    every outcome, _ in result.ways { chances.has(outcome) }
+  }
+
+  // They're refused only if they don't total one, and the total that's reported is theirs.
+  claim if fails WrongTotal { above, below } {
+    above.value() != below.value()
+      and (every _, chance in chances {
+        chance.ways.value() * below.value() % chance.total.value() == 0
+      })
+      and above.value() == chances.entry_list().sum(entry => share_of(entry.value, below))
+  }
+
   var total = Nat.from_u64(1)
   for _, chance in chances {
+    invariant total.value() > 0
+
     denominator = divide_exactly(chance.total, chance.ways.gcd(chance.total))
     total = total.mul(divide_exactly(denominator, denominator.gcd(total)))
   }
 
   var ways = Map<T, Nat>(), sum = Nat.zero()
+  spec given = chances.entry_list()
+  spec var done = 0
   for outcome, chance in chances {
+    invariant all_ways(ways) == sum.value()
+    invariant done == given.size - _rest.size()
+    invariant sum.value() == given[..done].sum(entry => share_of(entry.value, total))
+    invariant every key, _ in ways { chances.has(key) and not _rest.has(key) }
+    invariant every key, each in chances {
+      _rest.has(key) or ways_of(ways, key) * each.total.value() == each.ways.value() * total.value()
+    }
+
+    spec done += 1
     if chance.ways.is_zero() { continue }
     share = divide_exactly(chance.ways.mul(total), chance.total)
     add_ways(edit ways, outcome, share)
     sum = sum.add(share)
   }
 
-  if sum.is_zero() or sum.compare(total) != 0 { fail WrongTotal { above: sum, below: total } }
+  if sum.compare(total) != 0 { fail WrongTotal { above: sum, below: total } }
   Odds { ways, total }
 }
 

@@ -1,7 +1,7 @@
 // The chance of finishing in each week, and by it.
 import big { Nat }
 import ./chance { Chance }
-import ./odds { Odds }
+import ./odds { Odds, ways_of }
 
 pub data Week { number: Int, exactly: Chance, by: Chance }
 
@@ -9,6 +9,16 @@ pub data Week { number: Int, exactly: Chance, by: Chance }
 pub fn weeks_of(finish: Odds<Int>) -> List<Week> {
   claim every week in result {
     week.exactly.total == finish.total and week.by.total == finish.total
+  }
+
+  // Each row has the chance of its own week, and no week in which the project can finish is
+  // missing.
+  claim every week in result {
+    finish.ways.has(week.number) and week.exactly.ways.value() == ways_of(finish.ways, week.number)
+  }
+
+  claim every number, _ in finish.ways {
+    any week in result { week.number == number }
   }
 
   // The chances total exactly one.
@@ -25,7 +35,10 @@ pub fn weeks_of(finish: Odds<Int>) -> List<Week> {
   var weeks = List<Week>(), so_far = Nat.zero()
   for at, entry in entries {
     invariant weeks.size == at
-    invariant every i, week in weeks { week.number == entries[i].key }
+    invariant every i, week in weeks {
+      week.number == entries[i].key and week.exactly.ways == entries[i].value
+    }
+
     invariant so_far.value() == entries[..at].sum(done => done.value.value())
     invariant so_far.value() == weeks.sum(week => week.exactly.ways.value())
 
