@@ -2,6 +2,8 @@
 import big { Nat }
 import ./chance { Chance, divide_exactly }
 
+part proofs/odds
+
 // What may happen, and in how many of `total` equally likely ways. Whole numbers over one
 // denominator keep the arithmetic exact, with no fractions to reduce.
 pub type Odds<T: Key + Copy + Owned> { pub readonly ways: Map<T, Nat>, pub readonly total: Nat }
@@ -24,6 +26,11 @@ pub spec fn ways_where<T: Key + Copy + Owned>(
   test: fn(T) -> Bool,
 ) -> Int {
   entries.sum(entry => if test(entry.key) { entry.value.value() } else { 0 })
+}
+
+// Adds up `worth` of each outcome, once for each of its ways.
+pub spec fn weighted<T: Key + Copy + Owned>(tally: Map<T, Nat>, worth: fn(T) -> Int) -> Int {
+  tally.entry_list().sum(entry => entry.value.value() * worth(entry.key))
 }
 
 // Counts more ways for an outcome to happen.
@@ -126,6 +133,12 @@ pub fn combine<A: Key + Copy + Owned, B: Key + Copy + Owned, T: Key + Copy + Own
     )
   }
 
+  claim every a, _ in first.ways {
+    every b, _ in second.ways {
+      joined(a, b, join) returns _ and result.ways.has(joined(a, b, join))
+    }
+  }
+
   firsts = first.ways.entry_list()
   seconds = second.ways.entry_list()
   var ways = Map<T, Nat>()
@@ -135,6 +148,14 @@ pub fn combine<A: Key + Copy + Owned, B: Key + Copy + Owned, T: Key + Copy + Own
       ways_of(ways, outcome) == firsts[..i].sum(
         done => done.value.value() * ways_where(seconds, b => join(done.key, b) == outcome)
       )
+    }
+
+    invariant every _, count in ways { count.value() > 0 }
+    invariant every row in 0..i {
+      every column in 0..seconds.size {
+        joined(firsts[row].key, seconds[column].key, join) returns _
+          and ways.has(joined(firsts[row].key, seconds[column].key, join))
+      }
     }
 
     spec before = ways
@@ -147,12 +168,22 @@ pub fn combine<A: Key + Copy + Owned, B: Key + Copy + Owned, T: Key + Copy + Own
             + a.value.value() * ways_where(seconds[..j], done => join(a.key, done) == outcome)
       }
 
-      add_ways(edit ways, join(a.key, b.key), a.value.mul(b.value))
+      invariant every _, count in ways { count.value() > 0 }
+      invariant every outcome, _ in before { ways.has(outcome) }
+      invariant every column in 0..j {
+        joined(a.key, seconds[column].key, join) returns _
+          and ways.has(joined(a.key, seconds[column].key, join))
+      }
+
+      add_ways(edit ways, joined(a.key, b.key, join), a.value.mul(b.value))
     }
   }
 
   Odds { ways, total: first.total.mul(second.total) }
 }
+
+// This has a name so that a claim can say that the call returned.
+fn joined<A, B, T>(a: A, b: B, join: pure fn(A, B) -> T uses nothing) -> T { join(a, b) }
 
 // The chance of a number that's no more than `limit`.
 pub fn chance_by(odds: Odds<Int>, limit: Int) -> Chance {

@@ -1,0 +1,58 @@
+// What a project's finish and its longest paths are, once each task has a duration. These
+// definitions are for claims, and never run.
+import ./network { Network }
+import ./outcomes { given }
+
+part proofs/paths
+
+// Some tasks, each of which needs the one before it.
+pub spec data Path { tasks: List<Int> }
+
+pub spec fn Path.is_in(self, network: Network) -> Bool {
+  (every task in @tasks { 0 <= task < network.size() })
+    and every at in 1..@tasks.size { network.needs[@tasks[at]].has(@tasks[at - 1]) }
+}
+
+pub spec fn Path.length(self, weeks: [Int]) -> Int { @tasks.sum(task => weeks_at(weeks, task)) }
+
+pub spec fn weeks_at(weeks: [Int], task: Int) -> Int { weeks.get(task) else 0 }
+
+// The week in which the project finishes. `finish_is_longest_path` says what that is.
+pub spec fn finish_week(network: Network, weeks: [Int]) -> Int {
+  opaque
+
+  greatest(range_list(0, network.size()).map(task => longest_from(network, weeks, task)))
+}
+
+// No path takes longer than the project, and some path takes just as long.
+pub proof fn finish_is_longest_path(network: Network, weeks: [Int]) {
+  spec finish = finish_week(network, weeks)
+  claim every path: Path {
+    if path.is_in(network) { path.length(weeks) <= finish }
+  }
+
+  claim any path: Path { path.is_in(network) and path.length(weeks) == finish }
+
+  prove every path: Path {
+    if path.is_in(network) { path.length(weeks) <= finish }
+  } by {
+    no_path_is_longer(network, weeks, path)
+  }
+
+  path = longest_path(network, weeks)
+  prove path.is_in(network) and path.length(weeks) == finish
+}
+
+pub spec fn lies_on_longest_path(network: Network, weeks: [Int], task: Int) -> Bool {
+  opaque
+
+  any path: Path {
+    path.is_in(network)
+      and path.tasks.has(task)
+      and path.length(weeks) == finish_week(network, weeks)
+  }
+}
+
+pub spec fn none_negative(weeks: [Int]) -> Bool {
+  every own in weeks { own >= 0 }
+}
