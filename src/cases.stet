@@ -64,7 +64,7 @@ fn advance(case: Case, step: Step, weeks: Int) -> (Case, Int) {
 pub fn finish(network: Network, durations: [Odds<Int>]) -> Odds<Int> {
   var cases = at_start
   var reached = odds.certainly(Move { case: 0, delay: 0 })
-  for step in route.choose(network, durations) {
+  for step in route.choose(network, durations).steps {
     split = split_cases(cases, step, durations[step.task])
     reached = odds.combine(reached, durations[step.task], (so_far, weeks) => {
       move = split.move(so_far.case, weeks)

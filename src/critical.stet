@@ -39,7 +39,7 @@ pub fn in_network(network: Network, durations: [Odds<Int>]) -> List<CriticalWays
 
 fn stages_of(network: Network, durations: [Odds<Int>]) -> List<Stage> {
   var stages = List<Stage>(), current = cases.at_start, reached = odds.certainly(0)
-  for step in route.choose(network, durations) {
+  for step in route.choose(network, durations).steps {
     split = cases.split_cases(current, step, durations[step.task])
     next =
       odds.combine(reached, durations[step.task], (case, weeks) => split.move(case, weeks).case)

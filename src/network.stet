@@ -39,18 +39,55 @@ pub fn renumber(tasks: [Int], numbers: [Int]) -> List<Int> {
 
 // For each task, the tasks that need it, in order.
 pub fn Network.followers(self) -> List<List<Int>> {
+  claim @are_followers(result)
+
   var followers = List.filled(@size(), List<Int>())
   for task, needs in @needs {
-    for need in needs { followers[need].push(task) }
+    invariant followers.size == @size()
+    invariant every need, later in followers {
+      every next: Int {
+        later.has(next) == (0 <= next < task and @needs[next].has(need))
+      }
+    }
+
+    for at, need in needs {
+      invariant followers.size == @size()
+      invariant every other, later in followers {
+        every next: Int {
+          later.has(next)
+            == ((0 <= next < task and @needs[next].has(other))
+              or (next == task and needs[..at].has(other)))
+        }
+      }
+
+      followers[need].push(task)
+    }
   }
 
   followers
 }
 
+pub spec fn Network.are_followers(self, followers: [List<Int>]) -> Bool {
+  followers.size == @size() and every task, later in followers {
+    (every next in later { 0 <= next < @size() and @needs[next].has(task) })
+      and every next, needs in @needs {
+        if needs.has(task) { later.has(next) }
+      }
+  }
+}
+
 // The tasks that need nothing.
 pub fn Network.first_tasks(self) -> List<Int> {
+  claim every task in result { 0 <= task < @size() }
+  claim every task, needs in @needs { result.has(task) == needs.is_empty() }
+  claim every task: Int { result.count_of(task) <= 1 }
+
   var first = List<Int>()
   for task, needs in @needs {
+    invariant every found in first { 0 <= found < task }
+    invariant every done in 0..task { first.has(done) == @needs[done].is_empty() }
+    invariant every found: Int { first.count_of(found) <= 1 }
+
     if needs.is_empty() { first.push(task) }
   }
 

@@ -199,9 +199,25 @@ pub fn chance_by(odds: Odds<Int>, limit: Int) -> Chance {
 }
 
 pub fn highest(odds: Odds<Int>) -> Int {
+  claim odds.ways.has(result), every outcome, _ in odds.ways { outcome <= result }
+
   odds.ways.keys().max() else panic("chances that total one have an outcome")
 }
 
 pub fn lowest(odds: Odds<Int>) -> Int {
+  claim odds.ways.has(result), every outcome, _ in odds.ways { outcome >= result }
+
   odds.ways.keys().min() else panic("chances that total one have an outcome")
+}
+
+pub fn none_is_negative(durations: [Odds<Int>]) -> Bool {
+  claim result == are_durations(durations)
+
+  durations.all(own => lowest(own) >= 0)
+}
+
+pub spec fn are_durations(durations: [Odds<Int>]) -> Bool {
+  every own in durations {
+    every weeks, _ in own.ways { weeks >= 0 }
+  }
 }

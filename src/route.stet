@@ -6,7 +6,7 @@
 import bitset { BitSet }
 import ./network { Network }
 import ./odds { Odds }
-import ./steps { Groups, Outlook, Step }
+import ./steps { Groups, Layout, Outlook, Step }
 
 // Once this many ways to take the next step have been tried, less promising routes are dropped.
 const tries_per_step = 256
@@ -22,7 +22,9 @@ type Route {
   effort: F64 = 0.0,
 }
 
-pub fn choose(network: Network, durations: [Odds<Int>]) -> List<Step> {
+pub fn choose(network: Network, durations: [Odds<Int>]) -> Layout {
+  claim result.is_of(network, durations)
+
   searched = search(network, durations)
   tidy = branch_by_branch(network, durations)
   steps.lay_out(

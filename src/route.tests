@@ -10,7 +10,7 @@ test "separate parts are taken one at a time, however their tasks are listed" {
   })
 
   coin = odds.from_chances(Map.of_pairs([(1, Chance.of(1, 2)), (2, Chance.of(1, 2))]))
-  route = choose(Network { needs }, List.filled(needs.size, coin))
+  route = choose(Network { needs }, List.filled(needs.size, coin)).steps
   expect route.size == needs.size and route.all(step => step.gates.size <= 4)
 }
 
@@ -27,7 +27,7 @@ test "a hundred separate parts of different lengths aren't opened all at once" {
     }
   }
 
-  expect choose(Network { needs }, durations).all(step => step.gates.size <= 5)
+  expect choose(Network { needs }, durations).steps.all(step => step.gates.size <= 5)
 }
 
 test "branches aren't all opened at once just because their first tasks are certain" {
@@ -38,5 +38,5 @@ test "branches aren't all opened at once just because their first tasks are cert
     durations.append([odds.certainly(1), odds.certainly(1), coin, coin])
   }
 
-  expect choose(Network { needs }, durations).all(step => step.gates.size <= 5)
+  expect choose(Network { needs }, durations).steps.all(step => step.gates.size <= 5)
 }

@@ -4,7 +4,11 @@
 // that have waited for the same passed tasks share that time, and are said to stand at one gate.
 // At first the only gate is the project's start, and at last it's the project's end.
 import ./network { Network }
-import ./odds { Odds }
+import ./odds { Odds, are_durations, none_is_negative }
+import ./outcomes { Draw, draw_of }
+import ./paths { follows }
+
+part proofs/steps
 
 // Passing `task`, which stood at gate number `gate`, leaves these gates.
 pub data Step { task: Int, gate: Int, gates: List<Gate> }
@@ -34,46 +38,109 @@ pub type Groups = List<List<Int>>
 pub type Outlook { followers: List<List<Int>>, left: List<Span> }
 
 pub fn Outlook.new(network: Network, durations: [Odds<Int>]) -> Outlook {
+  claim if durations.size == network.size() { result.is_of(network, durations) }
+
   followers = followers_with_end(network)
   Outlook { left: weeks_left(followers, durations), followers }
 }
 
 // The step for a task whose needs have all passed, and who stands where after it.
 pub fn Outlook.pass(self, groups: Groups, task: Int) -> (Step, Groups) {
+  claim result.0.task == task and @is_pass(groups, result.0, result.1)
+
   gate = groups.find_where(group => group.has(task)) else panic("all that it needs has passed")
   var gates = List<Gate>(), after = Groups()
-  for (opening, group) in take regroup(groups, task, @followers[task]) {
+  regrouped = regroup(groups, task, @followers[task])
+  spec pairs = regrouped
+  for at, (opening, group) in take regrouped {
+    invariant gates.size == at and after.size == at
+    invariant every i in 0..at { gates[i].opening == pairs[i].0 and after[i] == pairs[i].1 }
+    invariant every i in 0..at { is_longest_of(after[i], @left, gates[i].left) }
+
     gates.push(Gate { opening, left: longest_of(group, @left) })
     after.push(group)
   }
 
+  prove identical(after, pairs.map(pair => pair.1))
   (Step { task, gate, gates }, after)
 }
 
-// The steps for an order that has each task after all that it needs.
-pub fn lay_out(network: Network, durations: [Odds<Int>], order: [Int]) -> List<Step> {
+// The steps of a pass. For proofs, it also has how things stand before, between and after them.
+pub type Layout { pub steps: List<Step>, pub fronts: ProofOnly<List<Front>> }
+
+// The steps for an order that has each task once, after all that it needs. Nothing is proved of
+// the search for an order, so that's checked here.
+pub fn lay_out(network: Network, durations: [Odds<Int>], order: [Int]) -> Layout {
+  require 0 < network.size() == durations.size, none_is_negative(durations)
+  claim result.is_of(network, durations)
+
   outlook = Outlook.new(network, durations)
   var groups: Groups = [network.first_tasks()]
-  var steps = List<Step>()
+  var steps = List<Step>(), has_passed = List.filled(network.size(), false)
+  spec var fronts: List<Front> = [
+    Front { network, left: outlook.left, draw: draw_of(durations), groups },
+  ]
+  proof at_first(fronts[0])
   for task in order {
+    spec front = fronts[fronts.size - 1]
+
+    invariant fronts.size == steps.size + 1 and fronts[0].is_start(network, durations)
+    invariant every at, step in steps { fronts[at].leads_to(step, fronts[at + 1]) }
+    invariant front.is_sound()
+      and identical(front.groups, groups)
+      and identical(front.left, outlook.left)
+    invariant identical(front.network, network) and identical(front.draw.durations, durations)
+    invariant has_passed.size == network.size()
+    invariant every other, passed in has_passed { front.draw.is_open(other) == not passed }
+
+    if has_passed[task] or not network.needs[task].all(need => has_passed[need]) {
+      panic("a task passes once, after all that it needs")
+    }
+
     (step, after) = outlook.pass(groups, task)
+    spec next = Front { network, left: outlook.left, draw: front.draw.without(task), groups: after }
+    proof passes(outlook, front, step, next)
+    spec fronts = fronts + [next]
+    has_passed[task] = true
     steps.push(step)
     groups = after
   }
 
-  steps
+  if has_passed.has(false) { panic("every task passes") }
+  proof at_last(fronts[fronts.size - 1])
+  Layout { steps, fronts: proof_only(fronts) }
 }
 
 // The project's end counts as one more task, which follows those that nothing else does.
 fn followers_with_end(network: Network) -> List<List<Int>> {
+  claim result.size == network.size()
+  claim every task, followers in result { are_next(network, task, followers) }
+
   network.followers()
     .map(followers => if followers.is_empty() { [network.size()] } else { followers })
 }
 
 // The span from the start of each task, and from the project's end.
 fn weeks_left(followers: [List<Int>], durations: [Odds<Int>]) -> List<Span> {
+  proved require every task, later in followers {
+    every next in later { task < next }
+  }
+
+  claim result.size == followers.size + 1
+  claim if durations.size == followers.size {
+    result[followers.size] == Span { least: 0, most: 0 }
+      and every task, own in durations { is_span_from(own, followers[task], result, result[task]) }
+  }
+
   var left = List.filled(followers.size + 1, Span { least: 0, most: 0 })
   for task, own in reverse durations {
+    invariant left.size == followers.size + 1
+    invariant if durations.size == followers.size {
+      left[followers.size] == Span { least: 0, most: 0 } and every done in task..durations.size {
+        is_span_from(durations[done], followers[done], left, left[done])
+      }
+    }
+
     rest = longest_of(followers[task], left)
     left[task] = Span { least: odds.lowest(own) + rest.least, most: odds.highest(own) + rest.most }
   }
@@ -82,8 +149,12 @@ fn weeks_left(followers: [List<Int>], durations: [Odds<Int>]) -> List<Span> {
 }
 
 fn longest_of(tasks: [Int], left: [Span]) -> Span {
+  claim is_longest_of(tasks, left, result)
+
   var span = Span { least: 0, most: 0 }
-  for task in tasks {
+  for at, task in tasks {
+    invariant is_longest_of(tasks[..at], left, span)
+
     span = Span { least: max(span.least, left[task].least), most: max(span.most, left[task].most) }
   }
 
@@ -92,28 +163,81 @@ fn longest_of(tasks: [Int], left: [Span]) -> Span {
 
 // Who stands together once `passed` has left its gate. Its followers part from the others.
 fn regroup(groups: [List<Int>], passed: Int, followers: [Int]) -> List<(Opening, List<Int>)> {
+  claim every (opening, group) in result { opening.suits(group, groups, passed, followers) }
+  claim every gate, group in groups {
+    every task in group {
+      task == passed or any (opening, now) in result { opening.keeps(gate) and now.has(task) }
+    }
+  }
+
+  claim every task in followers {
+    any (opening, now) in result { opening is not :unchanged(_) and now.has(task) }
+  }
+
+  claim every task: Int {
+    places(result.map(pair => pair.1), task) <= max(places(groups, task), 1)
+  }
+
   var regrouped = List<(Opening, List<Int>)>(), newcomers = Set.of(followers)
   for gate, group in groups {
-    var following = List<Int>(), others = List<Int>()
-    for task in group {
-      if newcomers.swap_remove(task) {
-        following.push(task)
-      } else if task != passed {
-        others.push(task)
+    invariant every (opening, now) in regrouped { opening.suits(now, groups, passed, followers) }
+    invariant every done in 0..gate {
+      every task in groups[done] {
+        task == passed or any (opening, now) in regrouped { opening.keeps(done) and now.has(task) }
       }
     }
 
+    invariant every task in followers {
+      newcomers.has(task)
+        or any (opening, now) in regrouped { opening is not :unchanged(_) and now.has(task) }
+    }
+
+    invariant every task: Int {
+      if newcomers.has(task) { followers.has(task) and places(groups[..gate], task) == 0 }
+    }
+
+    invariant every task: Int {
+      places(regrouped.map(pair => pair.1), task) <= places(groups[..gate], task)
+    }
+
+    (following, others) = part_followers(group, passed, edit newcomers)
     if not others.is_empty() { regrouped.push((:unchanged(gate), others)) }
     if not following.is_empty() { regrouped.push((:after_both(gate), following)) }
+  }
+
+  prove every task: Int {
+    places(regrouped.map(pair => pair.1), task) <= places(groups, task)
+  }
+
+  prove every task: Int {
+    newcomers.keys().count_of(task) <= if newcomers.has(task) { 1 } else { 0 }
   }
 
   if not newcomers.is_empty() { regrouped.push((:after_task, newcomers.keys())) }
   regrouped
 }
 
+// Returns a group's followers, which it takes out of `newcomers`, and its others but `passed`.
+fn part_followers(group: [Int], passed: Int, edit newcomers: Set<Int>) -> (List<Int>, List<Int>) {
+  claim is_parted(group, passed, old newcomers, newcomers, result.0, result.1)
+
+  var following = List<Int>(), others = List<Int>()
+  for at, task in group {
+    invariant is_parted(group[..at], passed, old newcomers, newcomers, following, others)
+
+    if newcomers.swap_remove(task) {
+      following.push(task)
+    } else if task != passed {
+      others.push(task)
+    }
+  }
+
+  (following, others)
+}
+
 test "two branches that share a task stand at one gate until one of them waits for more" {
   network = Network { needs: [[], [], [0], [0, 1]] }
-  steps = lay_out(network, [1, 2, 3, 4].map(weeks => odds.certainly(weeks)), [0, 1, 2, 3])
+  steps = lay_out(network, [1, 2, 3, 4].map(weeks => odds.certainly(weeks)), [0, 1, 2, 3]).steps
   expect steps.map(step => step.gate) == [0, 0, 0, 0]
   expect steps.map(step => step.gates.map(gate => gate.opening)) == [
     [:unchanged(0), :after_task],
