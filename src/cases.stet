@@ -5,9 +5,16 @@
 // have come to the same times are merged, so the work grows with how many branches are open at once
 // and not with the length of the project.
 import ./network { Network }
-import ./odds { Odds }
+import ./odds { Odds, fitted, is_certain, is_combined, over_pairs, ways_where, weighted }
+import ./outcomes { all_are_allowed, given, one_outcome, same_ways, split_on }
+import ./paths { Period, are_finish_odds, finish_week, ways_to_finish }
 import ./route
-import ./steps { Step }
+import ./steps {
+  Front, Step, allowed_are_durations, finish_at_end, finish_at_start, latest_gate, none_left_at_end,
+  step_keeps_finish, within_span,
+}
+
+part proofs/cases
 
 // The time at each gate, counted from the earliest week in which the project could still finish.
 // So two pasts that differ only by a delay to everything are the same case.
@@ -24,33 +31,76 @@ pub data Move { case: Int, delay: Int }
 pub type Split { pub readonly cases: List<Case>, durations: Set<Int>, moves: List<Move> }
 
 pub fn Split.move(self, case: Int, weeks: Int) -> Move {
+  claim result == @exact_move(case, weeks)
+
   choice = @durations.position(weeks) else panic("the task can take that long")
   @moves[case * @durations.size + choice]
 }
 
 pub fn split_cases(cases: [Case], step: Step, durations: Odds<Int>) -> Split {
+  claim result.is_of(cases, step, durations)
+
+  choices = Set.of(durations.ways.keys())
+  listed = choices.keys()
   var numbers = Map<Case, Int>(), moves = List<Move>()
-  for case in cases {
-    for weeks, _ in durations.ways {
+  for number, case in cases {
+    invariant moves.size == number * listed.size
+    invariant every at, entry in numbers.entry_list() { entry.value == at }
+    invariant every done in 0..number {
+      every at, weeks in listed {
+        is_move(cases[done], step, weeks, moves[done * listed.size + at], numbers.keys())
+      }
+    }
+
+    spec (moves_before, cases_before) = (moves, numbers.keys())
+    for choice, weeks in listed {
+      invariant moves.size == moves_before.size + choice
+        and moves_before.is_prefix_of(moves)
+        and cases_before.is_prefix_of(numbers.keys())
+      invariant every at, entry in numbers.entry_list() { entry.value == at }
+      invariant every at in 0..choice {
+        is_move(case, step, listed[at], moves[moves_before.size + at], numbers.keys())
+      }
+
       (next, delay) = advance(case, step, weeks)
       unused = numbers.size
       moves.push(Move { case: numbers.get_or_insert(next, unused), delay })
     }
   }
 
-  Split { cases: numbers.keys(), durations: Set.of(durations.ways.keys()), moves }
+  Split { cases: numbers.keys(), durations: choices, moves }
 }
 
 fn advance(case: Case, step: Step, weeks: Int) -> (Case, Int) {
+  claim is_advance(case, step, weeks, result.0, result.1)
+
   end = case[step.gate] + weeks
-  var times = List<Int>(), delay = 0
-  for gate in step.gates {
+  var times = List<Int>(), delay = Int.min_value()
+  spec exact = step.times(case, weeks)
+  for at, gate in step.gates {
+    invariant times == exact[..at]
+    invariant if at == 0 {
+      delay == Int.min_value()
+    } else {
+      any done in 0..at { delay == exact[done] + step.gates[done].left.least }
+    }
+
     time = gate.opening.time(case, end)
     times.push(time)
     delay = max(delay, time + gate.left.least)
   }
 
   for at, gate in step.gates {
+    invariant times.size == exact.size
+    invariant every i, time in times {
+      time
+        == if i < at {
+          max(exact[i], delay - step.gates[i].left.most - 1) - delay
+        } else {
+          exact[i]
+        }
+    }
+
     // At this time or earlier, no path through the gate can even tie for longest. All such times
     // are one case.
     too_early = delay - gate.left.most - 1
@@ -62,18 +112,62 @@ fn advance(case: Case, step: Step, weeks: Int) -> (Case, Int) {
 
 // The odds of each length of the network's longest path.
 pub fn finish(network: Network, durations: [Odds<Int>]) -> Odds<Int> {
+  claim are_finish_odds(result, network, durations)
+
+  layout = route.choose(network, durations)
+  spec fronts = layout.fronts
   var cases = at_start
   var reached = odds.certainly(Move { case: 0, delay: 0 })
-  for step in route.choose(network, durations).steps {
-    split = split_cases(cases, step, durations[step.task])
-    reached = odds.combine(reached, durations[step.task], (so_far, weeks) => {
-      move = split.move(so_far.case, weeks)
-      Move { case: move.case, delay: so_far.delay + move.delay }
-    })
+  proof odds_at_start(fronts[0], cases, reached)
+  for at, step in layout.steps {
+    invariant identical(fronts[at].network, network)
+      and identical(fronts[at].draw.durations, durations)
+    invariant keeps_odds(fronts[at], cases, reached)
 
+    split = split_cases(cases, step, durations[step.task])
+    next = split.carry(reached, durations[step.task])
+    proof odds_after_step(fronts[at], step, fronts[at + 1], cases, split, reached, next)
+    reached = next
     cases = split.cases
   }
 
   // Only the project's end is left, so its earliest week is its actual one.
-  odds.combine(reached, odds.certainly(0), (end, _) => end.delay)
+  nothing = odds.certainly(0)
+  weeks = odds.combine(reached, nothing, (end, _) => end.delay)
+  proof odds_at_end(fronts[layout.steps.size], cases, reached, nothing, weeks)
+  weeks
+}
+
+// The odds of each case and delay after the step, given those before it.
+fn Split.carry(self, reached: Odds<Move>, durations: Odds<Int>) -> Odds<Move> {
+  claim is_combined(reached, durations, result, (so_far, weeks) => @exact_then(so_far, weeks))
+  claim every so_far, _ in reached.ways {
+    every weeks, _ in durations.ways {
+      @exact_then(so_far, weeks).delay == so_far.delay + @exact_move(so_far.case, weeks).delay
+    }
+  }
+
+  next = odds.combine(reached, durations, (so_far, weeks) => @then(so_far, weeks))
+  prove every so_far, _ in reached.ways {
+    every weeks, _ in durations.ways {
+      @then(so_far, weeks) returns _ and @then(so_far, weeks) == @exact_then(so_far, weeks)
+    }
+  }
+
+  prove every move: Move {
+    every a in reached.ways.entry_list() {
+      ways_where(durations.ways.entry_list(), b => @then(a.key, b) == move)
+        == ways_where(durations.ways.entry_list(), b => @exact_then(a.key, b) == move)
+    }
+  }
+
+  next
+}
+
+fn Split.then(self, so_far: Move, weeks: Int) -> Move {
+  claim result == @exact_then(so_far, weeks)
+  claim result.delay == so_far.delay + @exact_move(so_far.case, weeks).delay
+
+  move = @move(so_far.case, weeks)
+  Move { case: move.case, delay: so_far.delay + move.delay }
 }

@@ -51,6 +51,7 @@ pub fn add_ways<T: Key + Copy + Owned>(edit tally: Map<T, Nat>, outcome: T, more
 
 pub fn certainly<T: Key + Copy + Owned>(outcome: T) -> Odds<T> {
   claim ways_of(result.ways, outcome) == result.total.value()
+  claim is_certain(result, outcome)
 
   var ways = Map<T, Nat>()
   add_ways(edit ways, outcome, Nat.from_u64(1))
@@ -139,6 +140,12 @@ pub fn combine<A: Key + Copy + Owned, B: Key + Copy + Owned, T: Key + Copy + Own
     }
   }
 
+  claim every outcome, _ in result.ways {
+    any a, _ in first.ways {
+      any b, _ in second.ways { joined(a, b, join) == outcome }
+    }
+  }
+
   firsts = first.ways.entry_list()
   seconds = second.ways.entry_list()
   var ways = Map<T, Nat>()
@@ -151,6 +158,12 @@ pub fn combine<A: Key + Copy + Owned, B: Key + Copy + Owned, T: Key + Copy + Own
     }
 
     invariant every _, count in ways { count.value() > 0 }
+    invariant every outcome, _ in ways {
+      any x in firsts {
+        any y in seconds { joined(x.key, y.key, join) == outcome }
+      }
+    }
+
     invariant every row in 0..i {
       every column in 0..seconds.size {
         joined(firsts[row].key, seconds[column].key, join) returns _
@@ -169,6 +182,12 @@ pub fn combine<A: Key + Copy + Owned, B: Key + Copy + Owned, T: Key + Copy + Own
       }
 
       invariant every _, count in ways { count.value() > 0 }
+      invariant every outcome, _ in ways {
+        any x in firsts {
+          any y in seconds { joined(x.key, y.key, join) == outcome }
+        }
+      }
+
       invariant every outcome, _ in before { ways.has(outcome) }
       invariant every column in 0..j {
         joined(a.key, seconds[column].key, join) returns _

@@ -1,7 +1,8 @@
 // What a project's finish and its longest paths are, once each task has a duration. These
 // definitions are for claims, and never run.
 import ./network { Network }
-import ./outcomes { given }
+import ./odds { Odds, weighted }
+import ./outcomes { draw_of, given }
 
 part proofs/paths
 
@@ -55,4 +56,29 @@ pub spec fn lies_on_longest_path(network: Network, weeks: [Int], task: Int) -> B
 
 pub spec fn none_negative(weeks: [Int]) -> Bool {
   every own in weeks { own >= 0 }
+}
+
+// The weeks that a question about the finish can ask about.
+pub spec type Period = in_week(Int) | by_week(Int) | ever
+
+pub spec fn Period.has(self, week: Int) -> Bool {
+  match self {
+    :in_week(only) => week == only
+    :by_week(last) => week <= last
+    :ever => true
+  }
+}
+
+// Of all the ways in which the tasks can go, those in which the project finishes in this period.
+pub spec fn ways_to_finish(network: Network, durations: [Odds<Int>], period: Period) -> Int {
+  opaque
+
+  draw_of(durations).ways(weeks => period.has(finish_week(network, weeks)))
+}
+
+pub spec fn are_finish_odds(finish: Odds<Int>, network: Network, durations: [Odds<Int>]) -> Bool {
+  every period: Period {
+    weighted(finish.ways, week => Int(period.has(week)))
+      == ways_to_finish(network, durations, period)
+  }
 }

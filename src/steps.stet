@@ -5,10 +5,12 @@
 // At first the only gate is the project's start, and at last it's the project's end.
 import ./network { Network }
 import ./odds { Odds, are_durations, none_is_negative }
-import ./outcomes { Draw, draw_of }
-import ./paths { follows }
+import ./outcomes { Draw, draw_of, given }
+import ./paths {
+  finish_week, follows, greatest, longest_from, none_negative, paths_from, paths_of, weeks_at,
+}
 
-part proofs/steps
+part proofs/steps, proofs/fronts
 
 // Passing `task`, which stood at gate number `gate`, leaves these gates.
 pub data Step { task: Int, gate: Int, gates: List<Gate> }

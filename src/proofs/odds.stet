@@ -52,50 +52,69 @@ pub proof fn swapped<A: Key + Copy + Owned, B: Key + Copy + Owned>(
   )
 }
 
+pub spec fn is_certain<T: Key + Copy + Owned>(odds: Odds<T>, outcome: T) -> Bool {
+  entries = odds.ways.entry_list()
+  entries.size == 1 and entries[0].key == outcome and entries[0].value.value() == 1
+}
+
+// What `combine` claims.
+pub spec fn is_combined<A: Key + Copy + Owned, B: Key + Copy + Owned, T: Key + Copy + Owned>(
+  first: Odds<A>,
+  second: Odds<B>,
+  both: Odds<T>,
+  join: fn(A, B) -> T,
+) -> Bool {
+  (every outcome: T {
+    ways_of(both.ways, outcome) == first.ways.entry_list().sum(
+      a => a.value.value() * ways_where(second.ways.entry_list(), b => join(a.key, b) == outcome)
+    )
+  })
+    and (every a, _ in first.ways {
+      every b, _ in second.ways { both.ways.has(join(a, b)) }
+    })
+    and every outcome, _ in both.ways {
+      any a, _ in first.ways {
+        any b, _ in second.ways { join(a, b) == outcome }
+      }
+    }
+}
+
 // A sum over combined odds is a sum over the pairs that were combined.
 pub proof fn over_pairs<A: Key + Copy + Owned, B: Key + Copy + Owned, T: Key + Copy + Owned>(
-  first: Map<A, Nat>,
-  second: Map<B, Nat>,
-  both: Map<T, Nat>,
+  first: Odds<A>,
+  second: Odds<B>,
+  both: Odds<T>,
   join: fn(A, B) -> T,
   worth: fn(T) -> Int,
   row_sum: fn(A) -> Int,
 ) {
-  require every outcome: T {
-    ways_of(both, outcome) == first.entry_list()
-      .sum(a => a.value.value() * ways_where(second.entry_list(), b => join(a.key, b) == outcome))
-  }
+  require is_combined(first, second, both, join)
+  require every a, _ in first.ways { row_sum(a) == weighted(second.ways, b => worth(join(a, b))) }
+  claim weighted(both.ways, worth) == weighted(first.ways, row_sum)
 
-  require every a, _ in first {
-    every b, _ in second { both.has(join(a, b)) }
-  }
-
-  require every a, _ in first { row_sum(a) == weighted(second, b => worth(join(a, b))) }
-  claim weighted(both, worth) == weighted(first, row_sum)
-
-  seconds = second.entry_list()
-  prove every a in first.entry_list() {
-    a.value.value() * row_sum(a.key) == both.entry_list().sum(
+  seconds = second.ways.entry_list()
+  prove every a in first.ways.entry_list() {
+    a.value.value() * row_sum(a.key) == both.ways.entry_list().sum(
       t => a.value.value() * (worth(t.key) * ways_where(seconds, b => join(a.key, b) == t.key))
     )
   } by {
-    by_outcome(second, both, b => join(a.key, b), worth)
+    by_outcome(second.ways, both.ways, b => join(a.key, b), worth)
     sum_scaled(
-      both.entry_list(),
+      both.ways.entry_list(),
       a.value.value(),
       t => worth(t.key) * ways_where(seconds, b => join(a.key, b) == t.key),
       t => a.value.value() * (worth(t.key) * ways_where(seconds, b => join(a.key, b) == t.key)),
     )
   }
 
-  prove every t in both.entry_list() {
-    t.value.value() * worth(t.key) == first.entry_list().sum(
+  prove every t in both.ways.entry_list() {
+    t.value.value() * worth(t.key) == first.ways.entry_list().sum(
       a => a.value.value() * (worth(t.key) * ways_where(seconds, b => join(a.key, b) == t.key))
     )
   } by {
-    prove ways_of(both, t.key) == t.value.value()
+    prove ways_of(both.ways, t.key) == t.value.value()
     sum_scaled(
-      first.entry_list(),
+      first.ways.entry_list(),
       worth(t.key),
       a => a.value.value() * ways_where(seconds, b => join(a.key, b) == t.key),
       a => a.value.value() * (worth(t.key) * ways_where(seconds, b => join(a.key, b) == t.key)),
@@ -103,8 +122,8 @@ pub proof fn over_pairs<A: Key + Copy + Owned, B: Key + Copy + Owned, T: Key + C
   }
 
   sum_by_rows_or_columns(
-    first.entry_list(),
-    both.entry_list(),
+    first.ways.entry_list(),
+    both.ways.entry_list(),
     (a, t) => a.value.value() * (worth(t.key) * ways_where(seconds, b => join(a.key, b) == t.key)),
     a => a.value.value() * row_sum(a.key),
     t => t.value.value() * worth(t.key),

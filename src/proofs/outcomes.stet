@@ -163,3 +163,12 @@ proof fn split_before(draw: Draw, task: Int, later: [Int], test: fn([Int]) -> Bo
     }
   }
 }
+
+pub proof fn one_outcome(draw: Draw) {
+  require every is_open in draw.open { not is_open }
+  decreases draw.open.size
+  claim draw.outcomes().size == 1 and draw.outcomes()[0].ways == 1
+
+  unfold draw.outcomes() 1
+  if draw.open.size > 0 { one_outcome(draw.but_last()) }
+}

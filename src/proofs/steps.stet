@@ -1,4 +1,4 @@
-// Why the times at the gates are all that the passed tasks mean to the finish.
+// Who stands at which gate, and how each step changes that.
 part of steps
 
 spec fn is_project(network: Network, durations: [Odds<Int>]) -> Bool {
