@@ -1,6 +1,13 @@
 // Which tasks wait for which.
 import bitset { BitSet }
 import graph
+import ./outcomes { Outcome }
+import ./paths {
+  finish_alike, finish_week, follows, longest_after, longest_from, none_negative, paths_from,
+  paths_of,
+}
+
+part proofs/network
 
 // Tasks are numbered so that each comes after all that it needs, which leaves no room for a circle.
 pub data Network { needs: List<List<Int>> }
@@ -96,10 +103,20 @@ pub fn Network.first_tasks(self) -> List<Int> {
 
 // For each task, all that it waits for, directly or not.
 pub fn Network.ancestors(self) -> List<BitSet> {
+  claim result.size == @size() and @are_ancestors(result)
+
   var ancestors = List<BitSet>()
-  for needs in @needs {
+  for task, needs in @needs {
+    invariant ancestors.size == task and @are_ancestors(ancestors)
+
     var earlier = BitSet.new()
     for need in needs {
+      invariant every other: Int {
+        if earlier.has(other) {
+          0 <= other < task and any one in needs { one == other or ancestors[one].has(other) }
+        }
+      }
+
       earlier.add(need)
       earlier.add_all(ancestors[need])
     }
@@ -113,12 +130,27 @@ pub fn Network.ancestors(self) -> List<BitSet> {
 // Leaves out each need that a task has through another of its needs anyway. No duration is
 // negative, so that changes neither the finish nor which tasks lie on a longest path.
 pub fn Network.without_shortcuts(self) -> Network {
-  ancestors = @ancestors()
-  direct = @needs.map(needs => {
-    var implied = BitSet.new()
-    for need in needs { implied.add_all(ancestors[need]) }
-    needs.filter(need => not implied.has(need))
-  })
+  claim result.size() == @size() and finish_alike(self, result)
 
-  Network { needs: direct }
+  ancestors = @ancestors()
+  thin = Network { needs: @needs.map(needs => direct_needs(needs, ancestors)) }
+  proof thinning_keeps_finish(self, thin, ancestors)
+  thin
+}
+
+fn direct_needs(needs: [Int], ancestors: [BitSet]) -> List<Int> {
+  claim is_thinned(needs, result, ancestors)
+
+  var implied = BitSet.new()
+  for need in needs {
+    invariant every task: Int {
+      if implied.has(task) {
+        any other in needs { 0 <= other < ancestors.size and ancestors[other].has(task) }
+      }
+    }
+
+    implied.add_all(ancestors[need])
+  }
+
+  needs.filter(need => not implied.has(need))
 }

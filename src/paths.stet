@@ -2,7 +2,7 @@
 // definitions are for claims, and never run.
 import ./network { Network }
 import ./odds { Odds, weighted }
-import ./outcomes { draw_of, given }
+import ./outcomes { Outcome, draw_of, given }
 
 part proofs/paths
 
@@ -56,6 +56,15 @@ pub spec fn lies_on_longest_path(network: Network, weeks: [Int], task: Int) -> B
 
 pub spec fn none_negative(weeks: [Int]) -> Bool {
   every own in weeks { own >= 0 }
+}
+
+// Whether two networks finish in the same week, whatever their tasks' durations are.
+pub spec fn finish_alike(first: Network, second: Network) -> Bool {
+  every outcome: Outcome {
+    if none_negative(outcome.weeks) {
+      finish_week(first, outcome.weeks) == finish_week(second, outcome.weeks)
+    }
+  }
 }
 
 // The weeks that a question about the finish can ask about.
