@@ -2,8 +2,15 @@
 //
 // Two blocks are merged only if the rest of the network can't tell them apart from one task. They
 // have no task in common, so their durations are independent.
-import ./network { Network }
+import ./network { Network, are_renumbered }
 import ./odds { Odds }
+import ./outcomes { Outcome, given }
+import ./paths {
+  are_distinct, finish_alike, finish_week, follows, longest_after, longest_from, none_negative,
+  paths_from, paths_of, picked, weeks_at,
+}
+
+part proofs/sweep, proofs/blocks
 
 pub type Link = chain | parallel
 
@@ -23,40 +30,69 @@ pub data Merge { link: Link, first: Int, second: Int }
 pub data Collapsed { merges: List<Merge>, core: Network, core_blocks: List<Int> }
 
 pub fn collapse(network: Network) -> Collapsed {
+  claim result.is_of(network)
+
   var collapsed = Collapsed {
     merges: [],
     core: network.without_shortcuts(),
     core_blocks: List.filled_by(network.size(), task => task),
   }
 
+  proof nothing_merged(network, collapsed)
   loop {
+    invariant collapsed.is_of(network)
+
     size = collapsed.core.size()
-    collapsed.merge_neighbors(network.size())
+    collapsed.merge_neighbors(network)
     if collapsed.core.size() == size { return collapsed }
   }
 }
 
 // Makes every merge that's plain to see in the core. That may reveal more.
-fn Collapsed.merge_neighbors(edit self, task_count: Int) {
+fn Collapsed.merge_neighbors(edit self, whole: Network) {
+  proved require @is_of(whole)
+  claim @is_of(whole)
+
   followers = @core.followers()
   var numbers = List<Int>()  // Where each task of the old core goes in the new one.
-  var by_neighbors = Map<(List<Int>, List<Int>), Int>()
+  var twins = Map<(List<Int>, List<Int>), Int>()  // The first task that had these neighbors.
   var needs = List<List<Int>>(), blocks = List<Int>()
+  spec var progress = no_progress(whole, self)
+  proof sweep_begins(whole, self)
   for task, earlier in @core.needs {
-    neighbors = (earlier, followers[task])
-    partner: (Link, Int)? = if earlier is [only] and followers[only].size == 1 {
-      (Link.chain, numbers[only])
-    } else {
-      by_neighbors.get(neighbors).map(twin => (Link.parallel, twin))
+    invariant progress.is_sound()
+      and identical(progress.network, whole)
+      and identical(progress.before, old self)
+    invariant identical(progress.merges, @merges) and identical(progress.blocks, blocks)
+    invariant identical(progress.sweep.numbers, numbers)
+      and identical(progress.sweep.needs, needs)
+      and numbers.size == task
+    invariant every key, twin in twins {
+      0 <= twin < task and key.0 == @core.needs[twin] and key.1 == followers[twin]
     }
 
-    if partner is some((link, number)) {
-      @merges.push(Merge { link, first: blocks[number], second: @core_blocks[task] })
-      blocks[number] = task_count + @merges.size - 1
+    neighbors = (earlier, followers[task])
+    proof chained_by_followers(@core, followers, task)
+    partner: (Link, Int)? = if earlier is [only] and followers[only].size == 1 {
+      (Link.chain, only)
+    } else {
+      twins.get(neighbors).map(twin => (Link.parallel, twin))
+    }
+
+    if partner is some((link, other)) {
+      number = numbers[other]
+      merge = Merge { link, first: blocks[number], second: @core_blocks[task] }
+      proof block_joins(progress, merge, other)
+      spec progress = progress.join(merge, other)
+      blocks[number] = whole.size() + @merges.size
+      @merges.push(merge)
       numbers.push(number)
     } else {
-      by_neighbors[neighbors] = blocks.size
-      needs.push(network.renumber(earlier, numbers))
+      renumbered = network.renumber(earlier, numbers)
+      proof block_starts(progress, renumbered)
+      spec progress = progress.start(renumbered)
+      twins[neighbors] = task
+      needs.push(renumbered)
       numbers.push(blocks.size)
       blocks.push(@core_blocks[task])
     }
@@ -64,6 +100,7 @@ fn Collapsed.merge_neighbors(edit self, task_count: Int) {
 
   @core = Network { needs }
   @core_blocks = blocks
+  proof sweep_ends(progress, self)
 }
 
 // The odds of each block's length, given those of the tasks.

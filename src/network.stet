@@ -39,14 +39,26 @@ pub fn arrange(needs: [List<Int>]) -> Arranged {
 
 // The new numbers of some tasks, in order and with no repeats.
 pub fn renumber(tasks: [Int], numbers: [Int]) -> List<Int> {
+  claim are_renumbered(tasks, numbers, result)
+
   var renumbered = tasks.map(task => numbers[task]).sorted()
   renumbered.dedup()
   renumbered
 }
 
+pub spec fn are_renumbered(tasks: [Int], numbers: [Int], renumbered: [Int]) -> Bool {
+  (every task in tasks { 0 <= task < numbers.size and renumbered.has(numbers[task]) })
+    and every number in renumbered {
+      any task in tasks { numbers[task] == number }
+    }
+}
+
 // For each task, the tasks that need it, in order.
 pub fn Network.followers(self) -> List<List<Int>> {
   claim @are_followers(result)
+  claim every task, later in result {
+    every next in 0..@size() { later.count_of(next) == @needs[next].count_of(task) }
+  }
 
   var followers = List.filled(@size(), List<Int>())
   for task, needs in @needs {
@@ -57,7 +69,26 @@ pub fn Network.followers(self) -> List<List<Int>> {
       }
     }
 
+    invariant every need, later in followers {
+      every next in 0..@size() {
+        later.count_of(next) == if next < task { @needs[next].count_of(need) } else { 0 }
+      }
+    }
+
     for at, need in needs {
+      invariant every other, later in followers {
+        every next in 0..@size() {
+          later.count_of(next)
+            == if next < task {
+              @needs[next].count_of(other)
+            } else if next == task {
+              needs[..at].count_of(other)
+            } else {
+              0
+            }
+        }
+      }
+
       invariant followers.size == @size()
       invariant every other, later in followers {
         every next: Int {

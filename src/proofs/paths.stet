@@ -208,3 +208,18 @@ pub proof fn slip_is_small(network: Network, weeks: [Int], task: Int, from: Int)
     paths_from(network, later, from)
   }
 }
+
+// The durations of some tasks.
+pub spec fn picked(weeks: [Int], tasks: [Int]) -> [Int] {
+  opaque
+
+  claim result.size == tasks.size, every at, task in tasks { result[at] == weeks_at(weeks, task) }
+
+  tasks.map(task => weeks_at(weeks, task))
+}
+
+pub spec fn are_distinct(tasks: [Int]) -> Bool {
+  every first in 0..tasks.size {
+    every second in 0..first { tasks[first] != tasks[second] }
+  }
+}
