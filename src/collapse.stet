@@ -3,14 +3,17 @@
 // Two blocks are merged only if the rest of the network can't tell them apart from one task. They
 // have no task in common, so their durations are independent.
 import ./network { Network, are_renumbered }
-import ./odds { Odds }
-import ./outcomes { Outcome, given }
+import ./odds { Odds, are_durations, fitted, is_combined, over_pairs, ways_where, weighted }
+import ./outcomes {
+  Draw, Outcome, all_are_allowed, are_distinct, draw_of, given, picked, renaming_keeps_ways,
+  same_outcomes, same_ways, split_last, split_on, weeks_at,
+}
 import ./paths {
-  are_distinct, finish_alike, finish_week, follows, longest_after, longest_from, none_negative,
-  paths_from, paths_of, picked, weeks_at,
+  Period, are_finish_odds, finish_alike, finish_week, follows, longest_after, longest_from,
+  none_negative, paths_from, paths_of, ways_to_finish,
 }
 
-part proofs/sweep, proofs/blocks
+part proofs/sweep, proofs/blocks, proofs/lengths
 
 pub type Link = chain | parallel
 
@@ -105,12 +108,38 @@ fn Collapsed.merge_neighbors(edit self, whole: Network) {
 
 // The odds of each block's length, given those of the tasks.
 pub fn Collapsed.block_lengths(self, durations: [Odds<Int>]) -> List<Odds<Int>> {
+  claim @has_lengths(durations, result)
+
   var lengths = copy durations
-  for merge in @merges {
-    lengths.push(
-      odds.combine(lengths[merge.first], lengths[merge.second], (a, b) => merge.link.length(a, b))
-    )
+  for at, merge in @merges {
+    invariant lengths.size == durations.size + at
+      and identical(lengths[..durations.size], durations)
+    invariant every done in 0..at { @merges[done].has_lengths(lengths, durations.size + done) }
+
+    lengths.push(merge.link.odds(lengths[merge.first], lengths[merge.second]))
   }
 
   lengths
+}
+
+// The odds of how long two independent blocks take together.
+fn Link.odds(self, first: Odds<Int>, second: Odds<Int>) -> Odds<Int> {
+  claim is_linked(self, first, second, result)
+
+  both = odds.combine(first, second, (a, b) => @length(a, b))
+  prove every a, _ in first.ways {
+    every b, _ in second.ways {
+      @length(a, b) returns _
+        and @length(a, b) == @exact_length(a, b) == fitted(@exact_length(a, b))
+    }
+  }
+
+  prove every length: Int {
+    every a in first.ways.entry_list() {
+      ways_where(second.ways.entry_list(), b => @length(a.key, b) == length)
+        == ways_where(second.ways.entry_list(), b => fitted(@exact_length(a.key, b)) == length)
+    }
+  }
+
+  both
 }

@@ -1,16 +1,37 @@
 // Answers questions about a whole project: collapses what it can, and splits the rest into cases.
 import ./cases
 import ./chance { Chance }
-import ./collapse
+import ./collapse { Blocks }
 import ./critical
 import ./network { Network }
-import ./odds { Odds }
+import ./odds { Odds, none_is_negative, ways_of, ways_where }
+import ./outcomes { ways_in_all }
+import ./paths { ways_to_finish }
 
 // The odds of each week in which the project may finish.
 pub fn finish(network: Network, durations: [Odds<Int>]) -> Odds<Int> {
+  require durations.size == network.size(), none_is_negative(durations)
+  claim result.total.value() == ways_in_all(durations)
+  claim every week: Int {
+    ways_of(result.ways, week) == ways_to_finish(network, durations, :in_week(week))
+  }
+
+  claim every week: Int {
+    ways_where(result.ways.entry_list(), finish => finish <= week)
+      == ways_to_finish(network, durations, :by_week(week))
+  }
+
   collapsed = collapse.collapse(network)
   lengths = collapsed.block_lengths(durations)
-  cases.finish(collapsed.core, collapsed.core_blocks.map(block => lengths[block]))
+  core_lengths = collapsed.core_blocks.map(block => lengths[block])
+  weeks = cases.finish(collapsed.core, core_lengths)
+  proof collapse.collapse_keeps_odds(
+    Blocks { network, durations, collapsed, lengths },
+    core_lengths,
+    weeks,
+  )
+  proof paths.read_finish_odds(weeks, network, durations)
+  weeks
 }
 
 // Each task's chance of lying on a longest path.

@@ -8,6 +8,8 @@ part proofs/outcomes
 // one duration here, so it takes the same time on every path.
 pub spec data Outcome { weeks: List<Int>, ways: Int }
 
+pub spec fn weeks_at(weeks: [Int], task: Int) -> Int { weeks.get(task) else 0 }
+
 // Some tasks, of which those that are `open` have yet to get a duration. The others take no time.
 pub spec data Draw { durations: List<Odds<Int>>, open: List<Bool> }
   where open.size <= durations.size
@@ -46,6 +48,9 @@ spec fn followed_by(before: [Outcome], weeks: Int, ways: Int) -> [Outcome] {
 
 // The number of ways to draw durations that pass `test`.
 pub spec fn Draw.ways(self, test: fn([Int]) -> Bool) -> Int { passing(@outcomes(), test) }
+
+// The number of equally likely ways in which the tasks can go.
+pub spec fn ways_in_all(durations: [Odds<Int>]) -> Int { draw_of(durations).ways(_ => true) }
 
 pub spec fn passing(outcomes: [Outcome], test: fn([Int]) -> Bool) -> Int {
   outcomes.sum(outcome => if test(outcome.weeks) { outcome.ways } else { 0 })

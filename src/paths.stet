@@ -1,8 +1,8 @@
 // What a project's finish and its longest paths are, once each task has a duration. These
 // definitions are for claims, and never run.
 import ./network { Network }
-import ./odds { Odds, weighted }
-import ./outcomes { Outcome, draw_of, given }
+import ./odds { Odds, just_one, ways_of, ways_where, weighted }
+import ./outcomes { Outcome, draw_of, given, ways_in_all, weeks_at }
 
 part proofs/paths
 
@@ -15,8 +15,6 @@ pub spec fn Path.is_in(self, network: Network) -> Bool {
 }
 
 pub spec fn Path.length(self, weeks: [Int]) -> Int { @tasks.sum(task => weeks_at(weeks, task)) }
-
-pub spec fn weeks_at(weeks: [Int], task: Int) -> Int { weeks.get(task) else 0 }
 
 // The week in which the project finishes. `finish_is_longest_path` says what that is.
 pub spec fn finish_week(network: Network, weeks: [Int]) -> Int {

@@ -2,12 +2,22 @@
 import ./chance { Chance, is_less_likely }
 import ./forecast
 import ./odds
+import ./outcomes { ways_in_all }
+import ./paths { ways_to_finish }
 import ./plan { Plan, Price, Speedup }
 
 // What a speedup costs, and the chance of meeting the deadline if it alone is bought.
 pub data Offer { price: Price, on_time: Chance }
 
 pub fn appraise(plan: Plan, speedup: Speedup, deadline: Int) -> Offer {
+  require 0 <= speedup.task < plan.durations.size
+  claim result.price == speedup.price
+
+  // The odds are those of the whole project, with only the speedup's own task changed.
+  spec sped_up = plan.durations.with_item_at(speedup.task, speedup.durations)
+  claim result.on_time.total.value() == ways_in_all(sped_up)
+  claim result.on_time.ways.value() == ways_to_finish(plan.network, sped_up, :by_week(deadline))
+
   var durations = plan.durations
   durations[speedup.task] = speedup.durations
   finish = forecast.finish(plan.network, durations)

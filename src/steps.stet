@@ -5,10 +5,8 @@
 // At first the only gate is the project's start, and at last it's the project's end.
 import ./network { Network }
 import ./odds { Odds, are_durations, none_is_negative }
-import ./outcomes { Draw, draw_of, given }
-import ./paths {
-  finish_week, follows, greatest, longest_from, none_negative, paths_from, paths_of, weeks_at,
-}
+import ./outcomes { Draw, draw_of, given, weeks_at }
+import ./paths { finish_week, follows, greatest, longest_from, none_negative, paths_from, paths_of }
 
 part proofs/steps, proofs/fronts
 

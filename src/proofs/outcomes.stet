@@ -4,8 +4,7 @@ part of outcomes
 pub spec fn Draw.is_open(self, task: Int) -> Bool { 0 <= task < @open.size and @open[task] }
 
 pub spec fn Draw.without(self, task: Int) -> Draw {
-  require 0 <= task < @open.size
-
+  if not 0 <= task < @open.size { return self }
   Draw { durations: @durations, open: @open.with_item_at(task, false) }
 }
 
@@ -171,4 +170,97 @@ pub proof fn one_outcome(draw: Draw) {
 
   unfold draw.outcomes() 1
   if draw.open.size > 0 { one_outcome(draw.but_last()) }
+}
+
+// The durations of some tasks.
+pub spec fn picked(weeks: [Int], tasks: [Int]) -> [Int] {
+  opaque
+
+  claim result.size == tasks.size, every at, task in tasks { result[at] == weeks_at(weeks, task) }
+
+  tasks.map(task => weeks_at(weeks, task))
+}
+
+pub spec fn are_distinct(tasks: [Int]) -> Bool {
+  every first in 0..tasks.size {
+    every second in 0..first { tasks[first] != tasks[second] }
+  }
+}
+
+pub proof fn same_outcomes(first: Draw, second: Draw) {
+  require first.open == second.open,
+    every task in 0..first.open.size { identical(first.durations[task], second.durations[task]) }
+  decreases first.open.size
+  claim first.outcomes() == second.outcomes()
+
+  unfold first.outcomes() 1
+  unfold second.outcomes() 1
+  if first.open.size > 0 { same_outcomes(first.but_last(), second.but_last()) }
+}
+
+// Whether `other` is these of this draw's tasks, which include all that are open.
+pub spec fn Draw.is_renamed(self, other: Draw, tasks: [Int]) -> Bool {
+  tasks.size == other.open.size
+    and are_distinct(tasks)
+    and (every at, task in tasks {
+      0 <= task < @open.size
+        and @open[task] == other.open[at]
+        and identical(@durations[task], other.durations[at])
+    })
+    and every task, is_open in @open {
+      if is_open { tasks.has(task) }
+    }
+}
+
+pub proof fn renaming_keeps_ways(draw: Draw, other: Draw, tasks: [Int], test: fn([Int]) -> Bool) {
+  require draw.is_renamed(other, tasks)
+  claim draw.ways(weeks => test(picked(weeks, tasks))) == other.ways(test)
+
+  rename_before(draw, other, tasks, [], test)
+  same_ways(other, test, weeks => test(weeks + []))
+  same_ways(draw, weeks => test(picked(weeks, tasks)), weeks => test(picked(weeks, tasks) + []))
+}
+
+proof fn rename_before(
+  draw: Draw,
+  other: Draw,
+  tasks: [Int],
+  later: [Int],
+  test: fn([Int]) -> Bool,
+) {
+  require draw.is_renamed(other, tasks)
+  decreases tasks.size
+  claim draw.ways(weeks => test(picked(weeks, tasks) + later)) == other.ways_before(later, test)
+
+  if tasks.last() is some(task) {
+    (earlier, rest) = (tasks[..tasks.size - 1], draw.without(task))
+    step_back(other, later, test)
+    all_are_allowed(rest)
+    prove every one in earlier { one != task }
+    prove rest.is_renamed(other.but_last(), earlier)
+    if draw.open[task] {
+      split_on(draw, task, weeks => test(picked(weeks, tasks) + later))
+      prove every own, _ in draw.durations[task].ways {
+        rest.ways(weeks => test(picked(given(weeks, task, own), tasks) + later))
+          == other.but_last().ways_before([own] + later, test)
+      } by {
+        rename_before(rest, other.but_last(), earlier, [own] + later, test)
+        prove every outcome in rest.outcomes() {
+          picked(given(outcome.weeks, task, own), tasks) + later
+            == picked(outcome.weeks, earlier) + ([own] + later)
+        }
+      }
+    } else {
+      prove identical(rest, draw)
+      rename_before(draw, other.but_last(), earlier, [0] + later, test)
+      prove every outcome in draw.outcomes() {
+        picked(outcome.weeks, tasks) + later == picked(outcome.weeks, earlier) + ([0] + later)
+      }
+    }
+  } else {
+    one_outcome(draw)
+    one_outcome(other)
+    all_are_allowed(other)
+    prove picked(draw.outcomes()[0].weeks, tasks) == other.outcomes()[0].weeks
+  }
 }

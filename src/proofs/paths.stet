@@ -209,17 +209,34 @@ pub proof fn slip_is_small(network: Network, weeks: [Int], task: Int, from: Int)
   }
 }
 
-// The durations of some tasks.
-pub spec fn picked(weeks: [Int], tasks: [Int]) -> [Int] {
-  opaque
+pub proof fn read_finish_odds(finish: Odds<Int>, network: Network, durations: [Odds<Int>]) {
+  require are_finish_odds(finish, network, durations)
+  claim finish.total.value() == ways_in_all(durations)
+  claim every week: Int {
+    ways_of(finish.ways, week) == ways_to_finish(network, durations, :in_week(week))
+  }
 
-  claim result.size == tasks.size, every at, task in tasks { result[at] == weeks_at(weeks, task) }
+  claim every week: Int {
+    ways_where(finish.ways.entry_list(), other => other <= week)
+      == ways_to_finish(network, durations, :by_week(week))
+  }
 
-  tasks.map(task => weeks_at(weeks, task))
-}
+  unfold ways_to_finish(network, durations, :ever) 1
+  prove weighted(finish.ways, week => Int(Period.ever.has(week))) == finish.total.value()
+  prove every week: Int {
+    weighted(finish.ways, other => Int(Period.in_week(week).has(other)))
+      == ways_of(finish.ways, week)
+  } by {
+    just_one(finish.ways, week, other => ways_of(finish.ways, other))
+    sum_same(
+      finish.ways.entry_list(),
+      entry => entry.value.value() * Int(Period.in_week(week).has(entry.key)),
+      entry => if week == entry.key { ways_of(finish.ways, entry.key) } else { 0 },
+    )
+  }
 
-pub spec fn are_distinct(tasks: [Int]) -> Bool {
-  every first in 0..tasks.size {
-    every second in 0..first { tasks[first] != tasks[second] }
+  prove every week: Int {
+    weighted(finish.ways, other => Int(Period.by_week(week).has(other)))
+      == ways_where(finish.ways.entry_list(), other => other <= week)
   }
 }
