@@ -3,13 +3,23 @@
 // That depends on what comes after a task as well as before it, so this works backward: from the
 // project's end through the cases, and then from each block into its parts.
 import big { Nat }
-import ./cases { Case, Split }
+import ./cases {
+  Case, Split, advance_keeps_finish, case_at, is_advance, is_case, raising_is_harmless,
+  stays_a_case,
+}
 import ./chance { Chance }
 import ./collapse { Collapsed, Link }
 import ./network { Network }
-import ./odds { Odds, add_ways }
+import ./odds { Odds, add_ways, is_certain, is_combined, over_pairs, ways_of, ways_where, weighted }
+import ./outcomes { all_are_allowed, draw_of, given, split_on }
+import ./paths { none_negative, slip_matters, slipped }
 import ./route
-import ./steps { Step }
+import ./steps {
+  Front, Layout, Step, allowed_are_durations, finish_at_start, slip_ahead, step_keeps_finish,
+  within_span,
+}
+
+part proofs/forward
 
 // For each length of a task or a block, the number of ways in which all the other tasks can go and
 // leave it on a longest path. A length is missing if there's none.
@@ -25,7 +35,8 @@ type Stage { step: Step, cases: List<Case>, reached: Odds<Int>, split: Split }
 
 pub fn in_network(network: Network, durations: [Odds<Int>]) -> List<CriticalWays> {
   var critical = List.filled(network.size(), CriticalWays())
-  var stages = stages_of(network, durations)
+  layout = route.choose(network, durations)
+  var stages = stages_of(layout, durations)
 
   // After the last step there's one case, and one gate, at which every longest path ends.
   var futures: List<Futures> = [Map.of_pairs([([0], Nat.from_u64(1))])]
@@ -37,21 +48,54 @@ pub fn in_network(network: Network, durations: [Odds<Int>]) -> List<CriticalWays
   critical
 }
 
-fn stages_of(network: Network, durations: [Odds<Int>]) -> List<Stage> {
+fn stages_of(layout: Layout, durations: [Odds<Int>]) -> List<Stage> {
+  spec fronts = layout.fronts
+  proved require fronts.size > 0 and layout.is_of(fronts[0].network, durations)
+  claim result.size == layout.steps.size and are_stages(result, fronts)
+
   var stages = List<Stage>(), current = cases.at_start, reached = odds.certainly(0)
-  for step in route.choose(network, durations).steps {
+  proof critical_at_start(fronts[0], current, reached)
+  for at, step in layout.steps {
+    invariant stages.size == at
+      and are_stages(stages, fronts)
+      and keeps_critical(fronts[at], current, reached)
+    invariant at == 0 or stages[at - 1].split.cases == current
+
+    proof steps.same_project(layout, fronts[0].network, durations, at)
     split = cases.split_cases(current, step, durations[step.task])
-    next =
-      odds.combine(reached, durations[step.task], (case, weeks) => split.move(case, weeks).case)
+    next = reached_after(split, reached, durations[step.task])
     stages.push(Stage {
       step,
       cases: replace(edit current, split.cases),
       reached: replace(edit reached, next),
       split,
     })
+
+    proof critical_after_step(stages[at], fronts[at], fronts[at + 1], reached)
   }
 
   stages
+}
+
+// The odds of each case after a step, given those before it.
+fn reached_after(split: Split, reached: Odds<Int>, durations: Odds<Int>) -> Odds<Int> {
+  claim is_combined(reached, durations, result, (case, weeks) => split.exact_move(case, weeks).case)
+
+  next = odds.combine(reached, durations, (case, weeks) => split.move(case, weeks).case)
+  prove every case, _ in reached.ways {
+    every weeks, _ in durations.ways {
+      split.move(case, weeks) returns _ and split.move(case, weeks) == split.exact_move(case, weeks)
+    }
+  }
+
+  prove every number: Int {
+    every a in reached.ways.entry_list() {
+      ways_where(durations.ways.entry_list(), b => split.move(a.key, b).case == number)
+        == ways_where(durations.ways.entry_list(), b => split.exact_move(a.key, b).case == number)
+    }
+  }
+
+  next
 }
 
 // Returns the futures of the cases before the step, and counts the ways in which its task is

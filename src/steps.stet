@@ -6,7 +6,10 @@
 import ./network { Network }
 import ./odds { Odds, are_durations, none_is_negative }
 import ./outcomes { Draw, draw_of, given, weeks_at }
-import ./paths { finish_week, follows, greatest, longest_from, none_negative, paths_from, paths_of }
+import ./paths {
+  finish_week, follows, greatest, longest_from, none_negative, paths_from, paths_of, slip_is_small,
+  slipped,
+}
 
 part proofs/steps, proofs/fronts
 

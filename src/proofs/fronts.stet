@@ -309,3 +309,33 @@ pub proof fn none_left_at_end(front: Front, step: Step, next: Front) {
   unfold next.is_sound() 1
   unfold are_spans(next.network, next.draw.durations, next.left) 1
 }
+
+pub proof fn slip_ahead(front: Front, gate: Int, weeks: [Int], task: Int) {
+  require front.is_sound(),
+    0 <= gate < front.groups.size,
+    none_negative(weeks),
+    0 <= task < weeks.size
+  claim front.ahead(gate, weeks)
+    <= front.ahead(gate, slipped(weeks, task))
+    <= front.ahead(gate, weeks) + 1
+
+  longest_at_gate(front, gate, weeks)
+  longest_at_gate(front, gate, slipped(weeks, task))
+  prove every from in front.groups[gate] {
+    longest_from(front.network, weeks, from)
+      <= longest_from(front.network, slipped(weeks, task), from)
+      <= longest_from(front.network, weeks, from) + 1
+  } by {
+    slip_is_small(front.network, weeks, task, from)
+  }
+}
+
+// Every front of a layout is of the same project.
+pub proof fn same_project(layout: Layout, network: Network, durations: [Odds<Int>], at: Int) {
+  require layout.is_of(network, durations), 0 <= at <= layout.steps.size
+  decreases at
+  claim identical(layout.fronts[at].network, network)
+    and identical(layout.fronts[at].draw.durations, durations)
+
+  if at > 0 { same_project(layout, network, durations, at - 1) }
+}

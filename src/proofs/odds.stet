@@ -92,80 +92,121 @@ pub proof fn over_pairs<A: Key + Copy + Owned, B: Key + Copy + Owned, T: Key + C
   require every a, _ in first.ways { row_sum(a) == weighted(second.ways, b => worth(join(a, b))) }
   claim weighted(both.ways, worth) == weighted(first.ways, row_sum)
 
-  seconds = second.ways.entry_list()
-  prove every a in first.ways.entry_list() {
-    a.value.value() * row_sum(a.key) == both.ways.entry_list().sum(
-      t => a.value.value() * (worth(t.key) * ways_where(seconds, b => join(a.key, b) == t.key))
-    )
+  prove every a, _ in first.ways {
+    row_sum(a) == both.ways.entry_list().sum(t => worth(t.key) * ways_to(second, join, a, t.key))
   } by {
-    by_outcome(second.ways, both.ways, b => join(a.key, b), worth)
-    sum_scaled(
-      both.ways.entry_list(),
-      a.value.value(),
-      t => worth(t.key) * ways_where(seconds, b => join(a.key, b) == t.key),
-      t => a.value.value() * (worth(t.key) * ways_where(seconds, b => join(a.key, b) == t.key)),
-    )
+    by_outcome(second, both, join, a, worth)
   }
 
   prove every t in both.ways.entry_list() {
-    t.value.value() * worth(t.key) == first.ways.entry_list().sum(
-      a => a.value.value() * (worth(t.key) * ways_where(seconds, b => join(a.key, b) == t.key))
-    )
+    t.value.value() == weighted(first.ways, a => ways_to(second, join, a, t.key))
   } by {
     prove ways_of(both.ways, t.key) == t.value.value()
+  }
+
+  through(first.ways, both.ways, (a, t) => ways_to(second, join, a, t), worth, row_sum)
+}
+
+// The ways in which the second outcome can go, and make `outcome` when it's joined to `a`.
+spec fn ways_to<A: Key + Copy + Owned, B: Key + Copy + Owned, T: Key + Copy + Owned>(
+  second: Odds<B>,
+  join: fn(A, B) -> T,
+  a: A,
+  outcome: T,
+) -> Int {
+  ways_where(second.ways.entry_list(), b => join(a, b) == outcome)
+}
+
+proof fn through<A: Key + Copy + Owned, T: Key + Copy + Owned>(
+  from: Map<A, Nat>,
+  to: Map<T, Nat>,
+  ways: fn(A, T) -> Int,
+  worth: fn(T) -> Int,
+  row_sum: fn(A) -> Int,
+) {
+  spec (rows, columns) = (from.entry_list(), to.entry_list())
+
+  require every a, _ in from {
+    row_sum(a) == columns.sum(t => worth(t.key) * ways(a, t.key))
+  }
+
+  require every t in columns { t.value.value() == weighted(from, a => ways(a, t.key)) }
+
+  claim weighted(to, worth) == weighted(from, row_sum)
+
+  prove every a in rows {
+    a.value.value() * row_sum(a.key)
+      == columns.sum(t => a.value.value() * (worth(t.key) * ways(a.key, t.key)))
+  } by {
+    prove row_sum(a.key) == columns.sum(t => worth(t.key) * ways(a.key, t.key))
     sum_scaled(
-      first.ways.entry_list(),
+      columns,
+      a.value.value(),
+      t => worth(t.key) * ways(a.key, t.key),
+      t => a.value.value() * (worth(t.key) * ways(a.key, t.key)),
+    )
+  }
+
+  prove every t in columns {
+    t.value.value() * worth(t.key)
+      == rows.sum(a => a.value.value() * (worth(t.key) * ways(a.key, t.key)))
+  } by {
+    sum_scaled(
+      rows,
       worth(t.key),
-      a => a.value.value() * ways_where(seconds, b => join(a.key, b) == t.key),
-      a => a.value.value() * (worth(t.key) * ways_where(seconds, b => join(a.key, b) == t.key)),
+      a => a.value.value() * ways(a.key, t.key),
+      a => a.value.value() * (worth(t.key) * ways(a.key, t.key)),
     )
   }
 
   sum_by_rows_or_columns(
-    first.ways.entry_list(),
-    both.ways.entry_list(),
-    (a, t) => a.value.value() * (worth(t.key) * ways_where(seconds, b => join(a.key, b) == t.key)),
+    rows,
+    columns,
+    (a, t) => a.value.value() * (worth(t.key) * ways(a.key, t.key)),
     a => a.value.value() * row_sum(a.key),
     t => t.value.value() * worth(t.key),
   )
 }
 
-proof fn by_outcome<B: Key + Copy + Owned, T: Key + Copy + Owned>(
-  from: Map<B, Nat>,
-  to: Map<T, Nat>,
-  lead: fn(B) -> T,
+proof fn by_outcome<A: Key + Copy + Owned, B: Key + Copy + Owned, T: Key + Copy + Owned>(
+  second: Odds<B>,
+  both: Odds<T>,
+  join: fn(A, B) -> T,
+  a: A,
   worth: fn(T) -> Int,
 ) {
-  require every b, _ in from { to.has(lead(b)) }
-  claim weighted(from, b => worth(lead(b)))
-    == to.entry_list().sum(t => worth(t.key) * ways_where(from.entry_list(), b => lead(b) == t.key))
+  spec (rows, columns) = (second.ways.entry_list(), both.ways.entry_list())
 
-  prove every b in from.entry_list() {
-    b.value.value() * worth(lead(b.key)) == to.entry_list()
-      .sum(t => if lead(b.key) == t.key { b.value.value() * worth(t.key) } else { 0 })
+  require every b, _ in second.ways { both.ways.has(join(a, b)) }
+
+  claim weighted(second.ways, b => worth(join(a, b)))
+    == columns.sum(t => worth(t.key) * ways_to(second, join, a, t.key))
+
+  prove every b in rows {
+    b.value.value() * worth(join(a, b.key))
+      == columns.sum(t => if join(a, b.key) == t.key { b.value.value() * worth(t.key) } else { 0 })
   } by {
-    just_one(to, lead(b.key), outcome => b.value.value() * worth(outcome))
+    just_one(both.ways, join(a, b.key), outcome => b.value.value() * worth(outcome))
   }
 
-  prove every t in to.entry_list() {
-    worth(t.key) * ways_where(from.entry_list(), b => lead(b) == t.key)
-      == from.entry_list()
-        .sum(b => if lead(b.key) == t.key { b.value.value() * worth(t.key) } else { 0 })
+  prove every t in columns {
+    worth(t.key) * ways_to(second, join, a, t.key)
+      == rows.sum(b => if join(a, b.key) == t.key { b.value.value() * worth(t.key) } else { 0 })
   } by {
     sum_scaled(
-      from.entry_list(),
+      rows,
       worth(t.key),
-      b => if lead(b.key) == t.key { b.value.value() } else { 0 },
-      b => if lead(b.key) == t.key { b.value.value() * worth(t.key) } else { 0 },
+      b => if join(a, b.key) == t.key { b.value.value() } else { 0 },
+      b => if join(a, b.key) == t.key { b.value.value() * worth(t.key) } else { 0 },
     )
   }
 
   sum_by_rows_or_columns(
-    from.entry_list(),
-    to.entry_list(),
-    (b, t) => if lead(b.key) == t.key { b.value.value() * worth(t.key) } else { 0 },
-    b => b.value.value() * worth(lead(b.key)),
-    t => worth(t.key) * ways_where(from.entry_list(), b => lead(b) == t.key),
+    rows,
+    columns,
+    (b, t) => if join(a, b.key) == t.key { b.value.value() * worth(t.key) } else { 0 },
+    b => b.value.value() * worth(join(a, b.key)),
+    t => worth(t.key) * ways_to(second, join, a, t.key),
   )
 }
 
