@@ -11,15 +11,15 @@ import ./chance { Chance }
 import ./collapse { Collapsed, Link }
 import ./network { Network }
 import ./odds { Odds, add_ways, is_certain, is_combined, over_pairs, ways_of, ways_where, weighted }
-import ./outcomes { all_are_allowed, draw_of, given, split_on }
+import ./outcomes { all_are_allowed, draw_of, given, one_outcome, split_on, weeks_at }
 import ./paths { none_negative, slip_matters, slipped }
 import ./route
 import ./steps {
-  Front, Layout, Step, allowed_are_durations, finish_at_start, slip_ahead, step_keeps_finish,
-  within_span,
+  Front, Layout, Opening, Step, allowed_are_durations, finish_at_end, finish_at_start, slip_ahead,
+  step_keeps_finish, within_span,
 }
 
-part proofs/forward
+part proofs/forward, proofs/backward
 
 // For each length of a task or a block, the number of ways in which all the other tasks can go and
 // leave it on a longest path. A length is missing if there's none.
@@ -34,15 +34,47 @@ type Futures = Map<List<Int>, Nat>
 type Stage { step: Step, cases: List<Case>, reached: Odds<Int>, split: Split }
 
 pub fn in_network(network: Network, durations: [Odds<Int>]) -> List<CriticalWays> {
+  claim result.size == network.size()
+  claim every task, ways in result { is_counted(ways, network, durations, task) }
+
   var critical = List.filled(network.size(), CriticalWays())
   layout = route.choose(network, durations)
+  spec fronts = layout.fronts
   var stages = stages_of(layout, durations)
 
   // After the last step there's one case, and one gate, at which every longest path ends.
-  var futures: List<Futures> = [Map.of_pairs([([0], Nat.from_u64(1))])]
+  var at_end = Futures()
+  at_end[[0]] = Nat.from_u64(1)
+  var futures: List<Futures> = [at_end]
+  proof if stages.last() is some(last) {
+    futures_at_end(fronts[stages.size], last.split.cases, futures)
+  }
+
   while stages.pop() is some(stage) {
+    invariant critical.size == network.size()
+      and stages.size <= layout.steps.size
+      and are_stages(stages, fronts)
+    invariant if stages.last() is some(last) {
+      are_futures(fronts[stages.size], last.split.cases, futures)
+    }
+
+    invariant every task, ways in critical {
+      if fronts[stages.size].draw.is_open(task) { is_counted(ways, network, durations, task) }
+    }
+
     task = stage.step.task
-    futures = stage.go_back(durations[task], futures, edit critical[task])
+    (before, ways) = stage.go_back(durations[task], futures)
+    proof steps.same_project(layout, network, durations, stages.size)
+    proof going_back_is_right(
+      stage,
+      fronts[stages.size],
+      fronts[stages.size + 1],
+      futures,
+      before,
+      ways,
+    )
+    futures = before
+    critical[task] = ways
   }
 
   critical
@@ -98,39 +130,140 @@ fn reached_after(split: Split, reached: Odds<Int>, durations: Odds<Int>) -> Odds
   next
 }
 
-// Returns the futures of the cases before the step, and counts the ways in which its task is
-// critical.
-fn Stage.go_back(
+// Returns the futures of the cases before the step, and the ways in which its task is critical.
+fn Stage.go_back(self, durations: Odds<Int>, after: [Futures]) -> (List<Futures>, CriticalWays) {
+  claim @goes_back(durations, after, result.0, result.1)
+
+  var before = List<Futures>(), critical = CriticalWays()
+  for number in 0..@cases.size {
+    invariant before.size == number
+    invariant every done, futures in before { @has_futures(durations, after, done, futures) }
+    invariant every own, _ in durations.ways {
+      ways_of(critical, own)
+        == weighted_below(@reached.ways, number, done => @ways_critical(after, done, own))
+    }
+
+    before.push(@futures_of(number, durations, after, edit critical))
+  }
+
+  (before, critical)
+}
+
+// The same for one case.
+fn Stage.futures_of(
   self,
+  number: Int,
   durations: Odds<Int>,
   after: [Futures],
   edit critical: CriticalWays,
-) -> List<Futures> {
-  var before = List<Futures>()
-  for number, case in @cases {
-    var futures = Futures()
-    for weeks, own_ways in durations.ways {
-      for gates, later_ways in after[@split.move(number, weeks).case] {
-        (is_critical, earlier_gates) = trace_back(@step, case, weeks, gates)
-        add_ways(edit futures, earlier_gates, own_ways.mul(later_ways))
-        if is_critical {
-          add_ways(edit critical, weeks, @reached.ways[number].mul(later_ways))
-        }
-      }
-    }
-
-    before.push(futures)
+) -> Futures {
+  claim @has_futures(durations, after, number, result)
+  claim every own, _ in durations.ways {
+    ways_of(critical, own)
+      == ways_of(old critical, own)
+        + ways_of(@reached.ways, number) * @ways_critical(after, number, own)
   }
 
-  before
+  var futures = Futures()
+  spec owns = durations.ways.entry_list()
+  spec var done = 0
+  for weeks, own_ways in durations.ways {
+    invariant done == owns.size - _rest.size()
+    invariant every own, _ in durations.ways {
+      _rest.has(own) or @split.exact_move(number, own).case < after.size
+    }
+
+    invariant every slip: Slip {
+      ways_through(futures, slip)
+        == owns[..done].sum(own => own.value.value() * @ways_onward(after, number, own.key, slip))
+    }
+
+    invariant every own, _ in durations.ways {
+      ways_of(critical, own)
+        == ways_of(old critical, own)
+          + if _rest.has(own) {
+            0
+          } else {
+            ways_of(@reached.ways, number) * @ways_critical(after, number, own)
+          }
+    }
+
+    later = after[@split.move(number, weeks).case]
+    critical_count = follow_back(@step, @cases[number], weeks, own_ways, later, edit futures)
+    if not critical_count.is_zero() {
+      add_ways(edit critical, weeks, @reached.ways[number].mul(critical_count))
+    }
+
+    spec done += 1
+  }
+
+  futures
+}
+
+// Adds to a case's futures those in which the step's task takes `weeks`. Returns how many of the
+// `later` ones leave it critical.
+fn follow_back(
+  step: Step,
+  case: Case,
+  weeks: Int,
+  own_ways: Nat,
+  later: Futures,
+  edit futures: Futures,
+) -> Nat {
+  claim result.value() == ways_through(later, task_slip(step, case, weeks))
+  claim every slip: Slip {
+    ways_through(futures, slip)
+      == ways_through(old futures, slip)
+        + own_ways.value() * ways_through(later, slip.passed_on(step, case, weeks))
+  }
+
+  var critical_count = Nat.zero()
+  spec all = later.entry_list()
+  spec var done = 0
+  for gates, later_ways in later {
+    invariant done == all.size - _rest.size()
+    invariant critical_count.value() == some_through(all[..done], task_slip(step, case, weeks))
+    invariant every slip: Slip {
+      ways_through(futures, slip)
+        == ways_through(old futures, slip)
+          + own_ways.value() * some_through(all[..done], slip.passed_on(step, case, weeks))
+    }
+
+    (is_critical, earlier_gates) = trace_back(step, case, weeks, gates)
+    add_future(edit futures, earlier_gates, own_ways.mul(later_ways))
+    if is_critical { critical_count = critical_count.add(later_ways) }
+    spec done += 1
+  }
+
+  critical_count
+}
+
+fn add_future(edit futures: Futures, gates: List<Int>, more: Nat) {
+  claim every slip: Slip {
+    ways_through(futures, slip)
+      == ways_through(old futures, slip) + more.value() * Int(slip.has_any(gates))
+  }
+
+  add_ways(edit futures, gates, more)
 }
 
 // Follows the longest paths back from these gates, to whatever set their times. Returns whether
 // one goes through the step's task, and the earlier gates that they go through.
 fn trace_back(step: Step, case: Case, weeks: Int, gates: [Int]) -> (Bool, List<Int>) {
+  claim result.0 == task_slip(step, case, weeks).has_any(gates)
+  claim every slip: Slip {
+    slip.has_any(result.1) == slip.passed_on(step, case, weeks).has_any(gates)
+  }
+
   end = case[step.gate] + weeks
   var is_critical = false, earlier = List<Int>()
-  for gate in gates {
+  for at, gate in gates {
+    invariant is_critical == task_slip(step, case, weeks).has_any(gates[..at])
+    invariant every slip: Slip {
+      (slip.has_any(earlier) or (is_critical and slip.has(step.gate)))
+        == slip.passed_on(step, case, weeks).has_any(gates[..at])
+    }
+
     match step.gates[gate].opening {
       :unchanged(before) => earlier.push(before)
       :after_task => is_critical = true
