@@ -8,18 +8,26 @@ import ./cases {
   stays_a_case,
 }
 import ./chance { Chance }
-import ./collapse { Collapsed, Link }
+import ./collapse { Blocks, Collapsed, Link, Merge }
 import ./network { Network }
-import ./odds { Odds, add_ways, is_certain, is_combined, over_pairs, ways_of, ways_where, weighted }
-import ./outcomes { all_are_allowed, draw_of, given, one_outcome, split_on, weeks_at }
-import ./paths { none_negative, slip_matters, slipped }
+import ./odds {
+  Odds, add_ways, fitted, is_certain, is_combined, over_pairs, ways_of, ways_where, weighted,
+}
+import ./outcomes {
+  all_are_allowed, draw_of, given, one_outcome, picked, renaming_keeps_ways, same_outcomes,
+  same_ways, split_last, split_on, totals_multiply, ways_in_all, ways_of_first, weeks_at,
+}
+import ./paths {
+  critical_if_slip_matters, lies_on_longest_path, none_negative, slip_matters, slipped,
+  ways_on_longest_path,
+}
 import ./route
 import ./steps {
   Front, Layout, Opening, Step, allowed_are_durations, finish_at_end, finish_at_start, slip_ahead,
   step_keeps_finish, within_span,
 }
 
-part proofs/forward, proofs/backward
+part proofs/forward, proofs/backward, proofs/parts
 
 // For each length of a task or a block, the number of ways in which all the other tasks can go and
 // leave it on a longest path. A length is missing if there's none.
@@ -285,43 +293,109 @@ pub fn in_tasks(
   collapsed: Collapsed,
   lengths: [Odds<Int>],
   core: [CriticalWays],
+  blocks: ProofOnly<Blocks>,
+  core_lengths: ProofOnly<List<Odds<Int>>>,
 ) -> List<CriticalWays> {
-  var critical = List.filled(lengths.size, CriticalWays())
-  for task, block in collapsed.core_blocks { critical[block] = core[task] }
+  proved require identical(blocks.collapsed, collapsed),
+    identical(blocks.lengths, lengths),
+    is_core_counted(core, blocks, core_lengths)
+  claim result.size == blocks.network.size()
+  claim every task, ways in result { is_counted(ways, blocks.network, blocks.durations, task) }
 
-  for merge in reverse collapsed.merges {
+  var critical = List.filled(lengths.size, CriticalWays())
+  proof collapse.draw_of_core(blocks, core_lengths)
+  for task, block in collapsed.core_blocks {
+    invariant critical.size == lengths.size
+    invariant every done in 0..task { identical(critical[collapsed.core_blocks[done]], core[done]) }
+
+    critical[block] = core[task]
+  }
+
+  proof core_is_counted(blocks, core_lengths, core, critical)
+  for at, merge in reverse collapsed.merges {
+    invariant are_blocks_counted(critical, blocks, at)
+
+    spec before = critical
+    proof collapse.draw_after_merge(blocks, at)
     whole = critical.pop() else panic("each merge made a block")
     (first, second) = (merge.first, merge.second)
     critical[first] = in_part(whole, merge.link, lengths[first], lengths[second])
     critical[second] = in_part(whole, merge.link, lengths[second], lengths[first])
+    proof merge_is_undone(blocks, at, before, critical)
+  }
+
+  proof tasks_are_counted(blocks, critical)
+  critical
+}
+
+fn in_part(whole: CriticalWays, link: Link, part: Odds<Int>, other: Odds<Int>) -> CriticalWays {
+  claim is_part_of(result, whole, link, part, other)
+
+  var critical = CriticalWays()
+  for length, _ in part.ways {
+    invariant every own, _ in part.ways {
+      ways_of(critical, own)
+        == if _rest.has(own) {
+          0
+        } else {
+          weighted(other.ways, rival => ways_in_whole(whole, link, own, rival))
+        }
+    }
+
+    ways = at_length(whole, link, length, other)
+    if not ways.is_zero() { critical[length] = ways }
   }
 
   critical
 }
 
 // A part is critical when its block is, unless it's the shorter of two parallel branches.
-fn in_part(whole: CriticalWays, link: Link, part: Odds<Int>, other: Odds<Int>) -> CriticalWays {
-  var critical = CriticalWays()
-  for length, _ in part.ways {
-    for other_length, other_ways in other.ways {
-      if link is :parallel and length < other_length { continue }
-      if whole.get(link.length(length, other_length)) is some(outside_ways) {
-        add_ways(edit critical, length, other_ways.mul(outside_ways))
-      }
+fn at_length(whole: CriticalWays, link: Link, length: Int, other: Odds<Int>) -> Nat {
+  claim result.value() == weighted(other.ways, rival => ways_in_whole(whole, link, length, rival))
+
+  var ways = Nat.zero()
+  for other_length, other_ways in other.ways {
+    if link is :parallel and length < other_length { continue }
+    if whole.get(link.length(length, other_length)) is some(outside_ways) {
+      ways = ways.add(other_ways.mul(outside_ways))
     }
   }
 
-  critical
+  ways
 }
 
 // Weighs each task's critical ways by its own odds.
 pub fn chances(critical: [CriticalWays], durations: [Odds<Int>]) -> List<Chance> {
-  var total = Nat.from_u64(1)
-  for own in durations { total = total.mul(own.total) }
+  require critical.size == durations.size
+  claim result.size == durations.size
+  claim every task, chance in result {
+    chance.total.value() == ways_in_all(durations)
+      and chance.ways.value() == weighed(critical[task], durations[task])
+  }
 
-  List.filled_by(durations.size, task => {
-    var ways = Nat.zero()
-    for weeks, others in critical[task] { ways = ways.add(durations[task].ways[weeks].mul(others)) }
-    Chance { ways, total }
+  var total = Nat.from_u64(1)
+  proof totals_multiply(durations, 0)
+  for at, own in durations {
+    invariant total.value() == ways_of_first(durations, at)
+
+    proof totals_multiply(durations, at + 1)
+    total = total.mul(own.total)
+  }
+
+  proof totals_multiply(durations, durations.size)
+  List.filled_by(durations.size, task => Chance {
+    ways: weigh(critical[task], durations[task]),
+    total,
   })
+}
+
+fn weigh(critical: CriticalWays, durations: Odds<Int>) -> Nat {
+  claim result.value() == weighed(critical, durations)
+
+  var ways = Nat.zero()
+  for weeks, own_ways in durations.ways {
+    if critical.get(weeks) is some(others) { ways = ways.add(own_ways.mul(others)) }
+  }
+
+  ways
 }

@@ -6,7 +6,7 @@ import ./critical
 import ./network { Network }
 import ./odds { Odds, none_is_negative, ways_of, ways_where }
 import ./outcomes { ways_in_all }
-import ./paths { ways_to_finish }
+import ./paths { ways_on_longest_path, ways_to_finish }
 
 // The odds of each week in which the project may finish.
 pub fn finish(network: Network, durations: [Odds<Int>]) -> Odds<Int> {
@@ -36,8 +36,29 @@ pub fn finish(network: Network, durations: [Odds<Int>]) -> Odds<Int> {
 
 // Each task's chance of lying on a longest path.
 pub fn criticality(network: Network, durations: [Odds<Int>]) -> List<Chance> {
+  require durations.size == network.size(), none_is_negative(durations)
+  claim result.size == network.size()
+  claim every task, chance in result {
+    chance.total.value() == ways_in_all(durations)
+      and chance.ways.value() == ways_on_longest_path(network, durations, task)
+  }
+
   collapsed = collapse.collapse(network)
   lengths = collapsed.block_lengths(durations)
-  core = critical.in_network(collapsed.core, collapsed.core_blocks.map(block => lengths[block]))
-  critical.chances(critical.in_tasks(collapsed, lengths, core), durations)
+  core_lengths = collapsed.core_blocks.map(block => lengths[block])
+  core = critical.in_network(collapsed.core, core_lengths)
+  ways = critical.in_tasks(
+    collapsed,
+    lengths,
+    core,
+    proof_only(Blocks { network, durations, collapsed, lengths }),
+    proof_only(core_lengths),
+  )
+  prove every task, own in ways {
+    critical.weighed(own, durations[task]) == ways_on_longest_path(network, durations, task)
+  } by {
+    critical.weighing_is_right(own, network, durations, task)
+  }
+
+  critical.chances(ways, durations)
 }

@@ -83,6 +83,13 @@ pub spec fn ways_to_finish(network: Network, durations: [Odds<Int>], period: Per
   draw_of(durations).ways(weeks => period.has(finish_week(network, weeks)))
 }
 
+// Those in which this task lies on a longest path.
+pub spec fn ways_on_longest_path(network: Network, durations: [Odds<Int>], task: Int) -> Int {
+  opaque
+
+  draw_of(durations).ways(weeks => lies_on_longest_path(network, weeks, task))
+}
+
 pub spec fn are_finish_odds(finish: Odds<Int>, network: Network, durations: [Odds<Int>]) -> Bool {
   every period: Period {
     weighted(finish.ways, week => Int(period.has(week)))

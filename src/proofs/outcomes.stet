@@ -264,3 +264,45 @@ proof fn rename_before(
     prove picked(draw.outcomes()[0].weeks, tasks) == other.outcomes()[0].weeks
   }
 }
+
+// The number of ways in which the first `count` tasks can go.
+pub spec fn ways_of_first(durations: [Odds<Int>], count: Int) -> Int {
+  opaque
+
+  require 0 <= count <= durations.size
+
+  Draw { durations, open: draw_of(durations).open[..count] }.ways(_ => true)
+}
+
+pub proof fn totals_multiply(durations: [Odds<Int>], count: Int) {
+  require 0 <= count <= durations.size
+
+  spec ways = ways_of_first(durations, count)
+  claim ways
+    == if count == 0 {
+      1
+    } else {
+      ways_of_first(durations, count - 1) * durations[count - 1].total.value()
+    }
+
+  claim if count == durations.size { ways == ways_in_all(durations) }
+
+  first = Draw { durations, open: draw_of(durations).open[..count] }
+  unfold ways_of_first(durations, count) 1
+  prove if count == durations.size { identical(first, draw_of(durations)) }
+  if count == 0 {
+    one_outcome(first)
+  } else {
+    unfold ways_of_first(durations, count - 1) 1
+    split_last(first, _ => true)
+    prove first.but_last().open == draw_of(durations).open[..count - 1]
+    before = ways_of_first(durations, count - 1)
+    prove first.but_last().ways(_ => true) == before
+    sum_scaled(
+      durations[count - 1].ways.entry_list(),
+      before,
+      own => own.value.value(),
+      own => own.value.value() * before,
+    )
+  }
+}
