@@ -1,7 +1,7 @@
 // Which tasks wait for which.
 import bitset { BitSet }
 import graph
-import ./outcomes { Outcome }
+import ./outcomes { Outcome, are_distinct }
 import ./paths {
   finish_alike, finish_week, follows, longest_after, longest_from, none_negative, paths_from,
   paths_of,
@@ -20,18 +20,57 @@ pub fn Network.size(self) -> Size { @needs.size }
 // Each of these tasks needs the next, and the last needs the first.
 pub data Circle { tasks: List<Int> }
 
+pub fn Circle.is_in(self, needs: [List<Int>]) -> Bool {
+  @tasks.size > 0 and every at, task in @tasks {
+    0 <= task < needs.size and needs[task].has(@tasks[(at + 1) % @tasks.size])
+  }
+}
+
 // A network, and the number that each of its tasks had before they were put in order.
 pub data Arranged { network: Network, originals: List<Int> }
 
+// Whether it has each of these tasks once, and just the links that they had.
+pub spec fn Arranged.is_of(self, needs: [List<Int>]) -> Bool {
+  @originals.size == needs.size == @network.size()
+    and are_distinct(@originals)
+    and (every original in 0..needs.size { @originals.has(original) })
+    and every task, original in @originals {
+      0 <= original < needs.size
+        and (every need in @network.needs[task] { needs[original].has(@originals[need]) })
+        and every need in needs[original] {
+          any earlier in @network.needs[task] { @originals[earlier] == need }
+        }
+    }
+}
+
 // Renumbers tasks that were listed in any order, or fails with a Circle.
 pub fn arrange(needs: [List<Int>]) -> Arranged {
+  claim if succeeds { result.is_of(needs) }
+  claim if fails Circle { tasks } { Circle { tasks }.is_in(needs) }
+
   order = graph.Graph.of_lists(needs).reverse_toposort() catch cycle {
-    fail Circle { tasks: cycle.nodes.map(Int) }
+    // The library claims nothing of the cycle that it finds.
+    circle = Circle { tasks: cycle.nodes.map(Int) }
+    if not circle.is_in(needs) { panic("a cycle follows the graph's edges") }
+    fail circle
   }
 
   originals = order.map(Int)
+  prove every original in 0..needs.size { originals.has(original) }
+  proof all_once(originals)
   var numbers = List.filled(needs.size, 0)
-  for number, original in originals { numbers[original] = number }
+  for number, original in originals {
+    invariant numbers.size == needs.size
+      and every done in 0..number { numbers[originals[done]] == done }
+
+    numbers[original] = number
+  }
+
+  prove every original, number in numbers {
+    0 <= number < originals.size and originals[number] == original
+  } by {
+    prove originals.has(original)
+  }
 
   renumbered = originals.map(original => renumber(needs[original], numbers))
   Arranged { network: Network { needs: renumbered }, originals }

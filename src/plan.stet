@@ -1,7 +1,9 @@
 // Reads the file in which a project office describes its project.
 import ./chance { Chance, fraction_text }
-import ./network { Network }
+import ./network { Arranged, Circle, Network }
 import ./odds { Odds }
+
+part proofs/plan
 
 // A task's name and durations are at its number in the network.
 pub data Plan {
@@ -20,8 +22,8 @@ pub data Speedup { name: Text, task: Int, price: Price, durations: Odds<Int> }
 // Why a plan is refused.
 pub data Mistake { line: Int?, message: Text }
 
-type TaskLine { line: Int, name: Text, needs: List<Text>, durations: Odds<Int> }
-type SpeedupLine { line: Int, name: Text, task: Text, price: Price, durations: Odds<Int> }
+type TaskLine { line: Int, needs: List<Text>, durations: Odds<Int> }
+type SpeedupLine { line: Int, task: Text, price: Price, durations: Odds<Int> }
 
 // What the lines have said so far. A line may name a task that's further down.
 type Draft {
@@ -68,7 +70,7 @@ fn Draft.add_task(edit self, line: Int, name: Str, needs: [Text], durations: Str
     fail mistake(line, "task {name} is already on line {first.line}")
   }
 
-  @tasks[name] = TaskLine { line, name, needs, durations: parse_durations(line, durations) }
+  @tasks[name] = TaskLine { line, needs, durations: parse_durations(line, durations) }
 }
 
 fn Draft.add_speedup(edit self, line: Int, name: Str, task: Str, price_text: Str, durations: Str?) {
@@ -80,13 +82,7 @@ fn Draft.add_speedup(edit self, line: Int, name: Str, task: Str, price_text: Str
   price = Price.read(price_text)
     else fail mistake(line, "expected a price such as 1200 or 99.50, but found {price_text}")
   if price < 0 { fail mistake(line, "a price can't be negative") }
-  @speedups[name] = SpeedupLine {
-    line,
-    name,
-    task,
-    price,
-    durations: parse_durations(line, durations),
-  }
+  @speedups[name] = SpeedupLine { line, task, price, durations: parse_durations(line, durations) }
 }
 
 fn Draft.set_deadline(edit self, line: Int, week: Str) {
@@ -133,8 +129,11 @@ fn parse_weeks(line: Int, text: Str) -> Int {
 }
 
 fn Draft.finish(self) -> Plan {
-  tasks = @tasks.values()
-  if tasks.is_empty() {
+  claim if succeeds {
+    @has_tasks_of(result) and @has_speedups_of(result) and result.deadline == @deadline
+  }
+
+  if @tasks.is_empty() {
     fail Mistake { line: none, message: "the plan has no tasks" }
   }
 
@@ -147,28 +146,98 @@ fn Draft.finish(self) -> Plan {
 
   @check_weeks_fit()
 
-  needs = tasks.map(task => task.needs.map(need => @position_of(task.line, need)))
+  needs = @numbered_needs()
   arranged = network.arrange(needs) catch circle {
-    names = (circle.tasks + circle.tasks[..1]).map(task => tasks[task].name)
-    fail mistake(tasks[circle.tasks[0]].line, "circular dependency: {names.join(" after ")}")
+    names = @names_around(circle, proof_only(needs))
+    fail mistake(@tasks[names[0]].line, "circular dependency: {names.join(" after ")}")
   }
 
-  speedups = @speedups.map((name, offer) => {
-    task = arranged.originals.find(@position_of(offer.line, offer.task))
-      else panic("every task is arranged")
-    Speedup { name, task, price: offer.price, durations: offer.durations }
-  })
-
-  Plan {
-    names: arranged.originals.map(task => tasks[task].name),
-    durations: arranged.originals.map(task => tasks[task].durations),
+  names = arranged.originals.map(task => copy @tasks.key_at(task))
+  speedups = @speedups.entry_list().map(offer => @speedup(offer.key, offer.value, arranged))
+  spec in_order = arranged
+  plan = Plan {
+    names,
+    durations: arranged.originals.map(task => @tasks.value_at(task).durations),
     network: arranged.network,
     deadline: @deadline,
     speedups,
   }
+
+  proof tasks_are_kept(self, needs, in_order, plan)
+  plan
+}
+
+// Whether a plan has each task once, with the durations and just the needs that its line gives.
+spec fn Draft.has_tasks_of(self, plan: Plan) -> Bool {
+  plan.names.size == @tasks.size
+    and (every name, _ in @tasks { plan.names.has(name) })
+    and every task, name in plan.names {
+      @tasks.get(name) is some(written)
+        and identical(plan.durations[task], written.durations)
+        and (every need in plan.network.needs[task] { written.needs.has(plan.names[need]) })
+        and every other in written.needs {
+          any need in plan.network.needs[task] { plan.names[need] == other }
+        }
+    }
+}
+
+// Whether it has the speedups as they were listed, each on the task that its line names.
+spec fn Draft.has_speedups_of(self, plan: Plan) -> Bool {
+  plan.speedups.size == @speedups.size and every at, speedup in plan.speedups {
+    written = @speedups.entry_list()[at]
+    speedup.name == written.key
+      and speedup.price == written.value.price
+      and identical(speedup.durations, written.value.durations)
+      and plan.names.get(speedup.task) == written.value.task
+  }
+}
+
+// Each task's needs, by where they're listed.
+fn Draft.numbered_needs(self) -> List<List<Int>> {
+  claim if succeeds { @are_numbered(result) }
+
+  @tasks.values().map(task => @positions_of(task))
+}
+
+fn Draft.positions_of(self, task: TaskLine) -> List<Int> {
+  claim if succeeds { @are_positions(task.needs, result) }
+
+  task.needs.map(need => @position_of(task.line, need))
+}
+
+// The names in a circle, with the first again at the end.
+fn Draft.names_around(self, circle: Circle, needs: ProofOnly<List<List<Int>>>) -> List<Text> {
+  proved require @are_numbered(needs) and circle.is_in(needs)
+  claim result.size >= 2 and result[0] == result[result.size - 1]
+  claim every at in 1..result.size {
+    @tasks.get(result[at - 1]) is some(written) and written.needs.has(result[at])
+  }
+
+  around = circle.tasks + circle.tasks[..1]
+  prove every at in 1..around.size {
+    0 <= around[at - 1] < needs.size and needs[around[at - 1]].has(around[at])
+  }
+
+  around.map(task => copy @tasks.key_at(task))
+}
+
+fn Draft.speedup(self, name: Str, offer: SpeedupLine, arranged: Arranged) -> Speedup {
+  claim if succeeds {
+    result.name == name
+      and result.price == offer.price
+      and identical(result.durations, offer.durations)
+      and arranged.originals.get(result.task) is some(position)
+      and @is_position(offer.task, position)
+  }
+
+  task = arranged.originals.find(@position_of(offer.line, offer.task))
+    else panic("every task is arranged")
+  Speedup { name, task, price: offer.price, durations: offer.durations }
 }
 
 fn Draft.position_of(self, line: Int, name: Str) -> Int {
+  claim if succeeds { @is_position(name, result) }
+
   @tasks.position(name) else fail mistake(line, "there's no task named {name}")
 }
 

@@ -1,3 +1,5 @@
+import random
+
 fn refusal(text: Str) -> Text {
   _ = parse(text) catch e {
     return if e.line is some(line) { "{line}: {e.message}" } else { e.message }
@@ -20,6 +22,63 @@ test "a circle is shown, without the tasks that only lead to it" {
   expect refusal("task a after a: 1") == "1: circular dependency: a after a"
   expect refusal("task end after a: 1\ntask a after c: 1\ntask b after a: 1\ntask c after b: 1")
     == "2: circular dependency: a after c after b after a"
+}
+
+// Their order by name isn't the order of their lines.
+table Job    | label: Str {
+  survey     | "survey"
+  deck       | "déck"
+  upper_deck | "Déck"
+  piers      | "after"
+  opening    | "0"
+}
+
+type Links = List<(Job, Job)> where it.size <= 8
+
+// Whether some task waits for itself, by following every chain of links.
+fn has_circle(links: [(Job, Job)]) -> Bool {
+  var waits = Set.of(links)
+  for between in Job.all {
+    for task in Job.all {
+      for need in Job.all {
+        if waits.has((task, between)) and waits.has((between, need)) { waits.add((task, need)) }
+      }
+    }
+  }
+
+  Job.all.any(task => waits.has((task, task)))
+}
+
+test "the circle that's shown has the plan's own names and links, and its first task's line" (
+  links: Links,
+  seed: u64,
+) {
+  var lines: List<Text> = ["", "# task survey after survey: 1", "deadline 3"]
+  for job in Job.all {
+    needs = links.filter(((task, _)) => task == job).map(((_, need)) => need.label).join(", ")
+    lines.push(
+      if needs.is_empty() { "task {job.label}: 1" } else { "task {job.label} after {needs}: 1" }
+    )
+  }
+
+  var rng = random.new(seed)
+  rng.shuffle(edit lines)
+  message = refusal(lines.join("\n"))
+  if not has_circle(links) {
+    expect message == "accepted"
+    return
+  }
+
+  (line, rest) = message.cut_text(": circular dependency: ")
+  words = (try rest).words().list()
+  expect words.size >= 3 and words.size % 2 == 1 and words[0] == words[words.size - 1]
+  var seen = Set<Text>()
+  for at in 0..words.size - 1 by 2 {
+    expect words[at + 1] == "after" and seen.add(words[at])
+    expect links.any(((task, need)) => task.label == words[at] and need.label == words[at + 2])
+  }
+
+  expect lines[(try line.to_int()) - 1].starts_with("task {words[0]} after ")
 }
 
 test "a task's chances have to total exactly one" {

@@ -91,3 +91,29 @@ proof fn still_waits(
     prove follows(thin, next, task)
   }
 }
+
+// A list that has every number below its size has no room for one twice.
+proof fn all_once(numbers: [Int]) {
+  require every number in 0..numbers.size { numbers.has(number) }
+  claim are_distinct(numbers)
+
+  prove every first in 0..numbers.size {
+    every second in 0..first { numbers[first] != numbers[second] }
+  } by {
+    prove every number in 0..numbers.size {
+      numbers.find(number) is some(at) and at != first and numbers[at] == number
+    }
+
+    pigeonhole_in_range(
+      range_list(0, numbers.size),
+      number => place_without(numbers, number, first),
+      0,
+      numbers.size - 1,
+    )
+  }
+}
+
+spec fn place_without(numbers: [Int], number: Int, skipped: Int) -> Int {
+  at = numbers.find(number) else 0
+  if at > skipped { at - 1 } else { at }
+}
