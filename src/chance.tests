@@ -1,3 +1,5 @@
+import ./model
+
 test "percentages and fractions are read exactly" {
   expect Chance.read("12.5%")?.fraction() == "1/8"
   expect Chance.read("100%")?.fraction() == "1"
@@ -39,4 +41,30 @@ test "the difference of two chances" {
 test "chances compare by value" {
   expect Chance.of(1, 2).compare(Chance.of(3, 6)) == 0
   expect Chance.of(33, 100).compare(Chance.of(1, 3)) == -1
+}
+
+test "a chance is written as the model writes it" (ways: u16, others: u16) {
+  total = Int(ways) + others + 1
+  for above in [Int(ways), total - ways] {
+    chance = Chance.of(u64(above), u64(total))
+    expect chance.percent() == model.percent(above, total)
+    expect chance.fraction() == model.fraction(above, total)
+  }
+}
+
+type Places = Int where 0 <= it <= 6
+
+test "any percentage or fraction is read as just what it says, unless it's over one" (
+  digits: u32,
+  places: Places,
+) {
+  (above, scale) = (Int(digits), 10.pow(places))
+  decimals = if places == 0 { "" } else { ".{(above % scale).zero_pad(places)}" }
+  for text in ["{above / scale}{decimals}%", "{above}/{100 * scale}"] {
+    if above > 100 * scale {
+      expect Chance.read(text) is none
+    } else {
+      expect Chance.read(text)?.fraction() == model.fraction(above, 100 * scale)
+    }
+  }
 }

@@ -118,3 +118,14 @@ pub fn fraction(above: Int, below: Int) -> Text {
   common = above.abs().gcd(below)
   if common == below { "{above / common}" } else { "{above / common}/{below / common}" }
 }
+
+// Rounds half up to two places, but never to 0% or 100%.
+pub fn percent(above: Int, below: Int) -> Text {
+  if above == 0 { return "0%" }
+  if above == below { return "100%" }
+  scaled = i128(above) * 10_000
+  hundredths = Int(scaled / below) + if 2 * (scaled % below) >= below { 1 } else { 0 }
+  if hundredths == 0 { return "<0.01%" }
+  if hundredths == 10_000 { return ">99.99%" }
+  "{hundredths / 100}.{hundredths / 10 % 10}{hundredths % 10}%"
+}

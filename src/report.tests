@@ -1,12 +1,23 @@
 // Compares whole reports with the model's, from a plan's text to what's printed.
 import random
 import tasks
-import ./model { Answer, fraction }
+import ./model { Answer }
 import ./plan
 
 data Speedup { task: Int, price: Int, durations: List<(Int, Int)> }
 
-fn finish_lines(answer: Answer) -> List<Text> {
+fn shown(notation: Notation, above: Int, below: Int) -> Text {
+  match notation {
+    :fractions => model.fraction(above, below)
+    :percentages => model.percent(above, below)
+  }
+}
+
+fn shown_by(notation: Notation, answer: Answer, week: Int) -> Text {
+  shown(notation, answer.ways_by(week), answer.total())
+}
+
+fn finish_lines(answer: Answer, notation: Notation) -> List<Text> {
   var lines: List<Text> = ["Chance of finishing", "week in that week by that week"]
   var last: Int? = none
   for week in 0..=answer.latest() {
@@ -14,17 +25,43 @@ fn finish_lines(answer: Answer) -> List<Text> {
     if ways == 0 { continue }
     if last is some(before) and before < week - 1 {
       gap = if before == week - 2 { "{week - 1}" } else { "{before + 1}-{week - 1}" }
-      lines.push("{gap} 0 {answer.chance_by(before)}")
+      lines.push("{gap} {shown(notation, 0, 1)} {shown_by(notation, answer, before)}")
     }
 
-    lines.push("{week} {fraction(ways, answer.total())} {answer.chance_by(week)}")
+    lines.push("{week} {shown(notation, ways, answer.total())} {shown_by(notation, answer, week)}")
     last = week
   }
 
   lines
 }
 
-fn speedup_lines(project: [model.Task], offers: [Speedup], deadline: Int) -> List<Text> {
+// Equal tasks may be in any dependency order, so this takes the plan's, once it has checked it.
+fn critical_lines(
+  project: [model.Task],
+  names: [Text],
+  answer: Answer,
+  notation: Notation,
+) -> List<Text> {
+  order = names.map(name => name.trim_prefix("t").to_int() else panic("it's the model's name"))
+  expect order.sorted() == List.filled_by(project.size, task => task)
+  for at, task in order {
+    expect project[task].needs.all(need => order[..at].has(need))
+  }
+
+  var lines: List<Text> = ["Chance of lying on a longest path"]
+  for task in order.sorted_by(task => -answer.critical_ways(task)) {
+    lines.push("t{task} {shown(notation, answer.critical_ways(task), answer.total())}")
+  }
+
+  lines
+}
+
+fn speedup_lines(
+  project: [model.Task],
+  offers: [Speedup],
+  deadline: Int,
+  notation: Notation,
+) -> List<Text> {
   before = model.solve(project)
   var lines: List<Text> = ["Speedups, each bought alone", "speedup task price on time change"]
   var advice: Text = "No speedup improves the deadline odds."
@@ -35,16 +72,21 @@ fn speedup_lines(project: [model.Task], offers: [Speedup], deadline: Int) -> Lis
     after = model.solve(changed)
     (ways, total) = (after.ways_by(deadline), after.total())
     gain = ways * before.total() - before.ways_by(deadline) * total
-    sign = if gain > 0 { "+" } else { "" }
-    change: Text = if gain == 0 { "none" } else { sign + fraction(gain, total * before.total()) }
-    lines.push("s{number} t{offer.task} {offer.price}.00 {fraction(ways, total)} {change}")
+    sign = if gain > 0 { "+" } else { "-" }
+    change: Text = if gain == 0 {
+      "none"
+    } else {
+      sign + shown(notation, gain.abs(), total * before.total())
+    }
+
+    lines.push("s{number} t{offer.task} {offer.price}.00 {shown(notation, ways, total)} {change}")
 
     lead = ways * most.1 - most.0 * total
     if lead > 0 or (lead == 0 and price is some(lowest) and offer.price < lowest) {
       most = (ways, total)
       price = offer.price
       advice = "Best speedup: s{number}, for {offer.price}.00, raises the deadline odds from "
-        + "{before.chance_by(deadline)} to {fraction(ways, total)}."
+        + "{shown_by(notation, before, deadline)} to {shown(notation, ways, total)}."
     }
   }
 
@@ -74,20 +116,34 @@ test "the report is the model's, in whatever order the tasks are listed" (seed: 
     offers.push(offer)
   }
 
-  var expected = finish_lines(answer) + speedup_lines(project, offers, deadline)
-  expected.push(
-    "Chance of finishing by the deadline, week {deadline}: {answer.chance_by(deadline)}"
-  )
-  expected.push("Chance of lying on a longest path")
-  for task, _ in project {
-    expected.push("t{task} {fraction(answer.critical_ways(task), answer.total())}")
-  }
+  parsed = plan.parse(lines.join("\n"))
+  for notation in Notation.all {
+    var expected =
+      finish_lines(answer, notation) + critical_lines(project, parsed.names, answer, notation)
+    expected.push(
+      "Chance of finishing by the deadline, week {deadline}: {shown_by(notation, answer, deadline)}"
+    )
+    expected.append(speedup_lines(project, offers, deadline, notation))
 
-  // The examples in main.tests check the spacing and the order.
-  printed = write(plan.parse(lines.join("\n")), :fractions)
-  rows =
-    printed.lines().filter(line => not line.is_empty()).map(line => line.words().list().join(" "))
-  expect rows.sorted() == expected.sorted()
+    // The examples in main.tests check the spacing.
+    printed = write(parsed, notation)
+    rows =
+      printed.lines().filter(line => not line.is_empty()).map(line => line.words().list().join(" "))
+    expect rows == expected
+  }
+}
+
+test "a gain that's too small to show still counts, and is never shown as none" {
+  text = """
+    task a: 1 1/2, 2 1/2
+    deadline 1
+    speedup cheap on a costs 1: 1 500001/1000000, 2 499999/1000000
+    speedup better on a costs 2: 1 500002/1000000, 2 499998/1000000
+    speedup worse on a costs 0: 1 499999/1000000, 2 500001/1000000
+    """
+  printed = write(plan.parse(text), :percentages)
+  expect printed.count("+<0.01%") == 2 and printed.count("-<0.01%") == 1
+  expect printed.contains("Best speedup: better,")
 }
 
 test "a damaged plan is refused or answered, with no panic or hang" (position: u16, new_byte: u8?) {
