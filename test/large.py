@@ -9,19 +9,56 @@ from collections import Counter
 from fractions import Fraction
 
 
-def run(tasks):
-    """Takes (needs, {weeks: chance}) for each task. Returns the weekly and the critical chances."""
+def odds_text(durations):
+    return ", ".join(f"{w} {p.numerator}/{p.denominator}" for w, p in durations.items())
+
+
+def report(tasks, more=""):
+    """Takes (needs, {weeks: chance}) for each task. Returns each section's rows of words."""
     plan = ""
     for number, (needs, durations) in enumerate(tasks):
         after = " after " + ", ".join(f"t{need}" for need in needs) if needs else ""
-        odds = ", ".join(f"{w} {p.numerator}/{p.denominator}" for w, p in durations.items())
-        plan += f"task t{number}{after}: {odds}\n"
+        plan += f"task t{number}{after}: {odds_text(durations)}\n"
     command = [os.environ["PROGRAM"], "--exact"]
-    output = subprocess.run(command, input=plan, text=True, stdout=subprocess.PIPE, check=True)
-    weeks, critical = ([row.split() for row in s.splitlines()] for s in output.stdout.split("\n\n"))
+    done = subprocess.run(command, input=plan + more, text=True, stdout=subprocess.PIPE, check=True)
+    return [[row.split() for row in section.splitlines()] for section in done.stdout.split("\n\n")]
+
+
+def run(tasks):
+    """Returns the weekly and the critical chances."""
+    weeks, critical = report(tasks)
     finish = {int(week): Fraction(chance) for week, chance, _ in weeks[2:] if chance != "0"}
     assert sum(finish.values()) == 1
     return finish, {int(name[1:]): Fraction(chance) for name, chance in critical[1:]}
+
+
+def check_speedups(tasks, deadline, speedups, finish_of):
+    """Takes (task, price, durations) for each speedup, and a function that gives a plan's weekly
+    chances. Checks all that's printed about the deadline, and returns the best speedup's number."""
+
+    def on_time(plan):
+        return sum(chance for week, chance in finish_of(plan).items() if week <= deadline)
+
+    planned, more, rows, helpful = on_time(tasks), f"deadline {deadline}\n", [], []
+    for number, (task, price, durations) in enumerate(speedups):
+        more += f"speedup s{number} on t{task} costs {price}: {odds_text(durations)}\n"
+        odds = on_time(tasks[:task] + [(tasks[task][0], durations)] + tasks[task + 1 :])
+        change = "none" if odds == planned else f"{'+' if odds > planned else ''}{odds - planned}"
+        rows.append([f"s{number}", f"t{task}", f"{price:,}.00", str(odds), change])
+        if odds > planned:
+            helpful.append((-odds, price, number))
+
+    advice, best = "No speedup improves the deadline odds.", None
+    if helpful:
+        odds, price, best = min(helpful)
+        advice = f"Best speedup: s{best}, for {price:,}.00, raises the deadline odds"
+        advice += f" from {planned} to {-odds}."
+
+    _, _, [odds_line], table, [last_line] = report(tasks, more)
+    assert " ".join(odds_line) == f"Chance of finishing by the deadline, week {deadline}: {planned}"
+    assert table[2:] == rows
+    assert " ".join(last_line) == advice
+    return best
 
 
 def every_outcome(tasks):
@@ -55,12 +92,22 @@ def uncertain(rng):
 
 
 # Large tangles in which only six tasks are uncertain, so that every outcome can be tried.
+recommended = set()
 for seed in range(12):
     rng = random.Random(seed)
     tasks = [(needs, {rng.randint(0, 3): Fraction(1)}) for needs in tangle(rng, 120)]
-    for task in rng.sample(range(120), 6):
+    doubtful = rng.sample(range(120), 6)
+    for task in doubtful:
         tasks[task] = (tasks[task][0], uncertain(rng))
-    assert run(tasks) == every_outcome(tasks), f"seed {seed}"
+    finish, critical = every_outcome(tasks)
+    assert run(tasks) == (finish, critical), f"seed {seed}"
+
+    # Three of those can be made certain, and one may turn out slower.
+    speedups = [(task, rng.choice([500, 1500]), {1: Fraction(1)}) for task in doubtful[:3]]
+    speedups.append((doubtful[3], 0, {0: Fraction(1, 3), 20: Fraction(2, 3)}))
+    deadline = sorted(finish)[len(finish) // 2 - 1]
+    recommended.add(check_speedups(tasks, deadline, speedups, lambda plan: every_outcome(plan)[0]))
+assert len(recommended) > 2
 
 # A tangle in which all 100 tasks are uncertain. Reversing every link leaves the paths as they were,
 # but splits into quite different cases.
@@ -83,3 +130,10 @@ size = 5000
 finish, critical = run([([], {1: half, 2: half})] * size)
 assert finish == {1: half**size, 2: 1 - half**size}
 assert set(critical.values()) == {half + half**size}
+
+# Making any one of those certain doubles odds that are far too small for a float. The first of the
+# two cheapest wins, over a free one that does less.
+speedups = [(0, 0, {1: Fraction(3, 4), 2: Fraction(1, 4)})]
+speedups += [(task, price, {1: Fraction(1)}) for task, price in [(7, 900), (4999, 800), (3, 800)]]
+tasks = [([], {1: half, 2: half})] * size
+assert check_speedups(tasks, 1, speedups, lambda plan: {1: math.prod(d[1] for _, d in plan)}) == 2
