@@ -42,6 +42,46 @@ pub proof fn finish_is_longest_path(network: Network, weeks: [Int]) {
   prove path.is_in(network) and path.length(weeks) == finish
 }
 
+// Whether these starts have no task begin before week 0, or before all that it needs has finished.
+pub spec fn is_schedule(network: Network, weeks: [Int], starts: [Int]) -> Bool {
+  starts.size == weeks.size == network.size() and every task, start in starts {
+    start >= 0 and every need in network.needs[task] { starts[need] + weeks[need] <= start }
+  }
+}
+
+// Whether no task waits any longer than that.
+pub spec fn is_prompt(network: Network, weeks: [Int], starts: [Int]) -> Bool {
+  is_schedule(network, weeks, starts) and every task, start in starts {
+    start == 0 or any need in network.needs[task] { starts[need] + weeks[need] == start }
+  }
+}
+
+// The same from the project office's side, with no talk of paths. No schedule can beat the finish,
+// and if every task starts as soon as it can, none is still running after it.
+pub proof fn finish_is_when_work_ends(network: Network, weeks: [Int], starts: [Int]) {
+  require is_schedule(network, weeks, starts)
+
+  spec finish = finish_week(network, weeks)
+  claim finish == 0 or any task, start in starts { start + weeks[task] >= finish }
+  claim if is_prompt(network, weeks, starts) {
+    every task, start in starts { start + weeks[task] <= finish }
+  }
+
+  paths_of(network, weeks)
+  prove every task, _ in starts {
+    any last, start in starts { start + weeks[last] >= longest_from(network, weeks, task) }
+  } by {
+    some_task_ends_late(network, weeks, starts, task)
+  }
+
+  if is_prompt(network, weeks, starts) {
+    prove every task, start in starts { start + weeks[task] <= finish } by {
+      prompt_task_is_in_time(network, weeks, starts, task)
+      paths_from(network, weeks, task)
+    }
+  }
+}
+
 pub spec fn lies_on_longest_path(network: Network, weeks: [Int], task: Int) -> Bool {
   opaque
 

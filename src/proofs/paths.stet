@@ -146,6 +146,36 @@ spec fn longest_path(network: Network, weeks: [Int]) -> Path {
   path_from(network, weeks, first)
 }
 
+proof fn some_task_ends_late(network: Network, weeks: [Int], starts: [Int], task: Int) {
+  require is_schedule(network, weeks, starts), 0 <= task < network.size()
+  decreases network.size() - task
+  claim any last, start in starts {
+    start + weeks[last] >= starts[task] + longest_from(network, weeks, task)
+  }
+
+  paths_from(network, weeks, task)
+  if range_list(0, network.size()).find_where(
+    next => follows(network, next, task)
+      and longest_from(network, weeks, next) == longest_after(network, weeks, task)
+  ) is some(next) {
+    some_task_ends_late(network, weeks, starts, next)
+  }
+}
+
+proof fn prompt_task_is_in_time(network: Network, weeks: [Int], starts: [Int], task: Int) {
+  require is_prompt(network, weeks, starts), 0 <= task < network.size()
+  decreases task
+  claim starts[task] + longest_from(network, weeks, task) <= finish_week(network, weeks)
+
+  paths_of(network, weeks)
+  if network.needs[task].first_where(need => starts[need] + weeks[need] == starts[task])
+      is some(need) {
+    prompt_task_is_in_time(network, weeks, starts, need)
+    paths_from(network, weeks, need)
+    prove follows(network, task, need)
+  }
+}
+
 // These durations, but with one task taking a week longer.
 pub spec fn slipped(weeks: [Int], task: Int) -> [Int] {
   given(weeks, task, weeks_at(weeks, task) + 1)
