@@ -91,16 +91,6 @@ fn advance(case: Case, step: Step, weeks: Int) -> (Case, Int) {
   }
 
   for at, gate in step.gates {
-    invariant times.size == exact.size
-    invariant every i, time in times {
-      time
-        == if i < at {
-          max(exact[i], delay - step.gates[i].left.most - 1) - delay
-        } else {
-          exact[i]
-        }
-    }
-
     // At this time or earlier, no path through the gate can even tie for longest. All such times
     // are one case.
     too_early = delay - gate.left.most - 1

@@ -41,8 +41,8 @@ pub fn collapse(network: Network) -> Collapsed {
     core_blocks: List.filled_by(network.size(), task => task),
   }
 
-  proof nothing_merged(network, collapsed)
   loop {
+    // Each sweep leaves a core that finishes when the whole network does.
     invariant collapsed.is_of(network)
 
     size = collapsed.core.size()
@@ -111,11 +111,7 @@ pub fn Collapsed.block_lengths(self, durations: [Odds<Int>]) -> List<Odds<Int>> 
   claim @has_lengths(durations, result)
 
   var lengths = copy durations
-  for at, merge in @merges {
-    invariant lengths.size == durations.size + at
-      and identical(lengths[..durations.size], durations)
-    invariant every done in 0..at { @merges[done].has_lengths(lengths, durations.size + done) }
-
+  for merge in @merges {
     lengths.push(merge.link.odds(lengths[merge.first], lengths[merge.second]))
   }
 

@@ -59,9 +59,6 @@ pub fn in_network(network: Network, durations: [Odds<Int>]) -> List<CriticalWays
   }
 
   while stages.pop() is some(stage) {
-    invariant critical.size == network.size()
-      and stages.size <= layout.steps.size
-      and are_stages(stages, fronts)
     invariant if stages.last() is some(last) {
       are_futures(fronts[stages.size], last.split.cases, futures)
     }
@@ -145,7 +142,6 @@ fn Stage.go_back(self, durations: Odds<Int>, after: [Futures]) -> (List<Futures>
   var before = List<Futures>(), critical = CriticalWays()
   for number in 0..@cases.size {
     invariant before.size == number
-    invariant every done, futures in before { @has_futures(durations, after, done, futures) }
     invariant every own, _ in durations.ways {
       ways_of(critical, own)
         == weighted_below(@reached.ways, number, done => @ways_critical(after, done, own))
@@ -304,19 +300,13 @@ pub fn in_tasks(
 
   var critical = List.filled(lengths.size, CriticalWays())
   proof collapse.draw_of_core(blocks, core_lengths)
-  for task, block in collapsed.core_blocks {
-    invariant critical.size == lengths.size
-    invariant every done in 0..task { identical(critical[collapsed.core_blocks[done]], core[done]) }
-
-    critical[block] = core[task]
-  }
+  for task, block in collapsed.core_blocks { critical[block] = core[task] }
 
   proof core_is_counted(blocks, core_lengths, core, critical)
   for at, merge in reverse collapsed.merges {
     invariant are_blocks_counted(critical, blocks, at)
 
     spec before = critical
-    proof collapse.draw_after_merge(blocks, at)
     whole = critical.pop() else panic("each merge made a block")
     (first, second) = (merge.first, merge.second)
     critical[first] = in_part(whole, merge.link, lengths[first], lengths[second])
@@ -374,7 +364,6 @@ pub fn chances(critical: [CriticalWays], durations: [Odds<Int>]) -> List<Chance>
   }
 
   var total = Nat.from_u64(1)
-  proof totals_multiply(durations, 0)
   for at, own in durations {
     invariant total.value() == ways_of_first(durations, at)
 
@@ -382,7 +371,6 @@ pub fn chances(critical: [CriticalWays], durations: [Odds<Int>]) -> List<Chance>
     total = total.mul(own.total)
   }
 
-  proof totals_multiply(durations, durations.size)
   List.filled_by(durations.size, task => Chance {
     ways: weigh(critical[task], durations[task]),
     total,

@@ -56,7 +56,6 @@ pub fn arrange(needs: [List<Int>]) -> Arranged {
   }
 
   originals = order.map(Int)
-  prove every original in 0..needs.size { originals.has(original) }
   proof all_once(originals)
   var numbers = List.filled(needs.size, 0)
   for number, original in originals {
@@ -68,8 +67,6 @@ pub fn arrange(needs: [List<Int>]) -> Arranged {
 
   prove every original, number in numbers {
     0 <= number < originals.size and originals[number] == original
-  } by {
-    prove originals.has(original)
   }
 
   renumbered = originals.map(original => renumber(needs[original], numbers))
@@ -101,19 +98,6 @@ pub fn Network.followers(self) -> List<List<Int>> {
 
   var followers = List.filled(@size(), List<Int>())
   for task, needs in @needs {
-    invariant followers.size == @size()
-    invariant every need, later in followers {
-      every next: Int {
-        later.has(next) == (0 <= next < task and @needs[next].has(need))
-      }
-    }
-
-    invariant every need, later in followers {
-      every next in 0..@size() {
-        later.count_of(next) == if next < task { @needs[next].count_of(need) } else { 0 }
-      }
-    }
-
     for at, need in needs {
       invariant every other, later in followers {
         every next in 0..@size() {
@@ -128,7 +112,6 @@ pub fn Network.followers(self) -> List<List<Int>> {
         }
       }
 
-      invariant followers.size == @size()
       invariant every other, later in followers {
         every next: Int {
           later.has(next)
@@ -162,8 +145,6 @@ pub fn Network.first_tasks(self) -> List<Int> {
   var first = List<Int>()
   for task, needs in @needs {
     invariant every found in first { 0 <= found < task }
-    invariant every done in 0..task { first.has(done) == @needs[done].is_empty() }
-    invariant every found: Int { first.count_of(found) <= 1 }
 
     if needs.is_empty() { first.push(task) }
   }

@@ -67,7 +67,6 @@ pub proof fn finish_is_when_work_ends(network: Network, weeks: [Int], starts: [I
     every task, start in starts { start + weeks[task] <= finish }
   }
 
-  paths_of(network, weeks)
   prove every task, _ in starts {
     any last, start in starts { start + weeks[last] >= longest_from(network, weeks, task) }
   } by {
@@ -77,7 +76,6 @@ pub proof fn finish_is_when_work_ends(network: Network, weeks: [Int], starts: [I
   if is_prompt(network, weeks, starts) {
     prove every task, start in starts { start + weeks[task] <= finish } by {
       prompt_task_is_in_time(network, weeks, starts, task)
-      paths_from(network, weeks, task)
     }
   }
 }

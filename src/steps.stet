@@ -64,7 +64,6 @@ pub fn Outlook.pass(self, groups: Groups, task: Int) -> (Step, Groups) {
     after.push(group)
   }
 
-  prove identical(after, pairs.map(pair => pair.1))
   (Step { task, gate, gates }, after)
 }
 
@@ -137,7 +136,6 @@ fn weeks_left(followers: [List<Int>], durations: [Odds<Int>]) -> List<Span> {
 
   var left = List.filled(followers.size + 1, Span { least: 0, most: 0 })
   for task, own in reverse durations {
-    invariant left.size == followers.size + 1
     invariant if durations.size == followers.size {
       left[followers.size] == Span { least: 0, most: 0 } and every done in task..durations.size {
         is_span_from(durations[done], followers[done], left, left[done])
@@ -155,9 +153,7 @@ fn longest_of(tasks: [Int], left: [Span]) -> Span {
   claim is_longest_of(tasks, left, result)
 
   var span = Span { least: 0, most: 0 }
-  for at, task in tasks {
-    invariant is_longest_of(tasks[..at], left, span)
-
+  for task in tasks {
     span = Span { least: max(span.least, left[task].least), most: max(span.most, left[task].most) }
   }
 

@@ -97,14 +97,7 @@ proof fn crossing_passes_slip(crossing: Crossing, slip: Slip, extra: Int, weeks:
 
   (later, late) =
     (slip.after(step, case, own, lost == 1), step.times(slip.times(case), own + extra))
-  allowed_are_durations(after, weeks)
-  stays_a_case(front, step, after, case, own, next, crossing.delay)
   step_keeps_finish(front, step, after, slip.times(case), weeks, own + extra)
-  prove every at, gate in step.gates {
-    late[at] == step.times(case, own)[at] + Int(later.has(at))
-  } by {
-    cases gate.opening
-  }
 
   prove every at, gate in step.gates {
     gate.left.least <= after.ahead(at, weeks) <= gate.left.most
@@ -127,7 +120,6 @@ proof fn crossing_keeps_ways(crossing: Crossing, slip: Slip) {
       > front.finish(case, given(weeks, step.task, own))
   ) == ways_to_slip(after, next, later)
 
-  unfold ways_to_slip(after, next, later) 1
   all_are_allowed(after.draw)
   prove every outcome in after.draw.outcomes() {
     (front.finish(slip.times(case), given(outcome.weeks, step.task, own))
@@ -148,16 +140,12 @@ proof fn critical_at_crossing(crossing: Crossing) {
 
   claim critical_from(front, case, step.task, own) == ways_to_slip(after, next, later)
 
-  unfold critical_from(front, case, step.task, own) 1
-  unfold ways_to_slip(after, next, later) 1
   all_are_allowed(after.draw)
   on_time = Slip { is_late: [] }
-  prove on_time.times(case) == case
   prove every outcome in after.draw.outcomes() {
     slips_from(front, case, given(outcome.weeks, step.task, own), step.task)
       == (after.finish(later.times(next), outcome.weeks) > after.finish(next, outcome.weeks))
   } by {
-    unfold slips_from(front, case, given(outcome.weeks, step.task, own), step.task) 1
     prove slipped(given(outcome.weeks, step.task, own), step.task)
       == given(outcome.weeks, step.task, own + 1)
     crossing_passes_slip(crossing, on_time, 1, outcome.weeks)
@@ -275,7 +263,6 @@ proof fn futures_of_next(
     stage.split.next_case(number, own),
     move.delay,
   )
-  unfold are_futures(after, stage.split.cases, later) 1
 }
 
 proof fn futures_of_case(
@@ -341,7 +328,6 @@ proof fn going_back_is_right(
     futures_of_case(stage, front, after, later, number, before[number], slip)
   }
 
-  unfold are_futures(front, stage.cases, before) 1
   prove every own, _ in durations[task].ways {
     ways_of(critical, own) == critical_ways(front.network, durations, task, own)
   } by {
@@ -367,7 +353,6 @@ proof fn duration_is_counted(
   claim ways_of(critical, own) == critical_ways(front.network, durations, task, own)
 
   unfold keeps_critical(front, stage.cases, stage.reached) 1
-  prove keeps_task(front, stage.cases, stage.reached, task, own)
   all_are_below(
     stage.reached.ways,
     stage.cases.size,
@@ -404,7 +389,6 @@ proof fn futures_at_end(front: Front, cases: [Case], futures: [Futures]) {
   one_outcome(front.draw)
   all_are_allowed(front.draw)
   weeks = front.draw.outcomes()[0].weeks
-  allowed_are_durations(front, weeks)
   prove every slip: Slip {
     if cases.size > 0 and is_case(front, cases[0]) {
       ways_at(futures, 0, slip) == ways_to_slip(front, cases[0], slip)
@@ -412,9 +396,5 @@ proof fn futures_at_end(front: Front, cases: [Case], futures: [Futures]) {
   } by {
     unfold ways_to_slip(front, cases[0], slip) 1
     finish_at_end(front, cases[0], weeks)
-    finish_at_end(front, slip.times(cases[0]), weeks)
-    prove slip.has_any(entries[0].key) == slip.has(0)
   }
-
-  unfold are_futures(front, cases, futures) 1
 }

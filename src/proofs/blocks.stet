@@ -69,28 +69,11 @@ pub spec fn Collapsed.core_lengths(self, weeks: [Int]) -> [Int] {
   picked(after_merges(@merges, weeks), @core_blocks)
 }
 
-proof fn nothing_merged(network: Network, collapsed: Collapsed) {
-  require collapsed.merges.is_empty(),
-    collapsed.core.size() == network.size() == collapsed.core_blocks.size
-  require finish_alike(network, collapsed.core),
-    every task, block in collapsed.core_blocks { block == task }
-  claim collapsed.is_of(network)
-
-  unfold are_blocks(network.size(), collapsed.merges, collapsed.core_blocks) 1
-  prove every block in 0..network.size() { collapsed.core_blocks[block] == block }
-  prove every outcome: Outcome {
-    if is_outcome(network, outcome) { collapsed.core_lengths(outcome.weeks) == outcome.weeks }
-  } by {
-    unfold after_merges(collapsed.merges, outcome.weeks) 1
-  }
-}
-
 proof fn merges_keep_durations(merges: [Merge], weeks: [Int]) {
   require none_negative(weeks)
   decreases merges.size
   claim none_negative(after_merges(merges, weeks))
 
-  unfold after_merges(merges, weeks) 1
   if merges.size > 0 { merges_keep_durations(merges[..merges.size - 1], weeks) }
 }
 
@@ -147,19 +130,11 @@ proof fn sweep_begins(network: Network, before: Collapsed) {
   claim no_progress(network, before).is_sound()
 
   progress = no_progress(network, before)
-  prove progress.sweep.is_sound() by { unfold progress.sweep.is_sound() 1 }
-  prove progress.blocks + progress.waiting() == before.core_blocks
   prove every outcome: Outcome {
     if is_outcome(network, outcome) { progress.keeps_lengths(outcome.weeks) }
   } by {
     merges_keep_durations(before.merges, outcome.weeks)
-    unfold progress.sweep.keeps_paths(
-      before.core_lengths(outcome.weeks),
-      picked(after_merges(before.merges, outcome.weeks), progress.blocks),
-    ) 1
   }
-
-  unfold progress.is_sound() 1
 }
 
 spec fn Progress.next_block(self) -> Int { weeks_at(@before.core_blocks, @sweep.numbers.size) }
@@ -173,9 +148,6 @@ proof fn block_starts(progress: Progress, needs: [Int]) {
   claim progress.start(needs).is_sound()
 
   next = progress.start(needs)
-  start_is_sound(progress.sweep, needs)
-  unfold progress.is_sound() 1
-  prove next.blocks + next.waiting() == progress.blocks + progress.waiting()
   prove every outcome: Outcome {
     if is_outcome(progress.network, outcome) { next.keeps_lengths(outcome.weeks) }
   } by {
@@ -185,8 +157,6 @@ proof fn block_starts(progress: Progress, needs: [Int]) {
     prove picked(lengths, next.blocks)
       == picked(lengths, progress.blocks) + [weeks_at(old_lengths, progress.sweep.numbers.size)]
   }
-
-  unfold next.is_sound() 1
 }
 
 spec fn Progress.join(self, merge: Merge, partner: Int) -> Progress {
@@ -208,7 +178,6 @@ proof fn block_joins(progress: Progress, merge: Merge, partner: Int) {
   (next, number) = (progress.join(merge, partner), progress.sweep.numbers[partner])
   all = progress.blocks + progress.waiting()
   join_is_sound(progress.sweep, merge.link, partner)
-  unfold progress.is_sound() 1
   blocks_merge(
     progress.network.size(),
     progress.merges,
@@ -223,8 +192,6 @@ proof fn block_joins(progress: Progress, merge: Merge, partner: Int) {
   } by {
     join_keeps_lengths(progress, merge, partner, outcome.weeks)
   }
-
-  unfold next.is_sound() 1
 }
 
 proof fn blocks_merge(
@@ -254,28 +221,6 @@ proof fn blocks_merge(
     }
 
   claim are_blocks(task_count, merges + [merge], after)
-
-  (more, made) = (merges + [merge], task_count + merges.size)
-  unfold are_blocks(task_count, merges, blocks) 1
-  prove every at, earlier in merges {
-    more[at] == earlier and earlier.first < made and earlier.second < made
-  }
-
-  prove more[merges.size] == merge
-  prove every block in 0..made {
-    is_whole(task_count, more, more.size, block)
-      == (is_whole(task_count, merges, merges.size, block)
-        and block != merge.first
-        and block != merge.second)
-  }
-
-  prove is_whole(task_count, more, more.size, made) and after[first] == made
-  prove every at, block in blocks {
-    at == first or at == second or after[if at < second { at } else { at - 1 }] == block
-  }
-
-  prove are_distinct(after)
-  unfold are_blocks(task_count, more, after) 1
 }
 
 proof fn join_keeps_lengths(progress: Progress, merge: Merge, partner: Int, weeks: [Int]) {
@@ -284,37 +229,19 @@ proof fn join_keeps_lengths(progress: Progress, merge: Merge, partner: Int, week
     weeks.size == progress.network.size()
   claim progress.join(merge, partner).keeps_lengths(weeks)
 
-  next = progress.join(merge, partner)
   (task, number) = (progress.sweep.numbers.size, progress.sweep.numbers[partner])
   (old_lengths, lengths) =
     (progress.before.core_lengths(weeks), after_merges(progress.merges, weeks))
   all = progress.blocks + progress.waiting()
-  prove are_distinct(all) and every block in all { 0 <= block < lengths.size } by {
-    unfold progress.is_sound() 1
-    unfold are_blocks(progress.network.size(), progress.merges, all) 1
-  }
-
-  prove all[number] == merge.first and all[progress.blocks.size] == merge.second
-  prove after_merges(next.merges, weeks) == merge.apply(lengths) by {
-    unfold after_merges(next.merges, weeks) 1
-    prove next.merges[..progress.merges.size] == progress.merges
-  }
+  prove are_distinct(all) and every block in all { 0 <= block < lengths.size }
 
   prove every at, block in progress.blocks {
     all[at] == block
       and (at == number or weeks_at(merge.apply(lengths), block) == weeks_at(lengths, block))
   }
 
-  prove every later, block in progress.before.core_blocks {
-    later <= task
-      or (all[progress.blocks.size + later - task] == block
-        and weeks_at(merge.apply(lengths), block) == weeks_at(lengths, block))
-  }
-
   own = picked(lengths, progress.blocks)
   join_keeps_paths(progress.sweep, merge.link, partner, old_lengths, own)
-  prove picked(merge.apply(lengths), next.blocks)
-    == given(own, number, merge.link.exact_length(own[number], weeks_at(old_lengths, task)))
 }
 
 proof fn sweep_ends(progress: Progress, after: Collapsed) {
@@ -324,8 +251,6 @@ proof fn sweep_ends(progress: Progress, after: Collapsed) {
   require after.merges == progress.merges, after.core_blocks == progress.blocks
   claim after.is_of(progress.network)
 
-  unfold progress.is_sound() 1
-  prove progress.blocks + progress.waiting() == progress.blocks
   prove every outcome: Outcome {
     if is_outcome(progress.network, outcome) {
       finish_week(progress.network, outcome.weeks)

@@ -56,9 +56,6 @@ pub proof fn stays_a_case(
 ) {
   require front.leads_to(step, after), is_advance(case, step, weeks, next, delay)
   claim is_case(after, next)
-
-  unfold is_advance(case, step, weeks, next, delay) 1
-  if after.is_end() { none_left_at_end(front, step, after) }
 }
 
 // Raising a gate that's too early doesn't change the finish, even if one more week is lost on the
@@ -85,18 +82,6 @@ pub proof fn raising_is_harmless(
   }
 
   claim front.finish(late, weeks) == delay + front.finish(late_next, weeks)
-
-  unfold is_advance(case, step, own, next, delay) 1
-  latest_gate(front, late, weeks)
-  latest_gate(front, late_next, weeks)
-  prove front.finish(late, weeks) >= delay
-  prove every at, time in late {
-    time + front.ahead(at, weeks) <= delay + front.finish(late_next, weeks)
-  }
-
-  prove every at, time in late_next {
-    delay + time + front.ahead(at, weeks) <= front.finish(late, weeks)
-  }
 }
 
 pub proof fn advance_keeps_finish(
@@ -115,8 +100,6 @@ pub proof fn advance_keeps_finish(
   require own >= 0, after.draw.allows(weeks)
   claim front.finish(case, given(weeks, step.task, own)) == delay + after.finish(next, weeks)
 
-  allowed_are_durations(after, weeks)
-  stays_a_case(front, step, after, case, own, next, delay)
   step_keeps_finish(front, step, after, case, weeks, own)
   prove every at, gate in step.gates {
     gate.left.least <= after.ahead(at, weeks) <= gate.left.most
@@ -155,28 +138,16 @@ proof fn odds_at_start(front: Front, cases: [Case], reached: Odds<Move>) {
     is_certain(reached, Move { case: 0, delay: 0 })
   claim keeps_odds(front, cases, reached)
 
-  unfold keeps_odds(front, cases, reached) 1
   all_are_allowed(front.draw)
   prove every outcome in front.draw.outcomes() {
     front.finish([0], outcome.weeks) == finish_week(front.network, outcome.weeks)
   } by {
-    allowed_are_durations(front, outcome.weeks)
     finish_at_start(front, outcome.weeks)
   }
 
   prove every period: Period {
     ways_to_finish(front.network, front.draw.durations, period) == ways_from(front, [0], 0, period)
-  } by {
-    unfold ways_from(front, [0], 0, period) 1
-    unfold ways_to_finish(front.network, front.draw.durations, period) 1
-    same_ways(
-      front.draw,
-      weeks => period.has(0 + front.finish([0], weeks)),
-      weeks => period.has(finish_week(front.network, weeks)),
-    )
   }
-
-  prove case_at(cases, 0) == [0]
 }
 
 spec fn Split.exact_then(self, so_far: Move, weeks: Int) -> Move {
@@ -252,7 +223,6 @@ proof fn ways_after_move(
     weeks => period.has(so_far + front.finish(case, given(weeks, step.task, own)))
   ) == ways_from(after, next, so_far + delay, period)
 
-  unfold ways_from(after, next, so_far + delay, period) 1
   all_are_allowed(after.draw)
   prove every outcome in after.draw.outcomes() {
     front.finish(case, given(outcome.weeks, step.task, own))
@@ -287,7 +257,6 @@ proof fn odds_after_step(
   claim keeps_odds(after, split.cases, next)
 
   unfold keeps_odds(front, cases, reached) 1
-  unfold keeps_odds(after, split.cases, next) 1
   prove every so_far, _ in reached.ways {
     every own, _ in owns.ways {
       0 <= split.exact_move(so_far.case, own).case < split.cases.size
@@ -351,11 +320,9 @@ proof fn odds_at_end(
   require is_combined(reached, nothing, finish, (end, _) => end.delay)
   claim are_finish_odds(finish, front.network, front.draw.durations)
 
-  unfold keeps_odds(front, cases, reached) 1
   one_outcome(front.draw)
   all_are_allowed(front.draw)
   weeks = front.draw.outcomes()[0].weeks
-  allowed_are_durations(front, weeks)
   prove every period: Period {
     weighted(finish.ways, week => Int(period.has(week)))
       == ways_to_finish(front.network, front.draw.durations, period)

@@ -57,7 +57,6 @@ proof fn critical_at_start(front: Front, cases: [Case], reached: Odds<Int>) {
     is_certain(reached, 0)
   claim keeps_critical(front, cases, reached)
 
-  prove case_at(cases, 0) == [0]
   prove every task, owns in front.draw.durations {
     every own, _ in owns.ways {
       critical_ways(front.network, front.draw.durations, task, own)
@@ -66,8 +65,6 @@ proof fn critical_at_start(front: Front, cases: [Case], reached: Odds<Int>) {
   } by {
     task_at_start(front, task, own)
   }
-
-  unfold keeps_critical(front, cases, reached) 1
 }
 
 proof fn task_at_start(front: Front, task: Int, own: Int) {
@@ -76,17 +73,13 @@ proof fn task_at_start(front: Front, task: Int, own: Int) {
     == critical_from(front, [0], task, own)
 
   others = front.draw.without(task)
-  unfold critical_ways(front.network, front.draw.durations, task, own) 1
-  unfold critical_from(front, [0], task, own) 1
   all_are_allowed(others)
   prove every outcome in others.outcomes() {
     slip_matters(front.network, given(outcome.weeks, task, own), task)
       == slips_from(front, [0], given(outcome.weeks, task, own), task)
   } by {
-    prove none_negative(outcome.weeks)
     finish_at_start(front, given(outcome.weeks, task, own))
     finish_at_start(front, slipped(given(outcome.weeks, task, own), task))
-    unfold slips_from(front, [0], given(outcome.weeks, task, own), task) 1
   }
 }
 
@@ -119,8 +112,6 @@ proof fn crossing_keeps_slip(crossing: Crossing, weeks: [Int], task: Int) {
 
   Crossing { front, step, after, case, own, next, delay } = crossing
   late = slipped(weeks, task)
-  allowed_are_durations(after, weeks)
-  stays_a_case(front, step, after, case, own, next, delay)
   advance_keeps_finish(front, step, after, case, own, next, delay, weeks)
   step_keeps_finish(front, step, after, case, late, own)
   prove every at, gate in step.gates {
@@ -131,9 +122,6 @@ proof fn crossing_keeps_slip(crossing: Crossing, weeks: [Int], task: Int) {
   }
 
   raising_is_harmless(after, step, case, own, next, delay, step.times(case, own), next, late)
-  prove slipped(given(weeks, step.task, own), task) == given(late, step.task, own)
-  unfold slips_from(front, case, given(weeks, step.task, own), task) 1
-  unfold slips_from(after, next, weeks, task) 1
 }
 
 proof fn crossing_keeps_critical(crossing: Crossing, task: Int, own: Int) {
@@ -151,7 +139,6 @@ proof fn crossing_keeps_critical(crossing: Crossing, task: Int, own: Int) {
   ) == critical_from(after, crossing.next, task, own)
 
   others = after.draw.without(task)
-  unfold critical_from(after, crossing.next, task, own) 1
   all_are_allowed(others)
   prove every outcome in others.outcomes() {
     slips_from(
@@ -161,8 +148,6 @@ proof fn crossing_keeps_critical(crossing: Crossing, task: Int, own: Int) {
       task,
     ) == slips_from(after, crossing.next, given(outcome.weeks, task, own), task)
   } by {
-    prove given(given(outcome.weeks, crossing.step.task, crossing.own), task, own)
-      == given(given(outcome.weeks, task, own), crossing.step.task, crossing.own)
     crossing_keeps_slip(crossing, given(outcome.weeks, task, own), task)
   }
 }
@@ -262,8 +247,6 @@ proof fn critical_after_step(stage: Stage, front: Front, after: Front, next: Odd
   } by {
     task_after_step(stage, front, after, next, task, own)
   }
-
-  unfold keeps_critical(after, split.cases, next) 1
 }
 
 proof fn task_after_step(
@@ -289,8 +272,6 @@ proof fn task_after_step(
 
   claim keeps_task(after, split.cases, next, task, own)
 
-  unfold keeps_critical(front, stage.cases, stage.reached) 1
-  prove keeps_task(front, stage.cases, stage.reached, task, own)
   prove every number, _ in stage.reached.ways {
     critical_from(front, case_at(stage.cases, number), task, own) == weighted(
       owns.ways,

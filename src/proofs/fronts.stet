@@ -50,13 +50,6 @@ pub proof fn latest_gate(front: Front, times: [Int], weeks: [Int]) {
   claim any gate, time in times {
     time + front.ahead(gate, weeks) == front.finish(times, weeks)
   }
-
-  unfold front.finish(times, weeks) 1
-  first = weeks_at(times, 0)
-  ends = range_list(0, front.groups.size)
-    .map(gate => weeks_at(times, gate) + front.ahead(gate, weeks) - first)
-  prove every gate, time in times { ends[gate] == time + front.ahead(gate, weeks) - first }
-  prove ends[0] >= 0
 }
 
 proof fn longest_at_gate(front: Front, gate: Int, weeks: [Int]) {
@@ -68,17 +61,6 @@ proof fn longest_at_gate(front: Front, gate: Int, weeks: [Int]) {
   }
 
   claim any task in front.groups[gate] { longest_from(front.network, weeks, task) == ahead }
-
-  group = front.groups[gate]
-  prove group.size > 0 and every task in group { front.is_ahead(task) } by {
-    unfold front.is_sound() 1
-  }
-
-  unfold front.ahead(gate, weeks) 1
-  lengths = group.map(task => longest_from(front.network, weeks, task))
-  prove every at, task in group { lengths[at] == longest_from(front.network, weeks, task) }
-  paths_from(front.network, weeks, group[0])
-  prove lengths[0] >= 0
 }
 
 pub proof fn allowed_are_durations(front: Front, weeks: [Int]) {
@@ -90,10 +72,7 @@ pub proof fn finish_at_start(front: Front, weeks: [Int]) {
   require front.is_start(front.network, front.draw.durations), none_negative(weeks)
   claim front.finish([0], weeks) == finish_week(front.network, weeks)
 
-  latest_gate(front, [0], weeks)
-  longest_at_gate(front, 0, weeks)
   paths_of(front.network, weeks)
-  paths_from(front.network, weeks, front.network.size())
   prove every task in 0..front.network.size() {
     longest_from(front.network, weeks, task) <= front.ahead(0, weeks)
   } by {
@@ -108,21 +87,15 @@ proof fn starts_at_first_task(front: Front, weeks: [Int], task: Int) {
   decreases task
   claim longest_from(front.network, weeks, task) <= front.ahead(0, weeks)
 
-  longest_at_gate(front, 0, weeks)
   if front.network.needs[task].first() is some(need) {
     starts_at_first_task(front, weeks, need)
     paths_from(front.network, weeks, need)
-    prove follows(front.network, task, need)
   }
 }
 
 pub proof fn finish_at_end(front: Front, times: [Int], weeks: [Int]) {
   require front.is_end(), times.size == 1, none_negative(weeks)
   claim front.finish(times, weeks) == times[0]
-
-  latest_gate(front, times, weeks)
-  longest_at_gate(front, 0, weeks)
-  paths_from(front.network, weeks, front.network.size())
 }
 
 // A step changes nothing about the finish, and after it its task's duration isn't needed.
@@ -141,9 +114,6 @@ pub proof fn step_keeps_finish(
 
   all = given(weeks, step.task, own)
   after = step.times(times, own)
-  prove none_negative(all) and all[step.task] == own
-  latest_gate(front, times, all)
-  latest_gate(next, after, weeks)
   latest_gate(next, after, all)
   prove every gate in 0..after.size { next.ahead(gate, all) == next.ahead(gate, weeks) } by {
     longest_at_gate(next, gate, all)
@@ -155,7 +125,6 @@ pub proof fn step_keeps_finish(
     }
   }
 
-  prove next.finish(after, all) == next.finish(after, weeks)
   prove every gate, time in after { time + next.ahead(gate, all) <= front.finish(times, all) } by {
     no_later(front, step, next, times, all, gate)
   }
@@ -184,7 +153,6 @@ proof fn passed_is_ignored(front: Front, weeks: [Int], passed: Int, own: Int, ta
       longest_from(network, other, next) == longest_from(network, weeks, next)
     }
   } by {
-    unfold front.is_sound() 1
     passed_is_ignored(front, weeks, passed, own, next)
   }
 }
@@ -197,22 +165,17 @@ proof fn no_later(front: Front, step: Step, next: Front, times: [Int], weeks: [I
   claim step.times(times, weeks_at(weeks, step.task))[gate] + next.ahead(gate, weeks)
     <= front.finish(times, weeks)
 
-  unfold front.hands_over(step, next) 1
   opening = step.gates[gate].opening
   latest_gate(front, times, weeks)
   longest_at_gate(next, gate, weeks)
   if opening is :unchanged(before) | :after_both(before) {
     longest_at_gate(front, before, weeks)
-    prove opening.keeps(before)
     prove every task in next.groups[gate] { front.groups[before].has(task) }
-    prove next.ahead(gate, weeks) <= front.ahead(before, weeks)
   }
 
   if opening is not :unchanged(_) {
     longest_at_gate(front, step.gate, weeks)
     paths_from(front.network, weeks, step.task)
-    paths_from(front.network, weeks, front.network.size())
-    prove weeks_at(weeks, step.task) + next.ahead(gate, weeks) <= front.ahead(step.gate, weeks)
   }
 }
 
@@ -232,27 +195,15 @@ proof fn no_sooner(
   claim times[gate] + longest_from(front.network, weeks, task) <= next.finish(after, weeks)
 
   unfold front.hands_over(step, next) 1
-  latest_gate(next, after, weeks)
   prove every at, group in next.groups {
     every other in group {
       after[at] + longest_from(front.network, weeks, other) <= next.finish(after, weeks)
     }
-  } by {
-    longest_at_gate(next, at, weeks)
   }
 
   if task == step.task {
-    prove places(front.groups, task) <= 1 by { unfold front.is_sound() 1 }
     one_place(front.groups, task, gate, step.gate)
     paths_from(front.network, weeks, task)
-    end = times[gate] + weeks_at(weeks, task)
-    prove any at, _ in step.gates { end <= after[at] }
-    prove end <= next.finish(after, weeks)
-    prove every other in 0..front.network.size() {
-      if follows(front.network, other, task) {
-        end + longest_from(front.network, weeks, other) <= next.finish(after, weeks)
-      }
-    }
   }
 }
 
@@ -263,12 +214,6 @@ pub proof fn within_span(front: Front, step: Step, next: Front, weeks: [Int], ga
   spec span = step.gates[gate].left
   claim 0 <= span.least <= next.ahead(gate, weeks) <= span.most
 
-  allowed_are_durations(next, weeks)
-  prove is_longest_of(next.groups[gate], next.left, span) by {
-    unfold front.hands_over(step, next) 1
-  }
-
-  longest_at_gate(next, gate, weeks)
   prove every task in next.groups[gate] {
     next.left[task].least <= longest_from(next.network, weeks, task) <= next.left[task].most
   } by {
@@ -284,8 +229,6 @@ proof fn task_within_span(front: Front, weeks: [Int], task: Int) {
   claim task < left.size
     and left[task].least <= longest_from(network, weeks, task) <= left[task].most
 
-  prove are_spans(network, front.draw.durations, left) by { unfold front.is_sound() 1 }
-  unfold are_spans(network, front.draw.durations, left) 1
   paths_from(network, weeks, task)
   if task < network.size() {
     prove every next in 0..network.size() {
@@ -293,21 +236,14 @@ proof fn task_within_span(front: Front, weeks: [Int], task: Int) {
         left[next].least <= longest_from(network, weeks, next) <= left[next].most
       }
     } by {
-      unfold front.is_sound() 1
       task_within_span(front, weeks, next)
     }
-
-    prove front.draw.durations[task].ways.has(weeks[task])
   }
 }
 
 pub proof fn none_left_at_end(front: Front, step: Step, next: Front) {
   require front.leads_to(step, next), next.is_end()
   claim step.gates[0].left.least == 0
-
-  unfold front.hands_over(step, next) 1
-  unfold next.is_sound() 1
-  unfold are_spans(next.network, next.draw.durations, next.left) 1
 }
 
 pub proof fn slip_ahead(front: Front, gate: Int, weeks: [Int], task: Int) {
@@ -319,8 +255,6 @@ pub proof fn slip_ahead(front: Front, gate: Int, weeks: [Int], task: Int) {
     <= front.ahead(gate, slipped(weeks, task))
     <= front.ahead(gate, weeks) + 1
 
-  longest_at_gate(front, gate, weeks)
-  longest_at_gate(front, gate, slipped(weeks, task))
   prove every from in front.groups[gate] {
     longest_from(front.network, weeks, from)
       <= longest_from(front.network, slipped(weeks, task), from)

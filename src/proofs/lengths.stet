@@ -77,14 +77,7 @@ proof fn first_merge(merges: [Merge], weeks: [Int]) {
   claim after_merges(merges, weeks) == after_merges(merges[1..], merges[0].apply(weeks))
 
   earlier = merges[..merges.size - 1]
-  unfold after_merges(merges, weeks) 1
-  unfold after_merges(merges[1..], merges[0].apply(weeks)) 1
-  if merges.size > 1 {
-    first_merge(earlier, weeks)
-    prove earlier[1..] == merges[1..][..merges.size - 2]
-  } else {
-    unfold after_merges(earlier, weeks) 1
-  }
+  if merges.size > 1 { first_merge(earlier, weeks) }
 }
 
 pub proof fn finish_after_merge(blocks: Blocks, done: Int, weeks: [Int]) {
@@ -94,9 +87,6 @@ pub proof fn finish_after_merge(blocks: Blocks, done: Int, weeks: [Int]) {
   claim blocks.finish(done, weeks) == blocks.finish(done + 1, merges[done].apply(weeks))
 
   first_merge(merges[done..], weeks)
-  prove merges[done..][1..] == merges[done + 1..]
-  unfold blocks.finish(done, weeks) 1
-  unfold blocks.finish(done + 1, merges[done].apply(weeks)) 1
 }
 
 pub proof fn finish_of_tasks(blocks: Blocks, weeks: [Int]) {
@@ -114,9 +104,6 @@ pub proof fn finish_of_core(blocks: Blocks, weeks: [Int]) {
   spec merges = blocks.collapsed.merges
   claim blocks.finish(merges.size, weeks)
     == finish_week(blocks.collapsed.core, picked(weeks, blocks.collapsed.core_blocks))
-
-  unfold blocks.finish(merges.size, weeks) 1
-  unfold after_merges(merges[merges.size..], weeks) 1
 }
 
 // Whether a merge's two parts are open in `draw`, and its block is the next to be made.
@@ -139,17 +126,6 @@ pub proof fn draw_after_merge(blocks: Blocks, done: Int) {
   spec merge = blocks.collapsed.merges[done]
   claim merge.fits(blocks.draw(done))
     and identical(merge.leaves(blocks.draw(done)), blocks.draw(done + 1))
-
-  (count, merges) = (blocks.network.size(), blocks.collapsed.merges)
-  prove are_blocks(count, merges, blocks.collapsed.core_blocks)
-      and merge.has_lengths(blocks.lengths, count + done) by {
-    unfold blocks.is_sound() 1
-  }
-
-  unfold are_blocks(count, merges, blocks.collapsed.core_blocks) 1
-  prove merge.fits(blocks.draw(done))
-  prove is_whole(count, merges, done + 1, count + done)
-  prove merge.leaves(blocks.draw(done)).open == blocks.draw(done + 1).open
 }
 
 // Two parts can be drawn as one block, if the test only sees them merged.
@@ -232,8 +208,6 @@ pub proof fn draw_of_tasks(blocks: Blocks) {
   require blocks.is_sound()
   claim blocks.draw(0).open == draw_of(blocks.durations).open, are_durations(blocks.durations)
   claim every task, own in blocks.durations { identical(blocks.lengths[task], own) }
-
-  unfold blocks.is_sound() 1
 }
 
 proof fn merges_keep_ways(blocks: Blocks, done: Int, period: Period) {
@@ -242,13 +216,10 @@ proof fn merges_keep_ways(blocks: Blocks, done: Int, period: Period) {
   claim blocks.ways_to_finish(done, period)
     == ways_to_finish(blocks.network, blocks.durations, period)
 
-  unfold blocks.ways_to_finish(done, period) 1
   if done == 0 {
     tasks = draw_of(blocks.durations)
-    draw_of_tasks(blocks)
     same_outcomes(blocks.draw(0), tasks)
     all_are_allowed(tasks)
-    unfold ways_to_finish(blocks.network, blocks.durations, period) 1
     prove every outcome in tasks.outcomes() {
       blocks.finish(0, outcome.weeks) == finish_week(blocks.network, outcome.weeks)
     } by {
@@ -265,12 +236,6 @@ proof fn merges_keep_ways(blocks: Blocks, done: Int, period: Period) {
     } by {
       finish_after_merge(blocks, done - 1, outcome.weeks)
     }
-
-    same_ways(
-      draw,
-      weeks => period.has(blocks.finish(done - 1, weeks)),
-      weeks => period.has(blocks.finish(done, merge.apply(weeks))),
-    )
   }
 }
 
@@ -284,9 +249,6 @@ pub proof fn draw_of_core(blocks: Blocks, core: [Odds<Int>]) {
   require blocks.is_sound(), blocks.has_core_lengths(core)
   claim blocks.draw(blocks.collapsed.merges.size)
     .is_renamed(draw_of(core), blocks.collapsed.core_blocks)
-
-  unfold blocks.is_sound() 1
-  unfold are_blocks(blocks.network.size(), blocks.collapsed.merges, blocks.collapsed.core_blocks) 1
 }
 
 pub proof fn collapse_keeps_odds(blocks: Blocks, core: [Odds<Int>], finish: Odds<Int>) {
@@ -296,12 +258,9 @@ pub proof fn collapse_keeps_odds(blocks: Blocks, core: [Odds<Int>], finish: Odds
   claim are_finish_odds(finish, blocks.network, blocks.durations)
 
   (collapsed, done) = (blocks.collapsed, blocks.collapsed.merges.size)
-  draw_of_core(blocks, core)
   prove every outcome in blocks.draw(done).outcomes() {
     blocks.finish(done, outcome.weeks)
       == finish_week(collapsed.core, picked(outcome.weeks, collapsed.core_blocks))
-  } by {
-    finish_of_core(blocks, outcome.weeks)
   }
 
   prove every period: Period {
@@ -316,11 +275,6 @@ pub proof fn collapse_keeps_odds(blocks: Blocks, core: [Odds<Int>], finish: Odds
       draw_of(core),
       collapsed.core_blocks,
       weeks => period.has(finish_week(collapsed.core, weeks)),
-    )
-    same_ways(
-      blocks.draw(done),
-      weeks => period.has(blocks.finish(done, weeks)),
-      weeks => period.has(finish_week(collapsed.core, picked(weeks, collapsed.core_blocks))),
     )
   }
 }

@@ -35,8 +35,6 @@ proof fn thinning_keeps_finish(network: Network, thin: Network, ancestors: [BitS
       finish_week(network, outcome.weeks) == finish_week(thin, outcome.weeks)
     }
   } by {
-    paths_of(network, outcome.weeks)
-    paths_of(thin, outcome.weeks)
     prove every task in 0..network.size() {
       longest_from(network, outcome.weeks, task) == longest_from(thin, outcome.weeks, task)
     } by {
@@ -62,10 +60,6 @@ proof fn same_paths(network: Network, thin: Network, ancestors: [BitSet], weeks:
     same_paths(network, thin, ancestors, weeks, next)
     still_waits(network, thin, ancestors, weeks, task, next)
   }
-
-  prove every next in 0..network.size() {
-    if follows(thin, next, task) { follows(network, next, task) }
-  }
 }
 
 proof fn still_waits(
@@ -85,10 +79,6 @@ proof fn still_waits(
   if network.needs[next].first_where(need => ancestors[need].has(task)) is some(between) {
     still_waits(network, thin, ancestors, weeks, task, between)
     still_waits(network, thin, ancestors, weeks, between, next)
-    paths_from(thin, weeks, between)
-  } else {
-    prove is_thinned(network.needs[next], thin.needs[next], ancestors)
-    prove follows(thin, next, task)
   }
 }
 
@@ -100,10 +90,6 @@ proof fn all_once(numbers: [Int]) {
   prove every first in 0..numbers.size {
     every second in 0..first { numbers[first] != numbers[second] }
   } by {
-    prove every number in 0..numbers.size {
-      numbers.find(number) is some(at) and at != first and numbers[at] == number
-    }
-
     pigeonhole_in_range(
       range_list(0, numbers.size),
       number => place_without(numbers, number, first),

@@ -8,14 +8,6 @@ pub proof fn same_worth<T: Key + Copy + Owned>(
 ) {
   require every outcome, _ in tally { worth(outcome) == other(outcome) }
   claim weighted(tally, worth) == weighted(tally, other)
-
-  prove every entry in tally.entry_list() { worth(entry.key) == other(entry.key) }
-
-  sum_same(
-    tally.entry_list(),
-    entry => entry.value.value() * worth(entry.key),
-    entry => entry.value.value() * other(entry.key),
-  )
 }
 
 // Two weighted sums can be taken in either order.

@@ -23,7 +23,6 @@ pub proof fn all_are_allowed(draw: Draw) {
   decreases draw.open.size
   claim every outcome in draw.outcomes() { draw.allows(outcome.weeks) }
 
-  unfold draw.outcomes() 1
   if draw.open.size > 0 { all_are_allowed(draw.but_last()) }
 }
 
@@ -168,7 +167,6 @@ pub proof fn one_outcome(draw: Draw) {
   decreases draw.open.size
   claim draw.outcomes().size == 1 and draw.outcomes()[0].ways == 1
 
-  unfold draw.outcomes() 1
   if draw.open.size > 0 { one_outcome(draw.but_last()) }
 }
 
@@ -193,8 +191,6 @@ pub proof fn same_outcomes(first: Draw, second: Draw) {
   decreases first.open.size
   claim first.outcomes() == second.outcomes()
 
-  unfold first.outcomes() 1
-  unfold second.outcomes() 1
   if first.open.size > 0 { same_outcomes(first.but_last(), second.but_last()) }
 }
 
@@ -217,8 +213,6 @@ pub proof fn renaming_keeps_ways(draw: Draw, other: Draw, tasks: [Int], test: fn
   claim draw.ways(weeks => test(picked(weeks, tasks))) == other.ways(test)
 
   rename_before(draw, other, tasks, [], test)
-  same_ways(other, test, weeks => test(weeks + []))
-  same_ways(draw, weeks => test(picked(weeks, tasks)), weeks => test(picked(weeks, tasks) + []))
 }
 
 proof fn rename_before(

@@ -56,11 +56,9 @@ proof fn core_is_counted(
   spec done = blocks.collapsed.merges.size
   claim are_blocks_counted(critical, blocks, done)
 
-  collapse.draw_of_core(blocks, lengths)
   prove every task, block in blocks.collapsed.core_blocks {
     is_block_counted(critical[block], blocks, done, block)
   } by {
-    prove is_counted(core[task], blocks.collapsed.core, lengths, task)
     prove every own, _ in lengths[task].ways {
       block_ways(blocks, done, block, own)
         == critical_ways(blocks.collapsed.core, lengths, task, own)
@@ -68,8 +66,6 @@ proof fn core_is_counted(
       same_in_core(blocks, lengths, task, own)
     }
   }
-
-  unfold are_blocks_counted(critical, blocks, done) 1
 }
 
 proof fn same_in_core(blocks: Blocks, lengths: [Odds<Int>], task: Int, own: Int) {
@@ -81,7 +77,6 @@ proof fn same_in_core(blocks: Blocks, lengths: [Odds<Int>], task: Int, own: Int)
   claim block_ways(blocks, done, block, own) == critical_ways(core, lengths, task, own)
 
   others = blocks.draw(done).without(block)
-  collapse.draw_of_core(blocks, lengths)
   prove every at, name in names { (name == block) == (at == task) }
   prove others.is_renamed(draw_of(lengths).without(task), names)
   renaming_keeps_ways(
@@ -96,20 +91,9 @@ proof fn same_in_core(blocks: Blocks, lengths: [Odds<Int>], task: Int, own: Int)
       == slip_matters(core, given(picked(outcome.weeks, names), task, own), task)
   } by {
     weeks = given(outcome.weeks, block, own)
-    unfold block_slips(blocks, done, weeks, block) 1
-    collapse.finish_of_core(blocks, weeks)
-    collapse.finish_of_core(blocks, slipped(weeks, block))
     prove picked(weeks, names) == given(picked(outcome.weeks, names), task, own)
     prove picked(slipped(weeks, block), names) == slipped(picked(weeks, names), task)
   }
-
-  same_ways(
-    others,
-    weeks => block_slips(blocks, done, given(weeks, block, own), block),
-    weeks => slip_matters(core, given(picked(weeks, names), task, own), task),
-  )
-  unfold block_ways(blocks, done, block, own) 1
-  unfold critical_ways(core, lengths, task, own) 1
 }
 
 // A merge changes nothing for the blocks that aren't in it.
@@ -121,8 +105,6 @@ proof fn same_beside_merge(blocks: Blocks, done: Int, merge: Merge, block: Int, 
   claim block_ways(blocks, done, block, own) == block_ways(blocks, done + 1, block, own)
 
   others = blocks.draw(done).without(block)
-  collapse.draw_after_merge(blocks, done)
-  prove merge.fits(others)
   prove identical(merge.leaves(others), blocks.draw(done + 1).without(block))
   collapse.merge_keeps_ways(
     others,
@@ -135,21 +117,10 @@ proof fn same_beside_merge(blocks: Blocks, done: Int, merge: Merge, block: Int, 
       == block_slips(blocks, done + 1, given(merge.apply(outcome.weeks), block, own), block)
   } by {
     weeks = given(outcome.weeks, block, own)
-    unfold block_slips(blocks, done, weeks, block) 1
-    unfold block_slips(blocks, done + 1, given(merge.apply(outcome.weeks), block, own), block) 1
     collapse.finish_after_merge(blocks, done, weeks)
-    collapse.finish_after_merge(blocks, done, slipped(weeks, block))
     prove merge.apply(weeks) == given(merge.apply(outcome.weeks), block, own)
     prove merge.apply(slipped(weeks, block)) == slipped(merge.apply(weeks), block)
   }
-
-  same_ways(
-    others,
-    weeks => block_slips(blocks, done, given(weeks, block, own), block),
-    weeks => block_slips(blocks, done + 1, given(merge.apply(weeks), block, own), block),
-  )
-  unfold block_ways(blocks, done, block, own) 1
-  unfold block_ways(blocks, done + 1, block, own) 1
 }
 
 spec fn is_outrun(link: Link, own: Int, other: Int) -> Bool { link is :parallel and own < other }
@@ -205,10 +176,7 @@ proof fn part_slips(halves: Halves, own: Int, length: Int, weeks: [Int]) {
     == (not is_outrun(merge.link, own, length) and block_slips(blocks, done + 1, merged, made))
 
   collapse.draw_after_merge(blocks, done)
-  unfold block_slips(blocks, done, both, part) 1
-  unfold block_slips(blocks, done + 1, merged, made) 1
   collapse.finish_after_merge(blocks, done, both)
-  collapse.finish_after_merge(blocks, done, slipped(both, part))
   prove merge.apply(both) == merged
   prove merge.apply(slipped(both, part))
     == if is_outrun(merge.link, own, length) { merged } else { slipped(merged, made) }
@@ -231,7 +199,6 @@ proof fn part_with_length(halves: Halves, own: Int, length: Int) {
       block_ways(blocks, done + 1, made, total)
     }
 
-  collapse.draw_after_merge(blocks, done)
   all_are_allowed(rest)
   prove every outcome in rest.outcomes() {
     block_slips(blocks, done, given(given(outcome.weeks, other, length), part, own), part)
@@ -242,11 +209,6 @@ proof fn part_with_length(halves: Halves, own: Int, length: Int) {
   }
 
   if not is_outrun(merge.link, own, length) {
-    unfold block_ways(blocks, done + 1, made, total) 1
-    split_last(
-      blocks.draw(done + 1).without(made),
-      weeks => block_slips(blocks, done + 1, given(weeks, made, total), made),
-    )
     prove identical(blocks.draw(done + 1).without(made).but_last(), rest)
   }
 }
@@ -307,7 +269,6 @@ proof fn length_is_counted(halves: Halves, whole: CriticalWays, own: Int) {
       == ways_in_whole(whole, merge.link, own, length)
   } by {
     part_with_length(halves, own, length)
-    unfold pair_ways(blocks, done, part, own, other, length) 1
   }
 }
 
@@ -369,8 +330,6 @@ proof fn merge_is_undone(
   claim are_blocks_counted(critical, blocks, done)
 
   collapse.draw_after_merge(blocks, done)
-  unfold are_blocks_counted(before, blocks, done + 1) 1
-  prove blocks.draw(done + 1).is_open(made)
   part_is_counted(
     Halves { blocks, done, merge, part: first, other: second },
     before[made],
@@ -386,16 +345,12 @@ proof fn merge_is_undone(
       is_block_counted(ways, blocks, done, block)
     }
   } by {
-    prove blocks.draw(done + 1).is_open(block)
-    prove is_block_counted(before[block], blocks, done + 1, block)
     prove every own, _ in lengths[block].ways {
       block_ways(blocks, done, block, own) == block_ways(blocks, done + 1, block, own)
     } by {
       same_beside_merge(blocks, done, merge, block, own)
     }
   }
-
-  unfold are_blocks_counted(critical, blocks, done) 1
 }
 
 proof fn tasks_are_counted(blocks: Blocks, critical: [CriticalWays]) {
@@ -403,11 +358,9 @@ proof fn tasks_are_counted(blocks: Blocks, critical: [CriticalWays]) {
   claim every task, ways in critical { is_counted(ways, blocks.network, blocks.durations, task) }
 
   collapse.draw_of_tasks(blocks)
-  unfold are_blocks_counted(critical, blocks, 0) 1
   prove every task, ways in critical {
     is_counted(ways, blocks.network, blocks.durations, task)
   } by {
-    prove is_block_counted(ways, blocks, 0, task)
     prove every own, _ in blocks.durations[task].ways {
       block_ways(blocks, 0, task, own) == critical_ways(blocks.network, blocks.durations, task, own)
     } by {
@@ -422,7 +375,6 @@ proof fn same_as_task(blocks: Blocks, task: Int, own: Int) {
     == critical_ways(blocks.network, blocks.durations, task, own)
 
   others = draw_of(blocks.durations).without(task)
-  collapse.draw_of_tasks(blocks)
   same_outcomes(blocks.draw(0).without(task), others)
   all_are_allowed(others)
   prove every outcome in others.outcomes() {
@@ -430,14 +382,9 @@ proof fn same_as_task(blocks: Blocks, task: Int, own: Int) {
       == slip_matters(blocks.network, given(outcome.weeks, task, own), task)
   } by {
     weeks = given(outcome.weeks, task, own)
-    prove none_negative(outcome.weeks)
-    unfold block_slips(blocks, 0, weeks, task) 1
     collapse.finish_of_tasks(blocks, weeks)
     collapse.finish_of_tasks(blocks, slipped(weeks, task))
   }
-
-  unfold block_ways(blocks, 0, task, own) 1
-  unfold critical_ways(blocks.network, blocks.durations, task, own) 1
 }
 
 pub spec fn weighed(critical: CriticalWays, durations: Odds<Int>) -> Int {

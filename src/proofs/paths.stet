@@ -59,12 +59,7 @@ proof fn paths_among(network: Network, weeks: [Int], task: Int, from: Int) {
     follows(network, next, task) and longest_from(network, weeks, next) == longest
   }
 
-  unfold longest_among(network, weeks, task, from) 1
-  if from < network.size() {
-    paths_among(network, weeks, task, from + 1)
-    prove longest_from(network, weeks, from)
-      == weeks_at(weeks, from) + longest_among(network, weeks, from, from + 1)
-  }
+  if from < network.size() { paths_among(network, weeks, task, from + 1) }
 }
 
 // All that there is to know of one task's longest paths.
@@ -82,8 +77,6 @@ pub proof fn paths_from(network: Network, weeks: [Int], task: Int) {
     follows(network, next, task) and longest_from(network, weeks, next) == after
   }
 
-  unfold longest_from(network, weeks, task) 1
-  unfold longest_after(network, weeks, task) 1
   paths_among(network, weeks, task, task + 1)
 }
 
@@ -94,10 +87,6 @@ pub proof fn paths_of(network: Network, weeks: [Int]) {
   claim every task in 0..network.size() { longest_from(network, weeks, task) <= finish }
   claim finish == 0
     or any task in 0..network.size() { longest_from(network, weeks, task) == finish }
-
-  unfold finish_week(network, weeks) 1
-  lengths = range_list(0, network.size()).map(task => longest_from(network, weeks, task))
-  prove every task in 0..network.size() { lengths[task] == longest_from(network, weeks, task) }
 }
 
 proof fn no_path_is_longer(network: Network, weeks: [Int], path: Path) {
@@ -113,8 +102,6 @@ proof fn no_path_is_longer(network: Network, weeks: [Int], path: Path) {
     paths_from(network, weeks, path.tasks[0])
     rest = Path { tasks: path.tasks[1..] }
     no_path_is_longer(network, weeks, rest)
-    prove path.length(weeks) == weeks_at(weeks, path.tasks[0]) + rest.length(weeks)
-    prove if path.tasks.size > 1 { follows(network, path.tasks[1], path.tasks[0]) }
   }
 }
 
@@ -167,12 +154,10 @@ proof fn prompt_task_is_in_time(network: Network, weeks: [Int], starts: [Int], t
   decreases task
   claim starts[task] + longest_from(network, weeks, task) <= finish_week(network, weeks)
 
-  paths_of(network, weeks)
   if network.needs[task].first_where(need => starts[need] + weeks[need] == starts[task])
       is some(need) {
     prompt_task_is_in_time(network, weeks, starts, need)
     paths_from(network, weeks, need)
-    prove follows(network, task, need)
   }
 }
 
@@ -191,7 +176,6 @@ pub proof fn critical_if_slip_matters(network: Network, weeks: [Int], task: Int)
   require 0 <= task < weeks.size
   claim lies_on_longest_path(network, weeks, task) == slip_matters(network, weeks, task)
 
-  unfold lies_on_longest_path(network, weeks, task) 1
   prove every path: Path {
     if path.is_in(network) and path.tasks.has(task) {
       path.length(weeks) < finish_week(network, slipped(weeks, task))
@@ -215,8 +199,6 @@ proof fn path_slips(network: Network, weeks: [Int], task: Int, path: Path) {
   if path.tasks.last() is some(last) {
     before = path.tasks[..path.tasks.size - 1]
     path_slips(network, weeks, task, Path { tasks: before })
-    prove if before.size > 0 { before[before.size - 1] < last }
-    prove path.tasks == before + [last]
   }
 }
 
@@ -233,9 +215,6 @@ pub proof fn slip_is_small(network: Network, weeks: [Int], task: Int, from: Int)
     no_path_is_longer(network, later, path_from(network, weeks, from))
     path_slips(network, weeks, task, path_from(network, later, from))
     no_path_is_longer(network, weeks, path_from(network, later, from))
-  } else {
-    paths_from(network, weeks, from)
-    paths_from(network, later, from)
   }
 }
 

@@ -27,14 +27,6 @@ proof fn tasks_are_kept(draft: Draft, needs: [List<Int>], arranged: Arranged, pl
 
   claim draft.has_tasks_of(plan)
 
-  prove every original, line in lines { plan.names.has(line.key) } by {
-    prove arranged.originals.has(original)
-  }
-
-  prove every task, original in arranged.originals {
-    draft.tasks.get(plan.names[task]) is some(written) and identical(written, lines[original].value)
-  }
-
   prove every task, original in arranged.originals {
     every need in plan.network.needs[task] { lines[original].value.needs.has(plan.names[need]) }
   } by {

@@ -228,8 +228,6 @@ proof fn at_first(front: Front) {
     every task in front.groups[0] { 0 <= task < front.network.size() }
   require every task: Int { front.groups[0].count_of(task) <= 1 }
   claim front.is_sound()
-
-  unfold front.is_sound() 1
 }
 
 proof fn passes(outlook: Outlook, front: Front, step: Step, next: Front) {
@@ -243,14 +241,8 @@ proof fn passes(outlook: Outlook, front: Front, step: Step, next: Front) {
   require identical(next.left, outlook.left)
   claim front.leads_to(step, next)
 
-  unfold front.is_sound() 1
   followers = outlook.followers[step.task]
   prove are_next(front.network, step.task, followers)
-  prove every task in followers { next.is_ahead(task) }
-  prove followers.has(followers[0])
-  prove any at, gate in step.gates {
-    gate.opening is not :unchanged(_) and next.groups[at].has(followers[0])
-  }
 
   prove every at, group in next.groups {
     group.size > 0 and every task in group { next.is_ahead(task) }
@@ -258,17 +250,14 @@ proof fn passes(outlook: Outlook, front: Front, step: Step, next: Front) {
     prove step.gates[at].opening.suits(group, front.groups, step.task, followers)
   }
 
-  prove next.is_sound() by { unfold next.is_sound() 1 }
-  prove front.hands_over(step, next) by { unfold front.hands_over(step, next) 1 }
+  prove front.hands_over(step, next)
 }
 
 proof fn at_last(front: Front) {
   require front.is_sound(), every task in 0..front.network.size() { not front.draw.is_open(task) }
   claim front.is_end()
 
-  unfold front.is_sound() 1
   end = front.network.size()
-  prove every group in front.groups { group[0] == end and group.has(end) }
   if front.groups.size > 1 { one_place(front.groups, end, 0, 1) }
 }
 
@@ -276,12 +265,4 @@ proof fn one_place(groups: [List<Int>], task: Int, first: Int, second: Int) {
   require places(groups, task) <= 1, 0 <= first < groups.size, 0 <= second < groups.size
   require groups[first].has(task), groups[second].has(task)
   claim first == second
-
-  if first != second {
-    (low, high) = (min(first, second), max(first, second))
-    prove groups[low].count_of(task) >= 1 and groups[high].count_of(task) >= 1
-    sum_without(groups, high, group => group.count_of(task))
-    sum_without(groups.without(high), low, group => group.count_of(task))
-    prove places(groups.without(high).without(low), task) >= 0
-  }
 }

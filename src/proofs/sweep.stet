@@ -20,15 +20,6 @@ proof fn chained_by_followers(network: Network, followers: [List<Int>], task: In
 
   spec needs = network.needs[task]
   claim is_chained(network, task) == (needs.size == 1 and followers[needs[0]].size == 1)
-
-  if needs.size == 1 {
-    later = followers[needs[0]]
-    prove later.has(task) and later.count_of(task) == 1
-    if is_chained(network, task) {
-      prove every next in later { follows(network, next, needs[0]) }
-      if later.size > 1 { count_of_repeated(later, 0, 1) }
-    }
-  }
 }
 
 spec fn follow_alike(network: Network, first: Int, second: Int) -> Bool {
@@ -131,57 +122,11 @@ spec fn Sweep.can_join(self, link: Link, partner: Int) -> Bool {
   }
 }
 
-proof fn start_is_sound(sweep: Sweep, needs: [Int]) {
-  require sweep.can_start(needs)
-  claim sweep.start(needs).is_sound()
-
-  (next, task) = (sweep.start(needs), sweep.numbers.size)
-  unfold sweep.is_sound() 1
-  unfold next.is_sound() 1
-  prove next.is_in_range()
-  prove every done in 0..task + 1 { next.numbers[..done] == sweep.numbers[..done] }
-  prove every done in 0..task { next.is_exit(done) == sweep.is_exit(done) }
-  prove next.is_exit(task)
-}
-
 proof fn join_is_sound(sweep: Sweep, link: Link, partner: Int) {
   require sweep.can_join(link, partner)
   claim sweep.join(partner).is_sound()
   claim follow_alike(sweep.from, partner, sweep.lasts[sweep.numbers[partner]])
   claim link is :chain or not is_chained(sweep.from, partner)
-
-  (next, task, number) = (sweep.join(partner), sweep.numbers.size, sweep.numbers[partner])
-  unfold sweep.is_sound() 1
-  prove next.is_in_range()
-  prove sweep.is_exit(partner)
-  prove follow_alike(sweep.from, partner, sweep.lasts[number])
-  prove next.is_exit(task)
-  prove every done in 0..task + 1 { next.numbers[..done] == sweep.numbers[..done] }
-  prove every done in 0..task {
-    next.is_exit(done) == (sweep.is_exit(done) and not (link is :chain and done == partner))
-  } by {
-    prove follows(sweep.from, task, done) == sweep.from.needs[task].has(done)
-  }
-
-  if link is :chain {
-    prove follows(sweep.from, task, partner)
-    prove every done in 0..task {
-      if next.is_exit(done) { sweep.numbers[done] != number }
-    } by {
-      prove not follows(sweep.from, task, done)
-    }
-  } else {
-    prove not is_chained(sweep.from, partner)
-    prove are_renumbered(sweep.from.needs[partner], sweep.numbers[..partner], sweep.needs[number])
-    prove are_renumbered(sweep.from.needs[task], sweep.numbers, sweep.needs[number])
-  }
-
-  prove every done, own in next.numbers {
-    if next.is_exit(done) { follow_alike(sweep.from, done, next.lasts[own]) }
-  }
-
-  prove every own, last in next.lasts { next.numbers[last] == own and next.is_exit(last) }
-  unfold next.is_sound() 1
 }
 
 proof fn same_after(network: Network, weeks: [Int], first: Int, second: Int) {
@@ -197,18 +142,6 @@ proof fn start_keeps_paths(sweep: Sweep, needs: [Int], weeks: [Int], lengths: [I
 
   spec longer = lengths + [weeks_at(weeks, sweep.numbers.size)]
   claim sweep.start(needs).keeps_paths(weeks, longer)
-
-  (next, task) = (sweep.start(needs), sweep.numbers.size)
-  unfold sweep.keeps_paths(weeks, lengths) 1
-  paths_from(sweep.from, weeks, task)
-  prove every number in 0..lengths.size {
-    next.ahead(weeks, longer, number) == sweep.ahead(weeks, lengths, number)
-  }
-
-  prove next.numbers[task] == lengths.size
-    and next.ahead(weeks, longer, lengths.size) == longest_from(sweep.from, weeks, task)
-  prove every done, number in sweep.numbers { next.numbers[done] == number }
-  unfold next.keeps_paths(weeks, longer) 1
 }
 
 proof fn join_keeps_paths(sweep: Sweep, link: Link, partner: Int, weeks: [Int], lengths: [Int]) {
@@ -219,28 +152,17 @@ proof fn join_keeps_paths(sweep: Sweep, link: Link, partner: Int, weeks: [Int], 
   claim sweep.join(partner).keeps_paths(weeks, joined)
 
   next = sweep.join(partner)
-  join_is_sound(sweep, link, partner)
   same_after(sweep.from, weeks, partner, sweep.lasts[number])
-  paths_from(sweep.from, weeks, task)
   if link is :chain {
     paths_from(sweep.from, weeks, partner)
     prove follows(sweep.from, task, partner)
-    prove longest_after(sweep.from, weeks, partner) == longest_from(sweep.from, weeks, task) >= 0
-    prove next.ahead(weeks, joined, number) == sweep.ahead(weeks, lengths, number)
-  } else {
-    same_after(sweep.from, weeks, task, partner)
+
+    // All that was ahead of the partner's end is the task and what's ahead of that.
+    prove longest_after(sweep.from, weeks, partner) == longest_from(sweep.from, weeks, task)
   }
 
   prove next.ahead(weeks, joined, number)
     == max(sweep.ahead(weeks, lengths, number), longest_from(sweep.from, weeks, task))
-  prove every other in 0..lengths.size {
-    other == number or next.ahead(weeks, joined, other) == sweep.ahead(weeks, lengths, other)
-  }
-
-  prove next.numbers[task] == number
-    and every done, own in sweep.numbers { next.numbers[done] == own }
-  unfold sweep.keeps_paths(weeks, lengths) 1
-  unfold next.keeps_paths(weeks, joined) 1
 }
 
 spec fn Sweep.ends_in(self, core: Network) -> Bool {
@@ -257,15 +179,6 @@ proof fn sweep_keeps_finish(sweep: Sweep, core: Network, weeks: [Int], lengths: 
     longest_from(core, lengths, number) == sweep.ahead(weeks, lengths, number)
   } by {
     same_ahead(sweep, core, weeks, lengths, number)
-  }
-
-  unfold sweep.keeps_paths(weeks, lengths) 1
-  prove every task, number in sweep.numbers {
-    longest_from(sweep.from, weeks, task) <= longest_from(core, lengths, number)
-  }
-
-  prove every number in 0..core.size() {
-    longest_from(core, lengths, number) <= finish_week(sweep.from, weeks)
   }
 }
 
@@ -291,25 +204,14 @@ proof fn same_ahead(sweep: Sweep, core: Network, weeks: [Int], lengths: [Int], n
         and longest_from(sweep.from, weeks, task) <= longest_from(core, lengths, next)
     }
   } by {
-    prove not is_chained(sweep.from, task) by { unfold sweep.is_sound() 1 }
+    prove not is_chained(sweep.from, task)
     same_links(sweep, core, task, number)
-    unfold sweep.keeps_paths(weeks, lengths) 1
   }
 
   prove every task, next in sweep.numbers {
     if not is_chained(sweep.from, task) and follows(core, next, number) {
       follows(sweep.from, task, last)
     }
-  } by {
-    same_links(sweep, core, task, number)
-  }
-
-  prove every next in 0..core.size() {
-    if follows(core, next, number) {
-      sweep.ahead(weeks, lengths, next) <= longest_after(sweep.from, weeks, last)
-    }
-  } by {
-    unfold sweep.keeps_paths(weeks, lengths) 1
   }
 }
 
@@ -320,18 +222,4 @@ proof fn same_links(sweep: Sweep, core: Network, task: Int, number: Int) {
     not is_chained(sweep.from, task),
     0 <= number < core.size()
   claim follows(core, sweep.numbers[task], number) == follows(sweep.from, task, sweep.lasts[number])
-
-  unfold sweep.is_sound() 1
-  prove are_renumbered(
-    sweep.from.needs[task],
-    sweep.numbers[..task],
-    core.needs[sweep.numbers[task]],
-  )
-  prove every need in sweep.from.needs[task] {
-    follows(sweep.from, task, need)
-      and sweep.is_exit(need)
-      and follows(sweep.from, task, sweep.lasts[sweep.numbers[need]])
-  } by {
-    prove follows(sweep.from, task, need)
-  }
 }
