@@ -26,12 +26,15 @@
 - A plan is refused if the longest durations of all its tasks and speedups total 2^63 weeks or more.
 - Names are compared exactly, so case counts. They can't hold control characters. No two tasks share
   a name, and no two speedups do.
+- A line ends with LF or CR LF. A CR by itself doesn't end one, even in a comment.
+- A circle is shown with the line of its first task, and only that task is named twice.
 - A plan with no tasks is refused. Only the first mistake found is shown, and only one circle.
 - The weekly table runs from the earliest possible finish to the latest. A run of weeks in which the
   project can't finish shares one row, such as `5-6`.
 - Percentages are rounded half up, one by one, so a column may not seem to total 100%. What would
   round to 0% or 100%, but isn't, is shown as `<0.01%` or `>99.99%`.
 - Tasks are listed likeliest first, and equal ones in dependency order.
-- A price has up to two decimal places and no currency or commas, and may be 0.
+- A price has up to two decimal places and no currency or commas, and may be 0. Forms such as `.5`,
+  `+5` and `1e3` are read too.
 - A speedup's change is in percentage points. One that makes things worse is shown with a minus, and
   never recommended. Of speedups with the same gain and price, the first listed is recommended.

@@ -72,24 +72,44 @@ that are cross-linked at the same time. With three durations for every task:
 A plan that's more tangled than these can run out of memory. Each speedup works out the finish again.
 
 ## What's proved, and what's only tested
-Proved, for every run that gives an answer:
-- The chances of finishing in each week total exactly one, as do the cases at every step. The chance
-  by a week is the sum of the chances up to it.
-- Combining two independent sets of odds counts each pair of outcomes once, with the product of
-  their chances.
-- Given each speedup's deadline odds, the one that's recommended improves on the plan's, and no other
-  does more, or as much for less. None is recommended only if none helps.
-- A chance is rounded to the nearest 0.01%, and is called 0% or 100% only if it's exactly that.
+An *outcome* gives each task one duration, so a shared task takes the same time on every path. Its
+chance is the product of those durations' chances. src/outcomes.stet and src/paths.stet define this
+and the longest paths, src/forecast.stet has the main claims, and src/proofs/ has the reasons.
 
-Checked on every run: each task's chances total one, and each task is worked out after all that it
-needs, so no circle gets through.
+Proved, for plans of any size and every run that gives an answer:
+- The chance of finishing in a week, or by it, is exactly that of the outcomes whose longest path
+  ends then. So collapsing and splitting change nothing. That's also the week in which the work ends
+  if each task starts as soon as it can, and no schedule ends sooner.
+- A task's chance of lying on a longest path is exactly that of the outcomes in which it lies on
+  one, counting ties.
+- The finishing chances total exactly one. Each week in which the project can finish gets one row,
+  in order, with that week's own chance and the sum of the chances up to it.
+- A speedup's odds are the whole project's chance of meeting the deadline, with only its own task's
+  durations replaced. Subtracting two chances, as for its change, is exact.
+- The speedup that's recommended improves on the plan's odds, and no other does more, or as much for
+  less. Of equal ones it's the first listed. None is recommended only if none helps.
+- Once a task's chances have been read, its odds are just those. They're refused for their total only
+  if that isn't one.
+- Putting the tasks in order keeps each one's name, durations and needs, and each speedup's task,
+  price and durations. No need is lost, so no circle is accepted.
+- A chance is rounded to the nearest 0.01%, with a half going up, and is called impossible or certain
+  only if it's exactly that.
 
-Only tested, against a model that tries every combination of durations and measures every path:
-- that collapsing and splitting give the right finishing odds, with a shared task taking the same
-  time on every path
-- each task's chance of lying on a longest path
-- each speedup's deadline odds, and the text of the report
+Checked on every run, which stops with a panic if one is false:
+- A circle that the graph library finds really is one. Given that, it's proved that each name in it
+  has the next among the needs that its line gave.
+- In the orders that the library and the search propose, each task comes once, after all it needs.
 
-The model is run on every network of five tasks, and on random ones of up to eight. test/large.py
-checks plans of 100 to 5,000 tasks. Reading a plan, and that a circle which is shown is really in
-it, are tested too.
+Only tested, since the proofs start from what has been read and stop at numbers:
+- reading the plan's text, and the words and line number of a refusal
+- writing the report: which number goes where, the rows for weeks with no chance, the order of the
+  tasks, the sign of a change, and the digits of a percentage, fraction or price
+- that a valid plan gets an answer at all, with no panic, and how long that takes
+
+The proofs take as given the claims of Stet's own libraries, such as its big numbers.
+
+The tests compare with a model that tries every combination of durations and measures every path,
+on every network of five tasks and on random ones of up to eight. For the random ones they compare
+whole reports, row by row, in both notations. Circles are drawn at random, and their message is read
+back against the plan's text. test/large.py checks plans of 100 to 5,000 tasks, some with a deadline
+and speedups.
