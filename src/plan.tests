@@ -96,6 +96,7 @@ test "other mistakes in tasks" {
   expect refusal("task a\u{1b}: 1") == "1: a name can't hold a control character"
   expect refusal(each("task: 1", "task a b: 1", "task a after: 1"))
     .starts_with("1: expected `task NAME")
+  expect refusal(": 1") == "1: expected a line that begins with task, speedup or deadline"
   expect refusal("task a").starts_with("1: expected a colon and durations")
   expect refusal(each("task a:", "task a: 1, 2", "task a: 1 100%,"))
     .starts_with("1: expected weeks and a chance")
