@@ -18,6 +18,11 @@ test "tasks are read in any order, among comments and blank lines" {
   expect odds.chance_by(plan.durations[0], 3).fraction() == "1/4"
 }
 
+test "a comment can't swallow the lines after a lone CR" {
+  expect refusal("task a: 1 # first\rtask b after a: 9\rdeadline 3\r")
+    == "1: a line has to end with LF or CR LF, but this one is broken by U+000D"
+}
+
 test "a circle is shown, without the tasks that only lead to it" {
   expect refusal("task a after a: 1") == "1: circular dependency: a after a"
   expect refusal("task end after a: 1\ntask a after c: 1\ntask b after a: 1\ntask c after b: 1")
