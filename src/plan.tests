@@ -23,6 +23,47 @@ test "a comment can't swallow the lines after a lone CR" {
     == "1: a line has to end with LF or CR LF, but this one is broken by U+000D"
 }
 
+// What an editor may show as the end of a line. Only those with an LF end one here.
+table Ending          | text: Str {
+  lf                  | "\n"
+  cr_lf               | "\r\n"
+  converted_twice     | "\r\r\n"
+  new_page            | "\n\u{c}"
+  cr                  | "\r"
+  vertical_tab        | "\u{b}"
+  form_feed           | "\u{c}"
+  next_line           | "\u{85}"
+  line_separator      | "\u{2028}"
+  paragraph_separator | "\u{2029}"
+}
+
+data Line { has_task: Bool, has_comment: Bool, ending: Ending }
+type Lines = List<Line> where it.size <= 4
+
+test "however lines end, every task counts or the plan is refused at the odd ending" (
+  lines: Lines,
+) {
+  var text = "", names = List<Text>(), first_odd: Int? = none
+  for at, line in lines {
+    if line.has_task {
+      text.add("task t{at}: 1")
+      names.push("t{at}")
+    }
+
+    if line.has_comment or not line.has_task { text.add(" # a note") }
+    text.add(line.ending.text)
+    if first_odd is none and not line.ending.text.has('\n') { first_odd = at + 1 }
+  }
+
+  text.add("task last: 1")
+  names.push("last")
+  if first_odd is some(line) {
+    expect refusal(text).starts_with("{line}: a line has to end with LF or CR LF")
+  } else {
+    expect parse(text).names == names
+  }
+}
+
 test "a circle is shown, without the tasks that only lead to it" {
   expect refusal("task a after a: 1") == "1: circular dependency: a after a"
   expect refusal("task end after a: 1\ntask a after c: 1\ntask b after a: 1\ntask c after b: 1")
