@@ -26,7 +26,8 @@
 - A plan is refused if the longest durations of all its tasks and speedups total 2^63 weeks or more.
 - Names are compared exactly, so case counts. They can't hold control characters. No two tasks share
   a name, and no two speedups do.
-- A line ends with LF or CR LF. A CR by itself doesn't end one, even in a comment.
+- A line ends with LF or CR LF. One with any other line break in the middle, such as a CR by itself
+  or U+2028, is refused, even if that's in a comment.
 - A circle is shown with the line of its first task, and only that task is named twice.
 - A plan with no tasks is refused. Only the first mistake found is shown, and only one circle.
 - The weekly table runs from the earliest possible finish to the latest. A run of weeks in which the

@@ -1,4 +1,5 @@
 // Reads the file in which a project office describes its project.
+import unicode
 import ./chance { Chance, fraction_text }
 import ./network { Arranged, Circle, Network }
 import ./odds { Odds }
@@ -35,6 +36,7 @@ type Draft {
 pub fn parse(text: Str) -> Plan {
   var draft = Draft {}
   for index, line in text.trim_prefix("\u{feff}").lines() {
+    check_one_line(index + 1, line)
     (content, _) = line.cut('#')
     if not content.is_blank() { draft.add_line(index + 1, content) }
   }
@@ -43,6 +45,17 @@ pub fn parse(text: Str) -> Plan {
 }
 
 fn mistake(line: Int, message: Str) -> Mistake { Mistake { line, message } }
+
+// Editors differ on whether these break a line, so there's no telling whether the text after one is
+// part of a comment.
+fn check_one_line(line: Int, text: Str) {
+  for c in unicode.trim(text).chars {
+    if c is '\r' | '\u{b}' | '\u{c}' | '\u{85}' | '\u{2028}' | '\u{2029}' {
+      code = Int(c).hex(4).upper_ascii()
+      fail mistake(line, "a line has to end with LF or CR LF, but this one is broken by U+{code}")
+    }
+  }
+}
 
 fn Draft.add_line(edit self, line: Int, content: Str) {
   (heading, durations) = content.cut(':')
