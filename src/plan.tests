@@ -64,6 +64,12 @@ test "however lines end, every task counts or the plan is refused at the odd end
   }
 }
 
+test "no-break spaces don't turn a task's needs into part of its name" {
+  plan = parse("task a: 5\ntask b\u{a0}after\u{a0}a: 5")
+  expect plan.names == ["a", "b"]
+  expect plan.network.needs == [[], [0]]
+}
+
 test "a circle is shown, without the tasks that only lead to it" {
   expect refusal("task a after a: 1") == "1: circular dependency: a after a"
   expect refusal("task end after a: 1\ntask a after c: 1\ntask b after a: 1\ntask c after b: 1")
