@@ -28,6 +28,7 @@
   a name, and no two speedups do.
 - A line ends with LF or CR LF. One with any other line break in the middle, such as a CR by itself
   or U+2028, is refused, even if that's in a comment.
+- Any kind of space parts words, including a no-break space, so a name can't hold one.
 - A circle is shown with the line of its first task, and only that task is named twice.
 - A plan with no tasks is refused. Only the first mistake found is shown, and only one circle.
 - The weekly table runs from the earliest possible finish to the latest. A run of weeks in which the

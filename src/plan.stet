@@ -59,7 +59,7 @@ fn check_one_line(line: Int, text: Str) {
 
 fn Draft.add_line(edit self, line: Int, content: Str) {
   (heading, durations) = content.cut(':')
-  words = heading.replace(",", " ").words().map(word => copy word)
+  words = unicode.words(heading.replace(",", " ")).map(word => copy word)
   match words {
     ["task", name] => @add_task(line, name, [], durations)
     ["task", name, "after", _, ..] => @add_task(line, name, words[3..], durations)
@@ -113,11 +113,11 @@ fn check_name(line: Int, name: Str) {
 fn parse_durations(line: Int, after_colon: Str?) -> Odds<Int> {
   text =
     after_colon else fail mistake(line, "expected a colon and durations, as in `: 3 25%, 4 75%`")
-  if text.words().list() is [weeks] { return odds.certainly(parse_weeks(line, weeks)) }
+  if unicode.words(text) is [weeks] { return odds.certainly(parse_weeks(line, weeks)) }
 
   var chances = Map<Int, Chance>()
   for item in text.split(',') {
-    [weeks_text, chance_text] = item.words().list()
+    [weeks_text, chance_text] = unicode.words(item)
       else fail mistake(line, "expected weeks and a chance for each duration, as in `3 25%, 4 75%`")
 
     weeks = parse_weeks(line, weeks_text)

@@ -70,6 +70,17 @@ test "no-break spaces don't turn a task's needs into part of its name" {
   expect plan.network.needs == [[], [0]]
 }
 
+test "any kind of space parts words, wherever it is" {
+  text = """
+    task a : 5
+    task b after a : 1 50%, 2 1/2
+    deadline 6
+    speedup s on a costs 10 : 4
+    """
+  space = each("\t", "\u{a0}", "\u{2009}", "\u{202f}", "\u{3000}")
+  expect parse(text.replace(" ", space)) == parse(text)
+}
+
 test "a circle is shown, without the tasks that only lead to it" {
   expect refusal("task a after a: 1") == "1: circular dependency: a after a"
   expect refusal("task end after a: 1\ntask a after c: 1\ntask b after a: 1\ntask c after b: 1")
