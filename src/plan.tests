@@ -203,3 +203,9 @@ test "mistakes in deadlines and speedups" {
   expect refusal(start + "speedup s on a costs 1: 9223372036854775807")
     == "3: the durations add up to more weeks than can be counted"
 }
+
+test "a price with a European separator isn't read as some other amount" {
+  price = each("15.000", ",50")
+  expect refusal("task a: 5\ndeadline 4\nspeedup s on a costs {price}: 4")
+    == "3: expected a price such as 1200 or 99.50, but found {price}"
+}
