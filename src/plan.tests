@@ -209,3 +209,20 @@ test "a price with a European separator isn't read as some other amount" {
   expect refusal("task a: 5\ndeadline 4\nspeedup s on a costs {price}: 4")
     == "3: expected a price such as 1200 or 99.50, but found {price}"
 }
+
+type Digits = List<Digit> where it.size <= 4
+type Digit = Int where 0 <= it <= 9
+
+test "a price is read as written if it has a point and up to two places, and else refused" (
+  whole: u32?,
+  places: Digits,
+) {
+  (before, mark) = (whole.map(units => "{units}") else "", each(".", ","))
+  after = places.map(digit => "{digit}").join("")
+  text = "task a: 5\ndeadline 4\nspeedup s on a costs {before}{mark}{after}: 4"
+  if mark == "." and places.size <= 2 and before + after != "" {
+    expect "{parse(text).speedups[0].price}" == "{whole else 0}.{after.pad_end(2, '0')}"
+  } else {
+    expect refusal(text).starts_with("3: expected ")
+  }
+}
