@@ -36,7 +36,7 @@
 - Percentages are rounded half up, one by one, so a column may not seem to total 100%. What would
   round to 0% or 100%, but isn't, is shown as `<0.01%` or `>99.99%`.
 - Tasks are listed likeliest first, and equal ones in dependency order.
-- A price has up to two decimal places and no currency or commas, and may be 0. Forms such as `.5`,
-  `+5` and `1e3` are read too.
+- A price has up to two decimal places and no currency or commas, and may be 0. So `15.000` is
+  refused. Forms such as `.5`, `+5` and `1e3` are read too.
 - A speedup's change is in percentage points. One that makes things worse is shown with a minus, and
   never recommended. Of speedups with the same gain and price, the first listed is recommended.

@@ -63,8 +63,11 @@ fn Draft.add_line(edit self, line: Int, content: Str) {
   match words {
     ["task", name] => @add_task(line, name, [], durations)
     ["task", name, "after", _, ..] => @add_task(line, name, words[3..], durations)
-    ["speedup", name, "on", task, "costs", price] =>
+    ["speedup", name, "on", task, "costs", _] => {
+      // `words` has lost the commas, but one in a price may be a decimal mark.
+      price = unicode.words(heading).last() else panic("the heading has words")
       @add_speedup(line, name, task, price, durations)
+    }
     ["deadline", week] if durations is none => @set_deadline(line, week)
     else => fail mistake(line, "expected {expected_form(words.first() else "")}")
   }
@@ -92,10 +95,17 @@ fn Draft.add_speedup(edit self, line: Int, name: Str, task: Str, price_text: Str
     fail mistake(line, "speedup {name} is already on line {first.line}")
   }
 
-  price = Price.read(price_text)
+  price = read_price(price_text)
     else fail mistake(line, "expected a price such as 1200 or 99.50, but found {price_text}")
   if price < 0 { fail mistake(line, "a price can't be negative") }
   @speedups[name] = SpeedupLine { line, task, price, durations: parse_durations(line, durations) }
+}
+
+// `Price.read` allows more than two places if they're zeros, but 15.000 may mean fifteen thousand.
+fn read_price(text: Str) -> Price? {
+  (_, after_point) = text.cut('.')
+  (places, _) = unicode.split_prefix_where(after_point else "", c => c.is_digit())
+  if places.size > 2 { none } else { Price.read(text) }
 }
 
 fn Draft.set_deadline(edit self, line: Int, week: Str) {
