@@ -9,6 +9,12 @@
   it costs. Price only breaks ties.
 - **Linked delays.** Different tasks are taken to be independent. One storm that delays two tasks
   has to be written as a task that both wait for.
+- **Plans that are too tangled to finish.** The spec gives no size, and asks for exact odds. So nothing
+  is refused for its cost, and a plan of 60 tasks can take minutes and 10 GB (see README.md). Should
+  it stop at a limit, or fall back on an estimate? A limit would refuse some plans that work today.
+- **Names that look alike.** Two names that differ only by an invisible character, or by how an accent
+  was typed, are different tasks. A need that matches no task is refused, but if both are declared
+  the report has two rows that look the same. Should the second be refused as a repeat?
 
 ## Rules that must always hold
 1. A shared task has the same duration on every path through it.

@@ -9,7 +9,8 @@ most improves the odds of meeting a deadline.
     tmp/main --exact sample/bridge.plan    # fractions in place of rounded percentages
 
 With no file, or `-`, it reads standard input. It exits with 1 if the plan is refused, 2 for a wrong
-command line or a file that can't be read, and 3 if the output can't be written.
+command line or a file that can't be read, and 3 if the output can't be written. A pipe that
+its reader has closed ends it quietly with 141.
 
 ## Writing a plan
 Each line gives a task, a speedup or the deadline, in any order. `#` starts a comment.
@@ -62,14 +63,18 @@ that are cross-linked at the same time. With three durations for every task:
 
 | Plan | Time | Memory |
 |-|-|-|
-| 50 tasks, linked at random | under 1 s | 30 MB |
-| 100 tasks, each after up to three of the eight before it | 1 s | 200 MB |
-| 5,000 parallel tasks | 1 s | 60 MB |
-| A chain of 1,000 tasks | 4 s | 800 MB |
+| 50 tasks, linked at random | usually under 1 s, up to 4 s | 20 to 350 MB |
+| 100 tasks, each after up to three of the eight before it | under 1 s to 8 s | 20 to 650 MB |
+| 5,000 parallel tasks | 1 to 2 s | 60 MB |
+| A chain of 1,000 tasks | 4 to 7 s | 800 MB |
+| Five crews that follow each other through ten sites (50 tasks) | 9 s | 400 MB |
+| The same with six crews (60 tasks) | over 5 minutes | 10 GB |
 | 100 tasks, linked at random | 5 to 50 s | 1 to 5 GB |
 | Five cross-linked teams of 20 tasks | 1 s to over 100 s | up to 6 GB or more |
 
-A plan that's more tangled than these can run out of memory. Each speedup works out the finish again.
+These are samples, and not bounds. A plan that's more tangled can run out of memory, with no warning.
+Each speedup works out the finish again. Just choosing the order of work takes about 6 s for 1,000
+tasks that are linked at random, even if all their durations are certain.
 
 ## What's proved, and what's only tested
 An *outcome* gives each task one duration, so a shared task takes the same time on every path. Its
