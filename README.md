@@ -91,14 +91,15 @@ Proved, for plans of any size and every run that gives an answer:
   in order, with that week's own chance and the sum of the chances up to it.
 - A speedup's odds are the whole project's chance of meeting the deadline, with only its own task's
   durations replaced. Subtracting two chances, as for its change, is exact.
-- The speedup that's recommended improves on the plan's odds, and no other does more, or as much for
-  less. Of equal ones it's the first listed. None is recommended only if none helps.
+- Given the plan's odds and each speedup's, the one that's chosen improves on the plan's, and no other
+  does more, or as much for less. Of equal ones it's the first listed. None is chosen only if none
+  helps.
 - Once a task's chances have been read, its odds are just those. They're refused for their total only
   if that isn't one.
 - Putting the tasks in order keeps each one's name, durations and needs, and each speedup's task,
   price and durations. No need is lost, so no circle is accepted.
-- A chance is rounded to the nearest 0.01%, with a half going up, and is called impossible or certain
-  only if it's exactly that.
+- A chance is rounded to the nearest 0.01%, with a half going up, and is classed as impossible or
+  certain only if it's exactly that.
 
 Checked on every run, which stops with a panic if one is false:
 - A circle that the graph library finds really is one. Given that, it's proved that each name in it
@@ -107,8 +108,11 @@ Checked on every run, which stops with a panic if one is false:
 
 Only tested, since the proofs start from what has been read and stop at numbers:
 - reading the plan's text, and the words and line number of a refusal
-- writing the report: which number goes where, the rows for weeks with no chance, the order of the
-  tasks, the sign of a change, and the digits of a percentage, fraction or price
+- that the report asks the proved code the right questions: with the plan's own deadline and odds,
+  and about every speedup
+- writing the report: which number and name go where, including the best speedup's, the rows for weeks
+  with no chance, the order of the tasks, the sign of a change, and the text of a percentage, fraction
+  or price
 - that a valid plan gets an answer at all, with no panic, and how long that takes
 
 The proofs take as given the claims of Stet's own libraries, such as its big numbers.
@@ -116,5 +120,5 @@ The proofs take as given the claims of Stet's own libraries, such as its big num
 The tests compare with a model that tries every combination of durations and measures every path,
 on every network of five tasks and on random ones of up to eight. For the random ones they compare
 whole reports, row by row, in both notations. Circles are drawn at random, and their message is read
-back against the plan's text. test/large.py checks plans of 100 to 5,000 tasks, some with a deadline
-and speedups.
+back against the plan's text. Line endings and prices are drawn too. test/large.py checks plans of
+100 to 5,000 tasks, some with a deadline and speedups.
