@@ -1,20 +1,7 @@
 # Notes
 
 ## Open questions about the spec
-- **Ties.** When two paths tie for longest, is a task on either of them "on a longest path"? Here it
-  is, so the chances of parallel tasks can add up to more than one.
-- **What a speedup is.** The spec doesn't say. Here it has a price, and gives one task new durations
-  and odds. Speedups are judged one at a time, and never in combination.
-- **Whether price counts.** "Most improves the deadline odds" is read as the largest gain, whatever
-  it costs. Price only breaks ties.
-- **Linked delays.** Different tasks are taken to be independent. One storm that delays two tasks
-  has to be written as a task that both wait for.
-- **Plans that are too tangled to finish.** The spec gives no size, and asks for exact odds. So nothing
-  is refused for its cost, and a plan of 60 tasks can take minutes and 10 GB (see README.md). Should
-  it stop at a limit, or fall back on an estimate? A limit would refuse some plans that work today.
-- **Names that look alike.** Two names that differ only by an invisible character, or by how an accent
-  was typed, are different tasks. A need that matches no task is refused, but if both are declared
-  the report has two rows that look the same. Should the second be refused as a repeat?
+None.
 
 ## Rules that must always hold
 1. A shared task has the same duration on every path through it.
@@ -24,14 +11,23 @@
 5. A speedup is credited only with its effect on the whole project's finish. None that's passed
    over would have done more, and I'm never told to pay for one that doesn't help.
 6. Rounding never tells me that something is certain, or impossible, when it isn't.
+7. The package that I'm told to buy fits my budget, and no package that fits has better odds, or the
+   same for less. Leaving out any of its speedups would lower the odds.
+8. A package is credited only with its joint effect on the whole project's finish.
+9. A plan with no budget pays nothing for packages: its report has no word of them, and takes no
+   longer.
 
 ## Other rules
+- Paths that tie are all longest, so the chances of parallel tasks can add up to more than one.
+- Tasks are independent. One storm that delays two tasks has to be written as a task that both wait
+  for.
+- A tangled plan gets no limit, and never an estimate. README.md gives its cost.
 - Finishing in the deadline's week is on time. A plan has one deadline at most.
 - A duration may be 0 weeks, for a milestone. One whose chance is 0 is ignored, and one that's listed
   twice for a task is refused.
 - A plan is refused if the longest durations of all its tasks and speedups total 2^63 weeks or more.
-- Names are compared exactly, so case counts. They can't hold control characters. No two tasks share
-  a name, and no two speedups do.
+- Names are compared exactly, so case counts, and names that only look alike are different. They
+  can't hold control characters. No two tasks share a name, and no two speedups do.
 - A line ends with LF or CR LF. One with any other line break in the middle, such as a CR by itself
   or U+2028, is refused, even if that's in a comment.
 - Any kind of space parts words, including a no-break space, so a name can't hold one.
@@ -44,5 +40,21 @@
 - Tasks are listed likeliest first, and equal ones in dependency order.
 - A price has up to two decimal places and no currency or commas, and may be 0. So `15.000` is
   refused. Forms such as `.5`, `+5` and `1e3` are read too.
+- A speedup replaces one task's durations. The best single speedup has the largest gain, even if it's
+  over budget. Price only breaks ties.
 - A speedup's change is in percentage points. One that makes things worse is shown with a minus, and
   never recommended. Of speedups with the same gain and price, the first listed is recommended.
+- A plan has one budget at most, on any line. Its amount is written and checked as a price is. With no
+  deadline, it's refused at the budget's line, even if the plan has speedups too.
+- A package holds at most one speedup for each task, and may be empty. It fits if the exact sum of its
+  prices is no more than the budget. A sum that's too large to hold doesn't fit.
+- Of two packages, the better has the higher exact odds, then the lower price, then fewer speedups,
+  and then the first-listed speedup that only one of them holds.
+- The budget's table has a row, cheapest first, for each package that's the best for some budget from 0
+  up to the plan's, but none for buying nothing. Its change is from the plan's own odds, and its
+  speedups are in the order listed. The last row is recommended, and gets its own tables of weeks and
+  longest paths. If buying nothing is best, one line says so in place of all that.
+- If more than 4,096 packages fit, counting the empty one and those that don't help, the plan is
+  refused at the budget's line, before any odds are worked out. Any other mistake is shown first.
+- Judging a package takes about as long as judging one speedup, and memory doesn't multiply with the
+  number of packages.
