@@ -13,6 +13,7 @@ pub data Plan {
   network: Network,
   deadline: Int?,
   speedups: List<Speedup>,
+  budget: Price?,
 } where names.size == network.size(), durations.size == network.size()
 
 pub type Price = Decimal(2)
@@ -25,12 +26,14 @@ pub data Mistake { line: Int?, message: Text }
 
 type TaskLine { line: Int, needs: List<Text>, durations: Odds<Int> }
 type SpeedupLine { line: Int, task: Text, price: Price, durations: Odds<Int> }
+type BudgetLine { line: Int, amount: Price }
 
 // What the lines have said so far. A line may name a task that's further down.
 type Draft {
   tasks: Map<Text, TaskLine> = Map(),
   speedups: Map<Text, SpeedupLine> = Map(),
   deadline: Int? = none,
+  budget: BudgetLine? = none,
 }
 
 pub fn parse(text: Str) -> Plan {
@@ -63,21 +66,25 @@ fn Draft.add_line(edit self, line: Int, content: Str) {
   match words {
     ["task", name] => @add_task(line, name, [], durations)
     ["task", name, "after", _, ..] => @add_task(line, name, words[3..], durations)
-    ["speedup", name, "on", task, "costs", _] => {
-      // `words` has lost the commas, but one in a price may be a decimal mark.
-      price = unicode.words(heading).last() else panic("the heading has words")
-      @add_speedup(line, name, task, price, durations)
-    }
+    ["speedup", name, "on", task, "costs", _] =>
+      @add_speedup(line, name, task, amount_in(heading), durations)
     ["deadline", week] if durations is none => @set_deadline(line, week)
+    ["budget", _] if durations is none => @set_budget(line, amount_in(heading))
     else => fail mistake(line, "expected {expected_form(words.first() else "")}")
   }
+}
+
+// A heading's last word, with its commas, since one in an amount may be a decimal mark.
+fn amount_in(heading: Str) -> Str {
+  unicode.words(heading).last() else panic("the heading has words")
 }
 
 table expected_form(first_word: Str) -> Str {
   "task"     => "`task NAME: DURATIONS` or `task NAME after NAME, NAME: DURATIONS`"
   "speedup"  => "`speedup NAME on TASK costs PRICE: DURATIONS`, with no commas in the price"
   "deadline" => "`deadline WEEK`"
-  else       => "a line that begins with task, speedup or deadline"
+  "budget"   => "`budget AMOUNT`, with no commas in the amount"
+  else       => "a line that begins with task, speedup, deadline or budget"
 }
 
 fn Draft.add_task(edit self, line: Int, name: Str, needs: [Text], durations: Str?) {
@@ -95,10 +102,16 @@ fn Draft.add_speedup(edit self, line: Int, name: Str, task: Str, price_text: Str
     fail mistake(line, "speedup {name} is already on line {first.line}")
   }
 
-  price = read_price(price_text)
-    else fail mistake(line, "expected a price such as 1200 or 99.50, but found {price_text}")
-  if price < 0 { fail mistake(line, "a price can't be negative") }
+  price = parse_amount(line, "price", price_text)
   @speedups[name] = SpeedupLine { line, task, price, durations: parse_durations(line, durations) }
+}
+
+// `noun` is what a refusal calls the amount.
+fn parse_amount(line: Int, noun: Str, text: Str) -> Price {
+  amount = read_price(text)
+    else fail mistake(line, "expected a {noun} such as 1200 or 99.50, but found {text}")
+  if amount < 0 { fail mistake(line, "a {noun} can't be negative") }
+  amount
 }
 
 // `Price.read` allows more than two places if they're zeros, but 15.000 may mean fifteen thousand.
@@ -111,6 +124,11 @@ fn read_price(text: Str) -> Price? {
 fn Draft.set_deadline(edit self, line: Int, week: Str) {
   if @deadline is not none { fail mistake(line, "the plan already has a deadline") }
   @deadline = parse_weeks(line, week)
+}
+
+fn Draft.set_budget(edit self, line: Int, amount: Str) {
+  if @budget is not none { fail mistake(line, "the plan already has a budget") }
+  @budget = BudgetLine { line, amount: parse_amount(line, "budget", amount) }
 }
 
 fn check_name(line: Int, name: Str) {
@@ -156,8 +174,14 @@ fn Draft.finish(self) -> Plan {
     @has_tasks_of(result) and @has_speedups_of(result) and result.deadline == @deadline
   }
 
+  claim if succeeds { result.budget == @budget?.amount }
+
   if @tasks.is_empty() {
     fail Mistake { line: none, message: "the plan has no tasks" }
+  }
+
+  if @deadline is none and @budget is some(budget) {
+    fail mistake(budget.line, "a budget needs a `deadline WEEK` line to judge its packages by")
   }
 
   if @deadline is none and not @speedups.is_empty() {
@@ -184,6 +208,7 @@ fn Draft.finish(self) -> Plan {
     network: arranged.network,
     deadline: @deadline,
     speedups,
+    budget: @budget?.amount,
   }
 
   proof tasks_are_kept(self, needs, in_order, plan)

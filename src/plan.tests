@@ -159,7 +159,7 @@ test "other mistakes in tasks" {
   expect refusal("task a\u{1b}: 1") == "1: a name can't hold a control character"
   expect refusal(each("task: 1", "task a b: 1", "task a after: 1"))
     .starts_with("1: expected `task NAME")
-  expect refusal(": 1") == "1: expected a line that begins with task, speedup or deadline"
+  expect refusal(": 1") == "1: expected a line that begins with task, speedup, deadline or budget"
   expect refusal("task a").starts_with("1: expected a colon and durations")
   expect refusal(each("task a:", "task a: 1, 2", "task a: 1 100%,"))
     .starts_with("1: expected weeks and a chance")
@@ -184,7 +184,7 @@ test "a speedup stays with its task when the tasks are put in order" {
 test "mistakes in deadlines and speedups" {
   start = "task a: 2\ndeadline 1\n"
   expect refusal(start + "milestone a")
-    == "3: expected a line that begins with task, speedup or deadline"
+    == "3: expected a line that begins with task, speedup, deadline or budget"
   expect refusal(start + "deadline 1") == "3: the plan already has a deadline"
   expect refusal(each("deadline", "deadline: 3", "deadline 3: 4", "deadline 1,000"))
     == "1: expected `deadline WEEK`"
@@ -225,4 +225,48 @@ test "a price is read as written if it has a point and up to two places, and els
   } else {
     expect refusal(text).starts_with("3: expected ")
   }
+}
+
+test "a budget may be on any line, or left out" {
+  var lines: List<Text> = ["task a: 2", "deadline 1", "speedup s on a costs 5: 1"]
+  expect parse(lines.join("\n")).budget is none
+  lines.insert(each(0..=3), "budget\u{a0}99.5 # this year's")
+  expect parse(lines.join("\n")).budget == 99.50
+}
+
+test "mistakes in budgets" {
+  start = "task a: 2\ndeadline 1\n"
+  expect refusal(start + "budget 5\nbudget 5") == "4: the plan already has a budget"
+  expect refusal(start + "budget -1") == "3: a budget can't be negative"
+  expect refusal(start + "budget 15.000")
+    == "3: expected a budget such as 1200 or 99.50, but found 15.000"
+  expect refusal(start + each("budget", "budget: 5", "budget 5: 1", "budget 1,000", "budget 1 000"))
+    == "3: expected `budget AMOUNT`, with no commas in the amount"
+  expect refusal("task a: 2\n{each("", "speedup s on a costs 1: 1")}\nbudget 5")
+    == "3: a budget needs a `deadline WEEK` line to judge its packages by"
+}
+
+table Piece | text: Str {
+  zero      | "0"
+  five      | "5"
+  point     | "."
+  comma     | ","
+  plus      | "+"
+  minus     | "-"
+  exponent  | "e"
+  space     | " "
+  huge      | "92233720368547758"
+}
+
+type Pieces = List<Piece> where it.size <= 5
+
+test "a budget is read or refused just as a price is" (pieces: Pieces) {
+  amount = pieces.map(piece => piece.text).join("")
+  start = "task a: 2\ndeadline 1\n"
+  priced = parse("{start}speedup s on a costs {amount}: 1") catch _ {
+    expect refusal("{start}budget {amount}").starts_with("3: ")
+    return
+  }
+
+  expect parse("{start}budget {amount}").budget == priced.speedups[0].price
 }
