@@ -3,6 +3,7 @@ import unicode
 import ./chance { Chance, fraction_text }
 import ./network { Arranged, Circle, Network }
 import ./odds { Odds }
+import ./packages { max_packages }
 
 part proofs/plan
 
@@ -201,6 +202,8 @@ fn Draft.finish(self) -> Plan {
 
   names = arranged.originals.map(task => copy @tasks.key_at(task))
   speedups = @speedups.entry_list().map(offer => @speedup(offer.key, offer.value, arranged))
+  if @budget is some(budget) { check_few_packages_fit(budget, speedups) }
+
   spec in_order = arranged
   plan = Plan {
     names,
@@ -287,6 +290,15 @@ fn Draft.position_of(self, line: Int, name: Str) -> Int {
   claim if succeeds { @is_position(name, result) }
 
   @tasks.position(name) else fail mistake(line, "there's no task named {name}")
+}
+
+fn check_few_packages_fit(budget: BudgetLine, speedups: [Speedup]) {
+  if packages.fitting(speedups, budget.amount) is none {
+    fail mistake(
+      budget.line,
+      "more than {max_packages.with_commas()} packages fit the budget; lower it or list fewer speedups",
+    )
+  }
 }
 
 // No path is longer than all the tasks and speedups together, so after this no sum of weeks can

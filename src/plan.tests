@@ -270,3 +270,11 @@ test "a budget is read or refused just as a price is" (pieces: Pieces) {
 
   expect parse("{start}budget {amount}").budget == priced.speedups[0].price
 }
+
+test "a budget is refused if too many packages fit it, however many speedups there are" {
+  var text = "deadline 1\nbudget AMOUNT\n"
+  for n in 0..300 { text.add("task t{n}: 2\nspeedup s{n} on t{n} costs 1: 1\n") }
+  expect refusal(text.replace("AMOUNT", "1.99")) == "accepted"
+  expect refusal(text.replace("AMOUNT", each("2", "300")))
+    == "2: more than 4,096 packages fit the budget; lower it or list fewer speedups"
+}
