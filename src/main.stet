@@ -11,6 +11,7 @@ import ./report
 //   task build after design: 8 2/3, 10 1/3
 //   deadline 12
 //   speedup overtime on build costs 5000: 7 2/3, 9 1/3
+//   budget 8000
 data Options {
   plan: cli.FileOrDash?,
   exact: Bool,  // print chances as exact fractions

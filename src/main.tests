@@ -99,3 +99,306 @@ test "a wrong command line" with scenarios {
     expect run_command("--help").stdout.contains("task design")
   })
 }
+
+fn expect_report(arguments: Str, text: Str, expected: Str) {
+  with_tool(() => {
+    expect run_command(arguments, input: text) == CommandResult { stdout: expected }
+  })
+}
+
+test "two speedups that only help together are bought together" with scenarios {
+  text = """
+    task road: 6
+    task rail: 6
+    deadline 4
+    budget 1000
+    speedup crew on road costs 400: 4
+    speedup crane on rail costs 600: 4 75%, 6 25%
+    """
+  expected = """
+    Chance of finishing
+      week  in that week  by that week
+         6          100%          100%
+
+    Chance of lying on a longest path
+      road  100%
+      rail  100%
+
+    Chance of finishing by the deadline, week 4: 0%
+
+    Speedups, each bought alone
+      speedup  task   price  on time  change
+      crew     road  400.00       0%    none
+      crane    rail  600.00       0%    none
+
+    No speedup improves the deadline odds.
+
+    What a budget of 1,000.00 can buy
+         price  on time   change  speedups
+      1,000.00   75.00%  +75.00%  crew, crane
+
+    Best package: crew, crane, for 1,000.00, raises the deadline odds from 0% to 75.00%.
+
+    Chance of finishing with the best package
+      week  in that week  by that week
+         4        75.00%        75.00%
+         5            0%        75.00%
+         6        25.00%          100%
+
+    Chance of lying on a longest path with the best package
+      rail    100%
+      road  75.00%
+
+    """
+  expect_report("", text, expected)
+}
+
+test "a budget's table shows what less money would do" with scenarios {
+  text = """
+    budget 2000
+    task survey: 1 50%, 2 50%
+    task road after survey: 2 50%, 4 50%
+    task rail after survey: 2 1/2, 4 1/2
+    task opening after road, rail: 1
+    deadline 5
+    speedup drone on survey costs 300: 0 50%, 1 50%
+    speedup crew on road costs 700: 2 90%, 3 10%
+    speedup night-crew on road costs 1200: 2
+    speedup crane on rail costs 799.50: 2
+    speedup magic on survey costs 2000.01: 0
+    """
+  expected = """
+    Chance of finishing
+      week  in that week  by that week
+         4        12.50%        12.50%
+         5        12.50%        25.00%
+         6        37.50%        62.50%
+         7        37.50%          100%
+
+    Chance of lying on a longest path
+      survey     100%
+      opening    100%
+      road     75.00%
+      rail     75.00%
+
+    Chance of finishing by the deadline, week 5: 25.00%
+
+    Speedups, each bought alone
+      speedup     task       price  on time   change
+      drone       survey    300.00   62.50%  +37.50%
+      crew        road      700.00   47.50%  +22.50%
+      night-crew  road    1,200.00   50.00%  +25.00%
+      crane       rail      799.50   50.00%  +25.00%
+      magic       survey  2,000.01     100%  +75.00%
+
+    Best speedup: magic, for 2,000.01, raises the deadline odds from 25.00% to 100%.
+
+    What a budget of 2,000.00 can buy
+         price  on time   change  speedups
+        300.00   62.50%  +37.50%  drone
+      1,000.00   75.00%  +50.00%  drone, crew
+      1,499.50   95.00%  +70.00%  crew, crane
+      1,799.50     100%  +75.00%  drone, crew, crane
+
+    Best package: drone, crew, crane, for 1,799.50, raises the deadline odds from 25.00% to 100%.
+
+    Chance of finishing with the best package
+      week  in that week  by that week
+         3        45.00%        45.00%
+         4        50.00%        95.00%
+         5         5.00%          100%
+
+    Chance of lying on a longest path with the best package
+      survey     100%
+      road       100%
+      opening    100%
+      rail     90.00%
+
+    """
+  expect_report("", text, expected)
+}
+
+test "a package has nothing that's idle, and ties go to fewer speedups and then the first listed"
+    with scenarios {
+  text = """
+    task a: 3
+    task b after a: 3
+    task c after b: 3 2/3, 9 1/3
+    task side: 1
+    deadline 7
+    budget 500
+    speedup gift on side costs 0: 0
+    speedup trim-a on a costs 100: 2
+    speedup trim-b on b costs 100: 2
+    speedup cut-b on b costs 200: 1
+    speedup cut-a on a costs 200: 1
+    speedup worse on c costs 0: 9
+    """
+  expected = """
+    Chance of finishing
+       week  in that week  by that week
+          9           2/3           2/3
+      10-14             0           2/3
+         15           1/3             1
+
+    Chance of lying on a longest path
+      a     1
+      b     1
+      c     1
+      side  0
+
+    Chance of finishing by the deadline, week 7: 0
+
+    Speedups, each bought alone
+      speedup  task   price  on time  change
+      gift     side    0.00        0    none
+      trim-a   a     100.00        0    none
+      trim-b   b     100.00        0    none
+      cut-b    b     200.00      2/3    +2/3
+      cut-a    a     200.00      2/3    +2/3
+      worse    c       0.00        0    none
+
+    Best speedup: cut-b, for 200.00, raises the deadline odds from 0 to 2/3.
+
+    What a budget of 500.00 can buy
+       price  on time  change  speedups
+      200.00      2/3    +2/3  cut-b
+
+    Best package: cut-b, for 200.00, raises the deadline odds from 0 to 2/3.
+
+    Chance of finishing with the best package
+      week  in that week  by that week
+         7           2/3           2/3
+      8-12             0           2/3
+        13           1/3             1
+
+    Chance of lying on a longest path with the best package
+      a     1
+      b     1
+      c     1
+      side  0
+
+    """
+  expect_report("--exact", text, expected)
+}
+
+test "one line says that nothing within the budget helps" with scenarios {
+  text = """
+    task a: 2 50%, 4 50%
+    deadline 3
+    budget 99.99
+    speedup rush on a costs 100: 2
+    """
+  expected = """
+    Chance of finishing
+      week  in that week  by that week
+         2        50.00%        50.00%
+         3            0%        50.00%
+         4        50.00%          100%
+
+    Chance of lying on a longest path
+      a  100%
+
+    Chance of finishing by the deadline, week 3: 50.00%
+
+    Speedups, each bought alone
+      speedup  task   price  on time   change
+      rush     a     100.00     100%  +50.00%
+
+    Best speedup: rush, for 100.00, raises the deadline odds from 50.00% to 100%.
+
+    No package within the budget of 99.99 improves the deadline odds.
+
+    """
+  expect_report("", text, expected)
+}
+
+test "a free speedup gets a row, and prices that are too large to add up don't fit" with scenarios {
+  text = """
+    task a: 2 50%, 4 50%
+    task b: 2 50%, 4 50%
+    task c: 2 50%, 4 50%
+    deadline 3
+    budget 90000000000000000
+    speedup one on a costs 60000000000000000: 2
+    speedup two on b costs 50000000000000000: 2
+    speedup favor on c costs 0: 2
+    """
+  expected = """
+    Chance of finishing
+      week  in that week  by that week
+         2        12.50%        12.50%
+         3            0%        12.50%
+         4        87.50%          100%
+
+    Chance of lying on a longest path
+      a  62.50%
+      b  62.50%
+      c  62.50%
+
+    Chance of finishing by the deadline, week 3: 12.50%
+
+    Speedups, each bought alone
+      speedup  task                      price  on time   change
+      one      a     60,000,000,000,000,000.00   25.00%  +12.50%
+      two      b     50,000,000,000,000,000.00   25.00%  +12.50%
+      favor    c                          0.00   25.00%  +12.50%
+
+    Best speedup: favor, for 0.00, raises the deadline odds from 12.50% to 25.00%.
+
+    What a budget of 90,000,000,000,000,000.00 can buy
+                          price  on time   change  speedups
+                           0.00   25.00%  +12.50%  favor
+      50,000,000,000,000,000.00   50.00%  +37.50%  two, favor
+
+    Best package: two, favor, for 50,000,000,000,000,000.00, raises the deadline odds from 12.50% to 50.00%.
+
+    Chance of finishing with the best package
+      week  in that week  by that week
+         2        50.00%        50.00%
+         3            0%        50.00%
+         4        50.00%          100%
+
+    Chance of lying on a longest path with the best package
+      a    100%
+      b  50.00%
+      c  50.00%
+
+    """
+  expect_report("", text, expected)
+}
+
+test "a budget that's refused prints only why" with scenarios {
+  var crowded = "deadline 1\nbudget 13\n"
+  for n in 0..13 {
+    crowded.add("task t{n}: 2\nspeedup s{n} on t{n} costs 1: 1\n")
+  }
+
+  refusals: List<(Text, Text)> = [
+    (
+      "task a: 2\nbudget 100\n",
+      "line 2: a budget needs a `deadline WEEK` line to judge its packages by",
+    ),
+    (
+      "task a: 2\ndeadline 1\nbudget 15.000\n",
+      "line 3: expected a budget such as 1200 or 99.50, but found 15.000",
+    ),
+    (crowded, "line 2: more than 4,096 packages fit the budget; lower it or list fewer speedups"),
+  ]
+
+  with_tool(() => {
+    for (text, why) in refusals {
+      expect run_command("", input: text)
+        == CommandResult { exit_code: 1, stderr: "delays: {why}\n" }
+    }
+  })
+}
+
+test "a budget with no speedups buys nothing" with scenarios {
+  with_tool(() => {
+    text = "{forked}\ndeadline 3"
+    without = run_command("", input: text).stdout
+    expect run_command("", input: "{text}\nbudget 1e3").stdout
+      == "{without}\nNo package within the budget of 1,000.00 improves the deadline odds.\n"
+  })
+}

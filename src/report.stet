@@ -1,8 +1,10 @@
 // Writes the answers for people to read.
 import unicode
+import ./budget
 import ./chance { Chance }
 import ./forecast
 import ./odds { Odds }
+import ./packages { Package }
 import ./plan { Plan, Price }
 import ./speedups
 import ./weekly
@@ -24,9 +26,20 @@ fn Notation.show_change(self, from: Chance, to: Chance) -> Text {
   }
 }
 
+fn Notation.show_rise(self, from: Chance, to: Chance) -> Text {
+  "raises the deadline odds from {@show(from)} to {@show(to)}"
+}
+
+const finish_title = "Chance of finishing"
+const criticality_title = "Chance of lying on a longest path"
+
 pub fn write(plan: Plan, notation: Notation) -> Text {
   finish = forecast.finish(plan.network, plan.durations)
-  var sections: List<Text> = [finish_section(finish, notation), criticality_section(plan, notation)]
+  var sections: List<Text> = [
+    finish_section(finish_title, finish, notation),
+    criticality_section(criticality_title, plan, plan.durations, notation),
+  ]
+
   if plan.deadline is some(deadline) {
     on_time = odds.chance_by(finish, deadline)
     sections.push(
@@ -35,6 +48,10 @@ pub fn write(plan: Plan, notation: Notation) -> Text {
     if not plan.speedups.is_empty() {
       sections.push(speedup_section(plan, deadline, on_time, notation))
     }
+
+    if plan.budget is some(amount) {
+      sections.append(budget_sections(plan, amount, deadline, on_time, notation))
+    }
   }
 
   sections.join("\n")
@@ -42,7 +59,7 @@ pub fn write(plan: Plan, notation: Notation) -> Text {
 
 // Has every week from the earliest finish to the latest. A run of weeks in which the project can't
 // finish shares one row.
-fn finish_section(finish: Odds<Int>, notation: Notation) -> Text {
+fn finish_section(title: Str, finish: Odds<Int>, notation: Notation) -> Text {
   weeks = weekly.weeks_of(finish)
   var rows: List<List<Text>> = [["week", "in that week", "by that week"]]
   for at, week in weeks {
@@ -53,7 +70,7 @@ fn finish_section(finish: Odds<Int>, notation: Notation) -> Text {
     }
   }
 
-  section("Chance of finishing", rows, [:right, :right, :right])
+  section(title, rows, [:right, :right, :right])
 }
 
 fn range_text(first: Int, last: Int) -> Text {
@@ -61,12 +78,12 @@ fn range_text(first: Int, last: Int) -> Text {
 }
 
 // Has the likeliest tasks first.
-fn criticality_section(plan: Plan, notation: Notation) -> Text {
-  chances = forecast.criticality(plan.network, plan.durations)
+fn criticality_section(title: Str, plan: Plan, durations: [Odds<Int>], notation: Notation) -> Text {
+  chances = forecast.criticality(plan.network, durations)
   var tasks = List.filled_by(chances.size, task => task)
   tasks.sort_with((a, b) => chances[a].compare(chances[b]) > 0)
   rows: List<List<Text>> = tasks.map(task => [plan.names[task], notation.show(chances[task])])
-  section("Chance of lying on a longest path", rows, [:left, :right])
+  section(title, rows, [:left, :right])
 }
 
 fn speedup_section(plan: Plan, deadline: Int, as_planned: Chance, notation: Notation) -> Text {
@@ -85,13 +102,51 @@ fn speedup_section(plan: Plan, deadline: Int, as_planned: Chance, notation: Nota
 
   advice = if speedups.best(offers, as_planned) is some(at) {
     best = plan.speedups[at]
-    rise = "from {notation.show(as_planned)} to {notation.show(offers[at].on_time)}"
-    "Best speedup: {best.name}, for {price_text(best.price)}, raises the deadline odds {rise}."
+    rise = notation.show_rise(as_planned, offers[at].on_time)
+    "Best speedup: {best.name}, for {price_text(best.price)}, {rise}."
   } else {
     "No speedup improves the deadline odds."
   }
 
   "{section("Speedups, each bought alone", rows, [:left, :left, :right, :right, :right])}\n{advice}\n"
+}
+
+fn budget_sections(
+  plan: Plan,
+  amount: Price,
+  deadline: Int,
+  as_planned: Chance,
+  notation: Notation,
+) -> List<Text> {
+  var purchases = budget.best_purchases(plan, amount, deadline)
+  purchases.retain(purchase => not purchase.package.speedups.is_empty())
+  best = purchases.last() else return [
+    "No package within the budget of {price_text(amount)} improves the deadline odds.\n",
+  ]
+
+  var rows: List<List<Text>> = [["price", "on time", "change", "speedups"]]
+  for purchase in purchases {
+    rows.push([
+      price_text(purchase.package.price),
+      notation.show(purchase.on_time),
+      notation.show_change(as_planned, purchase.on_time),
+      package_text(plan, purchase.package),
+    ])
+  }
+
+  rise = notation.show_rise(as_planned, best.on_time)
+  durations = budget.durations_with(plan, best.package)
+  finish = forecast.finish(plan.network, durations)
+  [
+    section("What a budget of {price_text(amount)} can buy", rows, [:right, :right, :right, :left]),
+    "Best package: {package_text(plan, best.package)}, for {price_text(best.package.price)}, {rise}.\n",
+    finish_section("{finish_title} with the best package", finish, notation),
+    criticality_section("{criticality_title} with the best package", plan, durations, notation),
+  ]
+}
+
+fn package_text(plan: Plan, package: Package) -> Text {
+  package.speedups.map(position => plan.speedups[position].name[..]).join(", ")
 }
 
 fn price_text(price: Price) -> Text { price.text().with_commas() }
