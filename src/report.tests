@@ -6,6 +6,15 @@ import ./plan
 
 data Speedup { task: Int, price: Int, durations: List<(Int, Int)> }
 
+fn Speedup.line(self, number: Int) -> Text {
+  "speedup s{number} on t{@task} costs {@price}: {model.durations_text(@durations)}"
+}
+
+// The examples in main.tests check the spacing.
+fn rows_of(printed: Str) -> List<Text> {
+  printed.lines().filter(line => not line.is_empty()).map(line => line.words().list().join(" "))
+}
+
 fn shown(notation: Notation, above: Int, below: Int) -> Text {
   match notation {
     :fractions => model.fraction(above, below)
@@ -110,9 +119,7 @@ test "the report is the model's, in whatever order the tasks are listed" (seed: 
       durations: model.random_durations(edit rng, 1),
     }
 
-    lines.push(
-      "speedup s{number} on t{offer.task} costs {offer.price}: {model.durations_text(offer.durations)}"
-    )
+    lines.push(offer.line(number))
     offers.push(offer)
   }
 
@@ -124,12 +131,133 @@ test "the report is the model's, in whatever order the tasks are listed" (seed: 
       "Chance of finishing by the deadline, week {deadline}: {shown_by(notation, answer, deadline)}"
     )
     expected.append(speedup_lines(project, offers, deadline, notation))
+    expect rows_of(write(parsed, notation)) == expected
+  }
+}
 
-    // The examples in main.tests check the spacing.
+// Some speedups, by number, and how the project goes with them all.
+data Bought { numbers: List<Int>, price: Int, answer: Answer }
+
+fn Bought.names(self) -> Text { @numbers.map(number => "s{number}").join(", ") }
+
+// Tries every set of speedups, whatever it costs.
+fn every_package(project: [model.Task], offers: [Speedup]) -> List<Bought> {
+  var all = List<Bought>()
+  for bits in 0..1 << offers.size {
+    numbers = List.filled_by(offers.size, n => n).filter(n => (bits >> n) % 2 == 1)
+    if Set.of(numbers.map(n => offers[n].task)).size < numbers.size { continue }
+    var changed = copy project
+    for n in numbers { changed[offers[n].task].durations = offers[n].durations }
+    all.push(Bought {
+      numbers,
+      price: numbers.sum(n => offers[n].price),
+      answer: model.solve(changed),
+    })
+  }
+
+  all
+}
+
+// How much likelier the first is to be on time, over the product of their totals.
+fn lead_of(a: Answer, b: Answer, deadline: Int) -> Int {
+  a.ways_by(deadline) * b.total() - b.ways_by(deadline) * a.total()
+}
+
+fn outranks(a: Bought, b: Bought, deadline: Int) -> Bool {
+  lead = lead_of(a.answer, b.answer, deadline)
+  if lead != 0 { return lead > 0 }
+  if a.price != b.price { return a.price < b.price }
+  if a.numbers.size != b.numbers.size { return a.numbers.size < b.numbers.size }
+  unshared = (a.numbers + b.numbers).filter(n => a.numbers.has(n) != b.numbers.has(n))
+  unshared.min() is some(first) and a.numbers.has(first)
+}
+
+// The winner for each whole budget up to `most`, without repeats or the empty package.
+fn winners(all: [Bought], most: Int, deadline: Int) -> List<Bought> {
+  var found = List<Bought>()
+  for amount in 0..=most {
+    fit = all.filter(bought => bought.price <= amount)
+    winner = fit.first_where(a => fit.all(b => a.numbers == b.numbers or outranks(a, b, deadline)))
+      else panic("one package outranks the rest")
+    if not winner.numbers.is_empty() and found.all(other => other.numbers != winner.numbers) {
+      found.push(winner)
+    }
+  }
+
+  found
+}
+
+fn budget_lines(
+  project: [model.Task],
+  names: [Text],
+  rows: [Bought],
+  amount: Int,
+  deadline: Int,
+  notation: Notation,
+) -> List<Text> {
+  best = rows.last()
+    else return ["No package within the budget of {amount}.00 improves the deadline odds."]
+
+  before = model.solve(project)
+  var lines: List<Text> = ["What a budget of {amount}.00 can buy", "price on time change speedups"]
+  for row in rows {
+    gain =
+      shown(notation, lead_of(row.answer, before, deadline), row.answer.total() * before.total())
+    lines.push("{row.price}.00 {shown_by(notation, row.answer, deadline)} +{gain} {row.names()}")
+  }
+
+  lines.push(
+    "Best package: {best.names()}, for {best.price}.00, raises the deadline odds from "
+      + "{shown_by(notation, before, deadline)} to {shown_by(notation, best.answer, deadline)}."
+  )
+  for section_lines in [
+    finish_lines(best.answer, notation),
+    critical_lines(project, names, best.answer, notation),
+  ] {
+    lines.push("{section_lines[0]} with the best package")
+    lines.extend(section_lines[1..])
+  }
+
+  lines
+}
+
+test "a budget adds the model's packages to the report, and changes nothing before them" (
+  seed: u64,
+) {
+  var project = model.random_project(seed), rng = random.new(~seed)
+  project.truncate(5)
+  deadline = max(model.solve(project).latest() - 1 - rng.below(4), 0)
+  amount = rng.below(7)
+
+  var lines: List<Text> = model.plan_text(project).lines().map(line => copy line)
+  rng.shuffle(edit lines)
+  lines.push("deadline {deadline}")
+
+  // Most speedups are cheap and certain, so that packages often tie.
+  var offers = List<Speedup>()
+  for number in 0..6 {
+    offer = Speedup {
+      task: rng.below(project.size),
+      price: rng.below(3),
+      durations: if rng.below(3) == 0 {
+        model.random_durations(edit rng, 2)
+      } else {
+        [(rng.below(2), 1)]
+      },
+    }
+
+    lines.push(offer.line(number))
+    offers.push(offer)
+  }
+
+  without = plan.parse(lines.join("\n"))
+  lines.insert(rng.below(lines.size + 1), "budget {amount}")
+  parsed = plan.parse(lines.join("\n"))
+  rows = winners(every_package(project, offers), amount, deadline)
+  for notation in Notation.all {
     printed = write(parsed, notation)
-    rows =
-      printed.lines().filter(line => not line.is_empty()).map(line => line.words().list().join(" "))
-    expect rows == expected
+    added = try printed.strip_prefix(write(without, notation))
+    expect rows_of(added) == budget_lines(project, parsed.names, rows, amount, deadline, notation)
   }
 }
 
@@ -154,6 +282,8 @@ test "a damaged plan is refused or answered, with no panic or hang" (position: u
     task d after a, b: 1
     deadline 4
     speedup s on c costs 1.50: 0
+    speedup t on a costs 2: 0
+    budget 3.50
     """.bytes
   at = Int(position) % input.size
   if new_byte is some(byte) { input[at] = byte } else { input.truncate(at) }
@@ -167,4 +297,16 @@ test "the longest durations that can be counted don't overflow" {
   text =
     "task a: 0 1/2, 9223372036854775804 1/2\ntask b: 1\ntask c after a: 1\ntask d after a, b: 1"
   expect write(plan.parse(text), :fractions).contains("3-9223372036854775804")
+}
+
+test "a package's durations don't overflow either" {
+  text = """
+    task a: 1 1/2, 2 1/2
+    task b after a: 1 1/2, 2 1/2
+    deadline 2
+    budget 2
+    speedup s on a costs 1: 1 9/10, 4611686018427387901 1/10
+    speedup t on b costs 1: 1 9/10, 4611686018427387902 1/10
+    """
+  expect rows_of(write(plan.parse(text), :fractions)).has("9223372036854775803 1/100 1")
 }

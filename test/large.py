@@ -137,3 +137,82 @@ speedups = [(0, 0, {1: Fraction(3, 4), 2: Fraction(1, 4)})]
 speedups += [(task, price, {1: Fraction(1)}) for task, price in [(7, 900), (4999, 800), (3, 800)]]
 tasks = [([], {1: half, 2: half})] * size
 assert check_speedups(tasks, 1, speedups, lambda plan: {1: math.prod(d[1] for _, d in plan)}) == 2
+
+
+def check_budget(tasks, deadline, budget, speedups, on_time):
+    """Takes speedups as above, and a function that gives a plan's chance of meeting the deadline.
+    Checks the budget's table, and returns how many packages fit and how many rows there are."""
+    more = f"deadline {deadline}\nbudget {budget}\n"
+    for number, (task, price, durations) in enumerate(speedups):
+        more += f"speedup s{number} on t{task} costs {price}: {odds_text(durations)}\n"
+
+    ranked = []
+    for size in itertools.count():
+        before = len(ranked)
+        for held in itertools.combinations(range(len(speedups)), size):
+            price = sum(speedups[number][1] for number in held)
+            changed = {speedups[number][0]: speedups[number][2] for number in held}
+            if price <= budget and len(changed) == size:
+                plan = [(needs, changed.get(task, own)) for task, (needs, own) in enumerate(tasks)]
+                ranked.append((-on_time(plan), price, size, held))
+        if len(ranked) == before:
+            break
+
+    # Going down from the best, a package is the best for some budget if it's the cheapest so far.
+    rows, least, planned = [], budget + 1, on_time(tasks)
+    for odds, price, _, held in sorted(ranked):
+        if price < least and held:
+            names = ", ".join(f"s{number}" for number in held)
+            rows.insert(0, f"{price:,}.00 {-odds} +{-odds - planned} {names}".split())
+        least = min(least, price)
+
+    assert report(tasks, more)[5][2:] == rows
+    return len(ranked), len(rows)
+
+
+def all_quick(plan):
+    return math.prod(durations[1] for _, durations in plan)
+
+
+# The most packages that may fit. Each costs more than the last and does more, so all get a row.
+tasks = [([], {1: Fraction(1, 2 ** 2**n), 2: 1 - Fraction(1, 2 ** 2**n)}) for n in range(12)]
+speedups = [(n, 2**n, {1: Fraction(1)}) for n in range(12)]
+assert check_budget(tasks, 1, 4095, speedups, all_quick) == (4096, 4095)
+
+# Hundreds of speedups, of which few can be bought together.
+rng = random.Random(2)
+chances = [Fraction(rng.randint(1, 49), 50) for _ in range(60)]
+tasks = [([], {1: chance, 2: 1 - chance}) for chance in chances]
+speedups = [(rng.randrange(60), rng.randint(34, 160), {1: Fraction(1)}) for _ in range(300)]
+packages, rows = check_budget(tasks, 1, 100, speedups, all_quick)
+assert packages > 500 and rows > 2
+
+# A large tangle that any of four tasks can make late, with two speedups for each of them.
+rng = random.Random(3)
+tasks = [(needs, {rng.randint(0, 3): Fraction(1)}) for needs in tangle(rng, 120)]
+doubtful = rng.sample(range(120), 4)
+for task in doubtful:
+    tasks[task] = (tasks[task][0], {5: half, 100: half})
+deadline = min(every_outcome(tasks)[0])
+better = [{5: Fraction(1)}, {0: Fraction(3, 4), 100: Fraction(1, 4)}]
+speedups = [(task, rng.randint(1, 9), odds) for task in doubtful for odds in better]
+
+
+def by_deadline(plan):
+    return sum(chance for week, chance in every_outcome(plan)[0].items() if week <= deadline)
+
+
+packages, rows = check_budget(tasks, deadline, 20, speedups, by_deadline)
+assert packages > 50 and rows > 2
+
+# Too many packages are refused before any odds are worked out. This plan's odds are out of reach.
+plan = "budget 2\ndeadline 1\n"
+for crew, site in itertools.product(range(12), repeat=2):
+    needs = [f"t{c}-{s}" for c, s in [(crew - 1, site), (crew, site - 1)] if min(c, s) >= 0]
+    after = " after " + ", ".join(needs) if needs else ""
+    plan += f"task t{crew}-{site}{after}: {odds_text(uncertain(rng))}\n"
+    plan += f"speedup s{crew}-{site} on t{crew}-{site} costs 1: 1\n"
+command = [os.environ["PROGRAM"]]
+done = subprocess.run(command, input=plan, text=True, capture_output=True, timeout=10)
+assert (done.returncode, done.stdout) == (1, "")
+assert done.stderr.startswith("delays: line 1: more than 4,096 packages fit the budget;")
