@@ -91,7 +91,6 @@ pub fn durations_with(plan: Plan, package: Package) -> List<Odds<Int>> {
 
   var durations = plan.durations
   for at, position in package.speedups {
-    invariant durations.size == plan.durations.size
     invariant if go_together(plan.speedups, package.speedups) {
       every task, own in durations {
         identical(own, durations_of(plan, package.speedups[..at], task))

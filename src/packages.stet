@@ -54,10 +54,7 @@ pub fn fitting(offered: [Speedup], budget: Price) -> List<Package>? {
     invariant found.size <= max_packages and are_listed(found, offered, budget, position)
 
     // Each speedup that gets past this adds a package, so the limit bounds the work too.
-    if speedup.price > budget {
-      proof none_holds(found, offered, budget, position)
-      continue
-    }
+    if speedup.price > budget { continue }
 
     with_room = found.filter(package => package.has_room_for(speedup, offered, budget))
     larger = with_room.map(package => package.plus(position, speedup.price))

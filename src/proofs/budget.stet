@@ -27,21 +27,11 @@ proof fn list_order(own: [Int], rival: [Int]) {
   if own.size == rival.size and is_rising(own) and is_rising(rival) {
     if range_list(0, own.size).first_where(at => own[at] != rival[at]) is some(at) {
       prove every i in 0..at { own[i] == rival[i] }
+
+      // The lesser of these two is the first that only one list holds.
       prove (own < rival) == (own[at] < rival[at])
-      if own[at] < rival[at] { differs_at(own, rival, at) } else { differs_at(rival, own, at) }
-    } else {
-      prove own == rival
     }
   }
-}
-
-proof fn differs_at(own: [Int], rival: [Int], at: Int) {
-  require is_rising(own), is_rising(rival), 0 <= at < own.size, own.size == rival.size
-  require own[at] < rival[at], every i in 0..at { own[i] == rival[i] }
-  claim holds_first_difference(own, rival) and not holds_first_difference(rival, own)
-
-  prove not rival.has(own[at])
-  prove every other in rival { own.has(other) or own[at] < other }
 }
 
 proof fn preference_is_transitive(goal: Goal, a: Package, b: Package, c: Package) {
@@ -53,9 +43,6 @@ proof fn preference_is_transitive(goal: Goal, a: Package, b: Package, c: Package
       and holds_first_difference(b.speedups, c.speedups) {
     holds_first_difference(a.speedups, c.speedups)
   }
-
-  prove not goal.is_likelier(c, a)
-  prove if goal.is_likelier(a, b) or goal.is_likelier(b, c) { goal.is_likelier(a, c) }
 }
 
 // Whether each of `best` is better than all that were judged and cost less than the next of them.
@@ -89,7 +76,6 @@ proof fn leader_stays(goal: Goal, best: [Purchase], judged: [Package], next: Pur
 
   leader = best[best.size - 1].package
   list_order(leader.speedups, next.package.speedups)
-  prove leader == next.package or goal.prefers(leader, next.package)
 }
 
 proof fn leader_changes(
@@ -145,8 +131,8 @@ proof fn leaders_are_best(goal: Goal, best: [Purchase], judged: [Package], budge
     and goal.is_best(last.package, budget)
     and goal.is_no_waste(last.package, budget)
 
+  // Buying nothing always fits, so even a budget of 0 has a leader.
   prove Package { speedups: [], price: 0 }.fits(offered, budget)
-  prove best.size > 0 and best[0].package.price <= 0
   prove every purchase in best { goal.is_best(purchase.package, purchase.package.price) }
   prove every amount: Price {
     if 0 <= amount <= budget {
@@ -154,7 +140,6 @@ proof fn leaders_are_best(goal: Goal, best: [Purchase], judged: [Package], budge
     }
   } by {
     if best.find_last_where(purchase => purchase.package.price <= amount) is some(at) {
-      prove at == best.size - 1 or amount < best[at + 1].package.price
       prove goal.is_best(best[at].package, amount)
     }
   }

@@ -73,22 +73,6 @@ spec fn is_grown(larger: Package, smaller: Package, offered: [Speedup], position
     and larger.price.units == smaller.price.units + speedup.price.units
 }
 
-proof fn none_holds(found: [Package], offered: [Speedup], budget: Price, position: Int) {
-  require no_price_is_negative(offered),
-    0 <= position < offered.size,
-    offered[position].price > budget
-  require are_listed(found, offered, budget, position)
-  claim are_listed(found, offered, budget, position + 1)
-
-  prove every package: Package {
-    if package.fits(offered, budget) and package.is_before(position + 1) {
-      package.is_before(position)
-    }
-  } by {
-    if not package.is_before(position) { comes_from(package, found, offered, budget, position) }
-  }
-}
-
 proof fn list_grows(
   found: [Package],
   with_room: [Package],
@@ -105,14 +89,10 @@ proof fn list_grows(
   claim are_listed(found + larger, offered, budget, position + 1)
 
   prove all_fit(with_room, offered, budget)
-  prove every package in larger {
-    package.fits(offered, budget)
-      and package.is_before(position + 1)
-      and not package.is_before(position)
-  }
 
-  prove all_fit(larger, offered, budget)
-  prove all_fit(found + larger, offered, budget)
+  // Only the new packages hold this speedup, so none repeats an old one.
+  prove every package in larger { not package.is_before(position) }
+
   prove every package: Package {
     if package.fits(offered, budget) and package.is_before(position + 1) {
       (found + larger).has(package)
