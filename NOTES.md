@@ -14,8 +14,7 @@ None.
 7. The package that I'm told to buy fits my budget, and no package that fits has better odds, or the
    same for less. Leaving out any of its speedups would lower the odds.
 8. A package is credited only with its joint effect on the whole project's finish.
-9. A plan with no budget pays nothing for packages: its report has no word of them, and takes no
-   longer.
+9. A plan with no budget gets a report that says nothing of packages, and no time is spent on them.
 
 ## Other rules
 - Paths that tie are all longest, so the chances of parallel tasks can add up to more than one.

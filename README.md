@@ -2,7 +2,8 @@
 
 `delays` computes exact completion odds for a network of uncertain tasks. It prints the chance of
 finishing by each week, each task's chance of lying on a longest path, and the paid speedup that
-most improves the odds of meeting a deadline.
+most improves the odds of meeting a deadline. Given a budget, it also finds the best package of
+speedups to spend it on.
 
     stet build
     tmp/main sample/bridge.plan            # prints what's in sample/bridge.out
@@ -13,7 +14,7 @@ command line or a file that can't be read, and 3 if the output can't be written.
 its reader has closed ends it quietly with 141.
 
 ## Writing a plan
-Each line gives a task, a speedup or the deadline, in any order. `#` starts a comment.
+Each line gives a task, a speedup, the deadline or the budget, in any order. `#` starts a comment.
 
     task survey: 1
     task road after survey: 2 50%, 4 50%
@@ -54,11 +55,38 @@ whichever is later:
 Paths that tie are all longest. A circle is refused, as in
 `delays: line 1: circular dependency: a after b after a`.
 
+## Spending a budget
+Speedups that do nothing alone may help together. A line `budget AMOUNT` has every package of them
+judged, with at most one speedup for each task. It needs a deadline too.
+
+    task road: 6
+    task rail: 6
+    deadline 4
+    budget 1000
+    speedup crew on road costs 400: 4
+    speedup crane on rail costs 600: 4 75%, 6 25%
+
+The report begins as it would with no budget, and goes on:
+
+    What a budget of 1,000.00 can buy
+         price  on time   change  speedups
+      1,000.00   75.00%  +75.00%  crew, crane
+
+    Best package: crew, crane, for 1,000.00, raises the deadline odds from 0% to 75.00%.
+
+That table has a row for each package that's the best for some budget up to this one, so it shows
+what less money would do. The best has the highest odds, then the lowest price, then the fewest
+speedups, and then the first-listed speedup that the other lacks. After it come the weekly chances
+and the longest paths with the best package bought. If no package helps, one line says so instead.
+
+A plan is refused if more than 4,096 packages fit its budget, counting the empty one. That allows all
+the combinations of twelve speedups, or hundreds of speedups if few can be bought together.
+
 ## How it works, and how large a plan can be
 It collapses chains and parallel branches (src/collapse.stet), and then splits what's left into
 cases where branches share a task (src/cases.stet). All chances are fractions of any size.
 
-There's no limit on a plan, but the cases grow exponentially with the number of uncertain branches
+There's no limit on a plan's tasks, but the cases grow exponentially with the number of uncertain branches
 that are cross-linked at the same time. With three durations for every task:
 
 | Plan | Time | Memory |
@@ -75,6 +103,10 @@ that are cross-linked at the same time. With three durations for every task:
 These are samples, and not bounds. A plan that's more tangled can run out of memory, with no warning.
 Each speedup works out the finish again. Just choosing the order of work takes about 6 s for 1,000
 tasks that are linked at random, even if all their durations are certain.
+
+Each package that fits a budget works out the finish again too, so multiply by their number. A tangle
+of 32 tasks took 0.4 s with twelve speedups, and 110 s with a budget for all 4,096 of their packages.
+It needed under 20 MB both times, since only the odds of the table's rows are kept.
 
 ## What's proved, and what's only tested
 An *outcome* gives each task one duration, so a shared task takes the same time on every path. Its
@@ -94,10 +126,19 @@ Proved, for plans of any size and every run that gives an answer:
 - Given the plan's odds and each speedup's, the one that's chosen improves on the plan's, and no other
   does more, or as much for less. Of equal ones it's the first listed. None is chosen only if none
   helps.
+- A package's odds are the whole project's chance of meeting the deadline, with all of its speedups'
+  durations in place at once. Its price is the exact sum of theirs, and it has at most one for each
+  task.
+- The package that's chosen fits the budget, and is better than every other that does, by the four
+  rules above. So none has better odds, or the same for less, and leaving out any of its speedups
+  would lower the odds.
+- The packages that are found for the table are just those that are the best for some budget from 0 up
+  to the one given, cheapest first. The last is the one that's chosen.
+- Listing the packages gives up if more than 4,096 fit, and only then.
 - Once a task's chances have been read, its odds are just those. They're refused for their total only
   if that isn't one.
 - Putting the tasks in order keeps each one's name, durations and needs, and each speedup's task,
-  price and durations. No need is lost, so no circle is accepted.
+  price and durations, and the budget. No need is lost, so no circle is accepted.
 - A chance is rounded to the nearest 0.01%, with a half going up, and is classed as impossible or
   certain only if it's exactly that.
 
@@ -109,16 +150,18 @@ Checked on every run, which stops with a panic if one is false:
 Only tested, since the proofs start from what has been read and stop at numbers:
 - reading the plan's text, and the words and line number of a refusal
 - that the report asks the proved code the right questions: with the plan's own deadline and odds,
-  and about every speedup
-- writing the report: which number and name go where, including the best speedup's, the rows for weeks
-  with no chance, the order of the tasks, the sign of a change, and the text of a percentage, fraction
-  or price
+  about every speedup, with the plan's own budget, and about the project with the best package bought
+- that a plan with too many packages is then refused, before any odds are worked out
+- writing the report: which number and name go where, including the best speedup's and the best
+  package's, leaving out the row for buying nothing, the rows for weeks with no chance, the order of
+  the tasks, the sign of a change, and the text of a percentage, fraction or price
 - that a valid plan gets an answer at all, with no panic, and how long that takes
 
 The proofs take as given the claims of Stet's own libraries, such as its big numbers.
 
 The tests compare with a model that tries every combination of durations and measures every path,
 on every network of five tasks and on random ones of up to eight. For the random ones they compare
-whole reports, row by row, in both notations. Circles are drawn at random, and their message is read
-back against the plan's text. Line endings and prices are drawn too. test/large.py checks plans of
-100 to 5,000 tasks, some with a deadline and speedups.
+whole reports, row by row, in both notations. For a budget, the model tries every set of six speedups
+on up to five tasks. Circles are drawn at random, and their message is read back against the plan's
+text. Line endings, prices and budgets are drawn too. test/large.py checks plans of 100 to 5,000
+tasks, some with a deadline and speedups, and budgets for up to 4,096 packages or 300 speedups.
