@@ -1,7 +1,9 @@
 # Notes
 
 ## Open questions about the spec
-None.
+- What should become of a speedup whose task is done? The ticket doesn't say. It can't change the
+  past, so by rule 5 it's credited with nothing. Since the layout doesn't change, it keeps its row,
+  and its packages still count toward the 4,096. Leaving it out of both would be the other choice.
 
 ## Rules that must always hold
 1. A shared task has the same duration on every path through it.
@@ -15,6 +17,10 @@ None.
    same for less. Leaving out any of its speedups would lower the odds.
 8. A package is credited only with its joint effect on the whole project's finish.
 9. A plan with no budget gets a report that says nothing of packages, and no time is spent on them.
+10. A task that's done took just the weeks that its `done` line gives, whatever was estimated and
+    whatever is bought. So I'm never told to pay for a speedup on it.
+11. Moving a `done` line to another place in the plan never changes the report.
+12. A plan with no `done` line gets its report from its estimates alone, and is no slower for it.
 
 ## Other rules
 - Paths that tie are all longest, so the chances of parallel tasks can add up to more than one.
@@ -24,7 +30,8 @@ None.
 - Finishing in the deadline's week is on time. A plan has one deadline at most.
 - A duration may be 0 weeks, for a milestone. One whose chance is 0 is ignored, and one that's listed
   twice for a task is refused.
-- A plan is refused if the longest durations of all its tasks and speedups total 2^63 weeks or more.
+- A plan is refused if the longest durations of all its tasks and speedups total 2^63 weeks or more,
+  either as estimated or with the weeks that were taken in place of those tasks' estimates.
 - Names are compared exactly, so case counts, and names that only look alike are different. They
   can't hold control characters. No two tasks share a name, and no two speedups do.
 - A line ends with LF or CR LF. One with any other line break in the middle, such as a CR by itself
@@ -39,8 +46,8 @@ None.
 - Tasks are listed likeliest first, and equal ones in dependency order.
 - A price has up to two decimal places and no currency or commas, and may be 0. So `15.000` is
   refused. Forms such as `.5`, `+5` and `1e3` are read too.
-- A speedup replaces one task's durations. The best single speedup has the largest gain, even if it's
-  over budget. Price only breaks ties.
+- A speedup replaces one task's durations, unless that task is done. The best single speedup has the
+  largest gain, even if it's over budget. Price only breaks ties.
 - A speedup's change is in percentage points. One that makes things worse is shown with a minus, and
   never recommended. Of speedups with the same gain and price, the first listed is recommended.
 - A plan has one budget at most, on any line. Its amount is written and checked as a price is. With no
@@ -57,3 +64,11 @@ None.
   refused at the budget's line, before any odds are worked out. Any other mistake is shown first.
 - Judging a package takes about as long as judging one speedup, and memory doesn't multiply with the
   number of packages.
+- `done TASK took WEEKS` has no commas or colon. Its weeks may be 0, or any that weren't estimated. The
+  task's own line is still needed and checked, and the task keeps its rows.
+- A plan is refused at a `done` line that's malformed, names no task, is its task's second, or names a
+  task that's after one that isn't done. Of those, the first in the task's `after` list is named. A
+  circle is shown before that.
+- A `done` line says nothing of today's date, so the other tasks keep all their durations, even those
+  that would have ended by now.
+- A speedup on a task that's done is checked as any other, and its row shows the change `none`.
