@@ -402,3 +402,160 @@ test "a budget with no speedups buys nothing" with scenarios {
       == "{without}\nNo package within the budget of 1,000.00 improves the deadline odds.\n"
   })
 }
+
+test "the odds follow from what a task really took" with scenarios {
+  text = """
+    task survey: 1 50%, 2 50%
+    task road after survey: 2 50%, 4 50%
+    task rail after survey: 2 75%, 4 25%
+    task opening after road, rail: 1
+    deadline 6
+    speedup crew on road costs 1200: 2 90%, 3 10%
+    done survey took 3
+    """
+  expected = """
+    Chance of finishing
+      week  in that week  by that week
+         6        37.50%        37.50%
+         7            0%        37.50%
+         8        62.50%          100%
+
+    Chance of lying on a longest path
+      survey     100%
+      opening    100%
+      road     87.50%
+      rail     62.50%
+
+    Chance of finishing by the deadline, week 6: 37.50%
+
+    Speedups, each bought alone
+      speedup  task     price  on time   change
+      crew     road  1,200.00   67.50%  +30.00%
+
+    Best speedup: crew, for 1,200.00, raises the deadline odds from 37.50% to 67.50%.
+
+    """
+  expect_report("", text, expected)
+}
+
+test "a task may have taken no time, or longer than any estimate" with scenarios {
+  text = """
+    done permit took 4  # later than any estimate
+    done mandate took 0
+    task mandate: 1 1/2, 2 1/2
+    task permit after mandate: 2 2/3, 3 1/3
+    task design after mandate: 3 1/3, 4 1/3, 6 1/3
+    task works after permit, design: 5
+    deadline 9
+    """
+  expected = """
+    Chance of finishing
+      week  in that week  by that week
+         9           2/3           2/3
+        10             0           2/3
+        11           1/3             1
+
+    Chance of lying on a longest path
+      mandate    1
+      works      1
+      permit   2/3
+      design   2/3
+
+    Chance of finishing by the deadline, week 9: 2/3
+
+    """
+  expect_report("--exact", text, expected)
+}
+
+test "if every task is done, one week is certain" with scenarios {
+  text = """
+    task road: 2 50%, 4 50%
+    task rail: 2 50%, 4 50%
+    task opening after road, rail: 1
+    done opening took 2
+    done road took 5
+    done rail took 3
+    deadline 6
+    """
+  expected = """
+    Chance of finishing
+      week  in that week  by that week
+         7          100%          100%
+
+    Chance of lying on a longest path
+      road     100%
+      opening  100%
+      rail       0%
+
+    Chance of finishing by the deadline, week 6: 0%
+
+    """
+  expect_report("", text, expected)
+}
+
+test "a budget is spent on what's left to do" with scenarios {
+  text = """
+    task survey: 1 50%, 3 50%
+    task road after survey: 3 25%, 6 75%
+    task rail after survey: 6
+    deadline 6
+    budget 1000
+    speedup crew on road costs 400: 4
+    speedup crane on rail costs 600: 4 75%, 6 25%
+    done survey took 2
+    """
+  expected = """
+    Chance of finishing
+      week  in that week  by that week
+         8          100%          100%
+
+    Chance of lying on a longest path
+      survey    100%
+      rail      100%
+      road    75.00%
+
+    Chance of finishing by the deadline, week 6: 0%
+
+    Speedups, each bought alone
+      speedup  task   price  on time   change
+      crew     road  400.00       0%     none
+      crane    rail  600.00   18.75%  +18.75%
+
+    Best speedup: crane, for 600.00, raises the deadline odds from 0% to 18.75%.
+
+    What a budget of 1,000.00 can buy
+         price  on time   change  speedups
+        600.00   18.75%  +18.75%  crane
+      1,000.00   75.00%  +75.00%  crew, crane
+
+    Best package: crew, crane, for 1,000.00, raises the deadline odds from 0% to 75.00%.
+
+    Chance of finishing with the best package
+      week  in that week  by that week
+         6        75.00%        75.00%
+         7            0%        75.00%
+         8        25.00%          100%
+
+    Chance of lying on a longest path with the best package
+      survey    100%
+      rail      100%
+      road    75.00%
+
+    """
+  expect_report("", text, expected)
+}
+
+test "a done line that's refused prints only why" with scenarios {
+  refusals: List<(Text, Text)> = [
+    ("done survey took 2.5\n", "line 2: expected a whole number of weeks, but found 2.5"),
+    ("done Survey took 2\n", "line 2: there's no task named Survey"),
+    ("done survey took 2\ndone survey took 2\n", "line 3: survey is already done on line 2"),
+  ]
+
+  with_tool(() => {
+    for (text, why) in refusals {
+      expect run_command("", input: "task survey: 1\n{text}")
+        == CommandResult { exit_code: 1, stderr: "delays: {why}\n" }
+    }
+  })
+}

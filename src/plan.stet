@@ -7,7 +7,8 @@ import ./packages { max_packages }
 
 part proofs/plan
 
-// A task's name and durations are at its number in the network.
+// A task's name and durations are at its number in the network. One that's done has just the weeks
+// that it took.
 pub data Plan {
   names: List<Text>,
   durations: List<Odds<Int>>,
@@ -28,6 +29,7 @@ pub data Mistake { line: Int?, message: Text }
 type TaskLine { line: Int, needs: List<Text>, durations: Odds<Int> }
 type SpeedupLine { line: Int, task: Text, price: Price, durations: Odds<Int> }
 type BudgetLine { line: Int, amount: Price }
+type DoneLine { line: Int, weeks: Int }
 
 // What the lines have said so far. A line may name a task that's further down.
 type Draft {
@@ -35,6 +37,7 @@ type Draft {
   speedups: Map<Text, SpeedupLine> = Map(),
   deadline: Int? = none,
   budget: BudgetLine? = none,
+  done: Map<Text, DoneLine> = Map(),
 }
 
 pub fn parse(text: Str) -> Plan {
@@ -71,6 +74,7 @@ fn Draft.add_line(edit self, line: Int, content: Str) {
       @add_speedup(line, name, task, amount_in(heading), durations)
     ["deadline", week] if durations is none => @set_deadline(line, week)
     ["budget", _] if durations is none => @set_budget(line, amount_in(heading))
+    ["done", ..] => @add_done(line, content)
     else => fail mistake(line, "expected {expected_form(words.first() else "")}")
   }
 }
@@ -85,7 +89,8 @@ table expected_form(first_word: Str) -> Str {
   "speedup"  => "`speedup NAME on TASK costs PRICE: DURATIONS`, with no commas in the price"
   "deadline" => "`deadline WEEK`"
   "budget"   => "`budget AMOUNT`, with no commas in the amount"
-  else       => "a line that begins with task, speedup, deadline or budget"
+  "done"     => "`done TASK took WEEKS`"
+  else       => "a line that begins with task, speedup, deadline, budget or done"
 }
 
 fn Draft.add_task(edit self, line: Int, name: Str, needs: [Text], durations: Str?) {
@@ -130,6 +135,17 @@ fn Draft.set_deadline(edit self, line: Int, week: Str) {
 fn Draft.set_budget(edit self, line: Int, amount: Str) {
   if @budget is not none { fail mistake(line, "the plan already has a budget") }
   @budget = BudgetLine { line, amount: parse_amount(line, "budget", amount) }
+}
+
+// This takes the words with their commas, so that `took ,5` isn't read as five weeks.
+fn Draft.add_done(edit self, line: Int, content: Str) {
+  ["done", task, "took", weeks] =
+    unicode.words(content) else fail mistake(line, "expected {expected_form("done")}")
+  if @done.get(task) is some(first) {
+    fail mistake(line, "{task} is already done on line {first.line}")
+  }
+
+  @done[task] = DoneLine { line, weeks: parse_weeks(line, weeks) }
 }
 
 fn check_name(line: Int, name: Str) {
@@ -207,7 +223,9 @@ fn Draft.finish(self) -> Plan {
   spec in_order = arranged
   plan = Plan {
     names,
-    durations: arranged.originals.map(task => @tasks.value_at(task).durations),
+    durations: arranged.originals.map(
+      task => @known_durations(@tasks.key_at(task), @tasks.value_at(task).durations)
+    ),
     network: arranged.network,
     deadline: @deadline,
     speedups,
@@ -241,6 +259,11 @@ spec fn Draft.has_speedups_of(self, plan: Plan) -> Bool {
       and identical(speedup.durations, written.value.durations)
       and plan.names.get(speedup.task) == written.value.task
   }
+}
+
+// Once a task is done, what it took replaces any estimate for it.
+fn Draft.known_durations(self, task: Str, estimate: Odds<Int>) -> Odds<Int> {
+  if @done.get(task) is some(done) { odds.certainly(done.weeks) } else { estimate }
 }
 
 // Each task's needs, by where they're listed.
@@ -292,6 +315,10 @@ fn Draft.position_of(self, line: Int, name: Str) -> Int {
   @tasks.position(name) else fail mistake(line, "there's no task named {name}")
 }
 
+fn Draft.task_named(self, line: Int, name: Str) -> read TaskLine {
+  @tasks.value_at(@position_of(line, name))
+}
+
 fn check_few_packages_fit(budget: BudgetLine, speedups: [Speedup]) {
   if packages.fitting(speedups, budget.amount) is none {
     fail mistake(
@@ -307,6 +334,15 @@ fn Draft.check_weeks_fit(self) {
   var total = 0
   for _, task in @tasks { total = plus_longest(total, task.line, task.durations) }
   for _, speedup in @speedups { total = plus_longest(total, speedup.line, speedup.durations) }
+
+  // All the spent estimates come off first, so that the order of the `done` lines doesn't matter.
+  for name, done in @done {
+    total -= odds.highest(@task_named(done.line, name).durations)
+  }
+
+  for _, done in @done {
+    total = plus_longest(total, done.line, odds.certainly(done.weeks))
+  }
 }
 
 fn plus_longest(total: Int, line: Int, durations: Odds<Int>) -> Int {

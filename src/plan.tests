@@ -159,7 +159,8 @@ test "other mistakes in tasks" {
   expect refusal("task a\u{1b}: 1") == "1: a name can't hold a control character"
   expect refusal(each("task: 1", "task a b: 1", "task a after: 1"))
     .starts_with("1: expected `task NAME")
-  expect refusal(": 1") == "1: expected a line that begins with task, speedup, deadline or budget"
+  expect refusal(": 1")
+    == "1: expected a line that begins with task, speedup, deadline, budget or done"
   expect refusal("task a").starts_with("1: expected a colon and durations")
   expect refusal(each("task a:", "task a: 1, 2", "task a: 1 100%,"))
     .starts_with("1: expected weeks and a chance")
@@ -184,7 +185,7 @@ test "a speedup stays with its task when the tasks are put in order" {
 test "mistakes in deadlines and speedups" {
   start = "task a: 2\ndeadline 1\n"
   expect refusal(start + "milestone a")
-    == "3: expected a line that begins with task, speedup, deadline or budget"
+    == "3: expected a line that begins with task, speedup, deadline, budget or done"
   expect refusal(start + "deadline 1") == "3: the plan already has a deadline"
   expect refusal(each("deadline", "deadline: 3", "deadline 3: 4", "deadline 1,000"))
     == "1: expected `deadline WEEK`"
@@ -277,4 +278,62 @@ test "a budget is refused if too many packages fit it, however many speedups the
   expect refusal(text.replace("AMOUNT", "1.99")) == "accepted"
   expect refusal(text.replace("AMOUNT", each("2", "300")))
     == "2: more than 4,096 packages fit the budget; lower it or list fewer speedups"
+}
+
+test "a task that's done has just the weeks that it took, wherever that's said" {
+  var lines: List<Text> = ["task took after done: 1 1/2, 2 1/2", "task done: 1 1/2, 2 1/2"]
+  weeks = each(0, 2, 7)
+  lines.insert(each(0..=2), " done\u{a0}done took {weeks} # at last: late, or not")
+  plan = parse(lines.join("\n"))
+  expect plan.names == ["done", "took"]
+  expect plan.durations.map(own => own.ways.keys()) == [[weeks], [1, 2]]
+}
+
+test "mistakes in done lines" {
+  start = "task a: 2\n"
+  expect refusal(start + each("done", "done a", "done a 3", "done a took", "done a takes 3"))
+    == "2: expected `done TASK took WEEKS`"
+  expect refusal(start + each("done: a took 3", "done a took: 3", "done a took,3"))
+    == "2: expected `done TASK took WEEKS`"
+  expect refusal(start + "done b took 3") == "2: there's no task named b"
+  expect refusal(start + "done a took 2\ndone a took 2") == "3: a is already done on line 2"
+  expect refusal("done a took 2") == "the plan has no tasks"
+}
+
+test "a done line has one number of weeks, and nothing more" {
+  rest = each("3 weeks", "3 100%", "3: 4", ", 3", "3 ,", "1 50%, 2 50%")
+  expect refusal("task a: 2\ndone a took {rest}") == "2: expected `done TASK took WEEKS`"
+}
+
+test "weeks that were taken are refused in a duration's words" {
+  weeks = each("2.5", "-1", "+1", ",5", "2,5", "3,", "3:", "1e3", "9223372036854775808")
+  expect refusal("task a: 2\ndone a took {weeks}")
+    == "2: expected a whole number of weeks, but found {weeks}"
+}
+
+test "weeks that were taken are read or refused just as a duration is" (pieces: Pieces) {
+  weeks = pieces.map(piece => piece.text).join("")
+  typed_over = parse("task a: {weeks}") catch _ {
+    expect refusal("task a: 1\ndone a took {weeks}").starts_with("2: ")
+    return
+  }
+
+  expect parse("task a: 1\ndone a took {weeks}") == typed_over
+}
+
+test "the line of a task that's done is still checked" {
+  expect refusal("done a took 1\ntask a: 1 50%")
+    == "2: the chances total 1/2, but have to total exactly 1"
+  expect refusal("task a: 9223372036854775807\ntask b: 1\ndone a took 1")
+    == "2: the durations add up to more weeks than can be counted"
+}
+
+test "weeks that were taken count toward the most that can be counted, in place of the estimate" {
+  most = Int.max_value()
+  expect refusal("done a took {most}\ntask a: 1\ntask b after a: 1")
+    == "1: the durations add up to more weeks than can be counted"
+
+  var lines: List<Text> = ["task a: 1", "task b: {most - 1}", "done b took 0"]
+  lines.insert(each(0..=3), "done a took {most}")
+  expect refusal(lines.join("\n")) == "accepted"
 }
