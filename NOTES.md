@@ -67,8 +67,8 @@
 - `done TASK took WEEKS` has no commas or colon. Its weeks may be 0, or any that weren't estimated. The
   task's own line is still needed and checked, and the task keeps its rows.
 - A plan is refused at a `done` line that's malformed, names no task, is its task's second, or names a
-  task that's after one that isn't done. Of those, the first in the task's `after` list is named. A
-  circle is shown before that.
+  task that's after one that isn't done. That last refusal names the first such task in the `after`
+  list, and a circle is shown before it.
 - A `done` line says nothing of today's date, so the other tasks keep all their durations, even those
   that would have ended by now.
 - A speedup on a task that's done is checked as any other, and its row shows the change `none`.

@@ -550,6 +550,10 @@ test "a done line that's refused prints only why" with scenarios {
     ("done survey took 2.5\n", "line 2: expected a whole number of weeks, but found 2.5"),
     ("done Survey took 2\n", "line 2: there's no task named Survey"),
     ("done survey took 2\ndone survey took 2\n", "line 3: survey is already done on line 2"),
+    (
+      "task road after survey: 2 50%, 4 50%\ndone road took 2\n",
+      "line 3: road is done, but it's after survey, which isn't",
+    ),
   ]
 
   with_tool(() => {

@@ -216,6 +216,8 @@ fn Draft.finish(self) -> Plan {
     fail mistake(@tasks[names[0]].line, "circular dependency: {names.join(" after ")}")
   }
 
+  @check_done_in_order()
+
   names = arranged.originals.map(task => copy @tasks.key_at(task))
   speedups = @speedups.entry_list().map(offer => @speedup(offer.key, offer.value, arranged))
   if @budget is some(budget) { check_few_packages_fit(budget, speedups) }
@@ -258,6 +260,16 @@ spec fn Draft.has_speedups_of(self, plan: Plan) -> Bool {
       and speedup.price == written.value.price
       and identical(speedup.durations, written.value.durations)
       and plan.names.get(speedup.task) == written.value.task
+  }
+}
+
+fn Draft.check_done_in_order(self) {
+  for name, done in @done {
+    for need in @task_named(done.line, name).needs {
+      if not @done.has(need) {
+        fail mistake(done.line, "{name} is done, but it's after {need}, which isn't")
+      }
+    }
   }
 }
 

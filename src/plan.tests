@@ -337,3 +337,21 @@ test "weeks that were taken count toward the most that can be counted, in place 
   lines.insert(each(0..=3), "done a took {most}")
   expect refusal(lines.join("\n")) == "accepted"
 }
+
+test "a task can't be done until all that it's after are, even a milestone" {
+  start = "task a: 0\ntask b: 1\ntask c after b, a: 1\ndone c took 1\n"
+  expect refusal(start) == "4: c is done, but it's after b, which isn't"
+  expect refusal(start + "done b took 1") == "4: c is done, but it's after a, which isn't"
+  expect refusal(start + "done b took 1\ndone a took 0") == "accepted"
+}
+
+test "the done line that's refused is the one whose own need isn't done" {
+  expect refusal("task a: 1\ntask b after a: 1\ntask c after b: 1\ndone c took 1\ndone b took 1")
+    == "5: b is done, but it's after a, which isn't"
+}
+
+test "a done line hides neither a circle nor a need that's missing" {
+  circle = "task a after b: 1\ntask b after a: 1\ndone a took 1\n"
+  expect refusal(circle + each("", "done b took 1")) == "1: circular dependency: a after b after a"
+  expect refusal("task a after b: 1\ndone a took 1") == "1: there's no task named b"
+}
