@@ -563,3 +563,56 @@ test "a done line that's refused prints only why" with scenarios {
     }
   })
 }
+
+test "a speedup on a task that's done changes nothing, and isn't bought even if it's free"
+    with scenarios {
+  text = """
+    task survey: 1 50%, 3 50%
+    task road after survey: 2 50%, 4 50%
+    deadline 5
+    budget 1000
+    speedup drone on survey costs 0: 1
+    speedup slow on survey costs 10: 9
+    speedup crew on road costs 700: 2 75%, 4 25%
+    done survey took 3
+    """
+  expected = """
+    Chance of finishing
+      week  in that week  by that week
+         5        50.00%        50.00%
+         6            0%        50.00%
+         7        50.00%          100%
+
+    Chance of lying on a longest path
+      survey  100%
+      road    100%
+
+    Chance of finishing by the deadline, week 5: 50.00%
+
+    Speedups, each bought alone
+      speedup  task     price  on time   change
+      drone    survey    0.00   50.00%     none
+      slow     survey   10.00   50.00%     none
+      crew     road    700.00   75.00%  +25.00%
+
+    Best speedup: crew, for 700.00, raises the deadline odds from 50.00% to 75.00%.
+
+    What a budget of 1,000.00 can buy
+       price  on time   change  speedups
+      700.00   75.00%  +25.00%  crew
+
+    Best package: crew, for 700.00, raises the deadline odds from 50.00% to 75.00%.
+
+    Chance of finishing with the best package
+      week  in that week  by that week
+         5        75.00%        75.00%
+         6            0%        75.00%
+         7        25.00%          100%
+
+    Chance of lying on a longest path with the best package
+      survey  100%
+      road    100%
+
+    """
+  expect_report("", text, expected)
+}

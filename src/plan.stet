@@ -20,7 +20,8 @@ pub data Plan {
 
 pub type Price = Decimal(2)
 
-// For its price, a task gets these durations in place of its own.
+// For its price, a task gets these durations in place of its own. No price changes the past, so for
+// a task that's done they're the weeks that it took.
 pub data Speedup { name: Text, task: Int, price: Price, durations: Odds<Int> }
 
 // Why a plan is refused.
@@ -273,7 +274,7 @@ fn Draft.check_done_in_order(self) {
   }
 }
 
-// Once a task is done, what it took replaces any estimate for it.
+// Once a task is done, what it took replaces any estimate for it, its own or a speedup's.
 fn Draft.known_durations(self, task: Str, estimate: Odds<Int>) -> Odds<Int> {
   if @done.get(task) is some(done) { odds.certainly(done.weeks) } else { estimate }
 }
@@ -318,7 +319,8 @@ fn Draft.speedup(self, name: Str, offer: SpeedupLine, arranged: Arranged) -> Spe
 
   task = arranged.originals.find(@position_of(offer.line, offer.task))
     else panic("every task is arranged")
-  Speedup { name, task, price: offer.price, durations: offer.durations }
+  durations = @known_durations(offer.task, offer.durations)
+  Speedup { name, task, price: offer.price, durations }
 }
 
 fn Draft.position_of(self, line: Int, name: Str) -> Int {
