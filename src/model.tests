@@ -2,8 +2,8 @@
 // It calls nothing of the program's.
 import random
 
-// A task's durations, each with a weight.
-pub data Task { needs: List<Int>, durations: List<(Int, Int)> }
+// A task's durations, each with a weight, and the weeks that it took if it's done.
+pub data Task { needs: List<Int>, durations: List<(Int, Int)>, took: Int? = none }
 
 // A random project. Its durations are few and small, so that paths often tie.
 pub fn random_project(seed: u64) -> List<Task> {
@@ -67,6 +67,15 @@ pub fn plan_text(tasks: [Task]) -> Text {
   text
 }
 
+pub fn done_lines(tasks: [Task]) -> List<Text> {
+  var lines = List<Text>()
+  for number, task in tasks {
+    if task.took is some(weeks) { lines.push("done t{number} took {weeks}") }
+  }
+
+  lines
+}
+
 // How the project goes, with every task's duration chosen.
 data Outcome { weight: Int, finish: Int, on_longest_path: Set<Int> }
 
@@ -82,10 +91,14 @@ pub fn solve(tasks: [Task]) -> Answer {
 
   var choices: List<(List<Int>, Int)> = [([], 1)]
   for task in tasks {
+    possible: List<(Int, Int)> = if task.took is some(weeks) {
+      [(weeks, 1)]
+    } else {
+      task.durations
+    }
+
     choices = choices.flat_map(
-      ((chosen, weight)) => task.durations.map(
-        ((weeks, share)) => (chosen + [weeks], weight * share)
-      )
+      ((chosen, weight)) => possible.map(((weeks, share)) => (chosen + [weeks], weight * share))
     )
   }
 

@@ -261,6 +261,49 @@ test "a budget adds the model's packages to the report, and changes nothing befo
   }
 }
 
+test "with some tasks done, the report is the model's, wherever their lines are" (seed: u64) {
+  var project = model.random_project(seed), rng = random.new(~seed)
+  project.truncate(6)
+  for task in 0..project.size {
+    is_ready = project[task].needs.all(need => project[need].took is not none)
+    if is_ready and rng.below(3) > 0 { project[task].took = rng.below(6) }
+  }
+
+  answer = model.solve(project)
+  deadline = max(answer.latest() - 1 - rng.below(3), 0)
+  amount = rng.below(5)
+  var lines: List<Text> = model.plan_text(project).lines().map(line => copy line)
+  rng.shuffle(edit lines)
+  lines.extend(["deadline {deadline}", "budget {amount}"])
+
+  // Speedups fall on any task, done or not.
+  offers = List.filled_by(5, _ => Speedup {
+    task: rng.below(project.size),
+    price: rng.below(3),
+    durations: model.random_durations(edit rng, 1),
+  })
+
+  for number, offer in offers { lines.push(offer.line(number)) }
+
+  parsed = plan.parse((lines + model.done_lines(project)).join("\n"))
+  for line in model.done_lines(project) { lines.insert(rng.below(lines.size + 1), line) }
+  moved = plan.parse(lines.join("\n"))
+
+  rows = winners(every_package(project, offers), amount, deadline)
+  for notation in Notation.all {
+    var expected =
+      finish_lines(answer, notation) + critical_lines(project, parsed.names, answer, notation)
+    expected.push(
+      "Chance of finishing by the deadline, week {deadline}: {shown_by(notation, answer, deadline)}"
+    )
+    expected.append(speedup_lines(project, offers, deadline, notation))
+    expected.append(budget_lines(project, parsed.names, rows, amount, deadline, notation))
+    printed = write(parsed, notation)
+    expect rows_of(printed) == expected
+    expect write(moved, notation) == printed
+  }
+}
+
 test "a gain that's too small to show still counts, and is never shown as none" {
   text = """
     task a: 1 1/2, 2 1/2
@@ -284,6 +327,7 @@ test "a damaged plan is refused or answered, with no panic or hang" (position: u
     speedup s on c costs 1.50: 0
     speedup t on a costs 2: 0
     budget 3.50
+    done b took 3
     """.bytes
   at = Int(position) % input.size
   if new_byte is some(byte) { input[at] = byte } else { input.truncate(at) }
@@ -309,4 +353,10 @@ test "a package's durations don't overflow either" {
     speedup t on b costs 1: 1 9/10, 4611686018427387902 1/10
     """
   expect rows_of(write(plan.parse(text), :fractions)).has("9223372036854775803 1/100 1")
+}
+
+test "nor do the most weeks that a task can have taken" {
+  most = Int.max_value()
+  text = "task a: 1\ntask b after a: 0\ndone a took {most}\ndeadline {most}"
+  expect rows_of(write(plan.parse(text), :fractions)).has("{most} 1 1")
 }

@@ -24,9 +24,9 @@ def report(tasks, more=""):
     return [[row.split() for row in section.splitlines()] for section in done.stdout.split("\n\n")]
 
 
-def run(tasks):
+def run(tasks, more=""):
     """Returns the weekly and the critical chances."""
-    weeks, critical = report(tasks)
+    weeks, critical = report(tasks, more)
     finish = {int(week): Fraction(chance) for week, chance, _ in weeks[2:] if chance != "0"}
     assert sum(finish.values()) == 1
     return finish, {int(name[1:]): Fraction(chance) for name, chance in critical[1:]}
@@ -216,3 +216,24 @@ command = [os.environ["PROGRAM"]]
 done = subprocess.run(command, input=plan, text=True, capture_output=True, timeout=10)
 assert (done.returncode, done.stdout) == (1, "")
 assert done.stderr.startswith("delays: line 1: more than 4,096 packages fit the budget;")
+
+# That plan is within reach once most of it is done. Each task took longer than was estimated.
+rng = random.Random(4)
+tasks, more = [], ""
+for crew, site in itertools.product(range(12), repeat=2):
+    needs = [12 * c + s for c, s in [(crew - 1, site), (crew, site - 1)] if min(c, s) >= 0]
+    tasks.append((needs, uncertain(rng)))
+known = list(tasks)
+for task, (needs, durations) in enumerate(tasks):
+    if task // 12 + task % 12 < 20:
+        weeks = max(durations) + 1
+        known[task] = (needs, {weeks: Fraction(1)})
+        more = f"done t{task} took {weeks}\n" + more
+assert run(tasks, more) == every_outcome(known)
+
+# With all of a long chain done, one week is certain.
+size = 5000
+tasks = [([task - 1] if task else [], {1: half, 2: half}) for task in range(size)]
+finish, critical = run(tasks, "".join(f"done t{task} took {task}\n" for task in range(size)))
+assert finish == {sum(range(size)): 1}
+assert critical == dict.fromkeys(range(size), 1)
