@@ -2,7 +2,7 @@
 import unicode
 import ./chance { Chance, fraction_text }
 import ./network { Arranged, Circle, Network }
-import ./odds { Odds }
+import ./odds { Odds, is_certain }
 import ./packages { max_packages }
 
 part proofs/plan
@@ -193,6 +193,16 @@ fn Draft.finish(self) -> Plan {
   }
 
   claim if succeeds { result.budget == @budget?.amount }
+  claim if succeeds { @are_done_in_order() }
+
+  // No purchase can change a task that's over.
+  claim if succeeds {
+    every speedup in result.speedups {
+      if @done.has(result.names[speedup.task]) {
+        identical(speedup.durations, result.durations[speedup.task])
+      }
+    }
+  }
 
   if @tasks.is_empty() {
     fail Mistake { line: none, message: "the plan has no tasks" }
@@ -239,13 +249,14 @@ fn Draft.finish(self) -> Plan {
   plan
 }
 
-// Whether a plan has each task once, with the durations and just the needs that its line gives.
+// Whether a plan has each task once, with the durations that are known for it, and just the needs
+// that its line gives.
 spec fn Draft.has_tasks_of(self, plan: Plan) -> Bool {
   plan.names.size == @tasks.size
     and (every name, _ in @tasks { plan.names.has(name) })
     and every task, name in plan.names {
       @tasks.get(name) is some(written)
-        and identical(plan.durations[task], written.durations)
+        and @are_known(name, written.durations, plan.durations[task])
         and (every need in plan.network.needs[task] { written.needs.has(plan.names[need]) })
         and every other in written.needs {
           any need in plan.network.needs[task] { plan.names[need] == other }
@@ -259,12 +270,27 @@ spec fn Draft.has_speedups_of(self, plan: Plan) -> Bool {
     written = @speedups.entry_list()[at]
     speedup.name == written.key
       and speedup.price == written.value.price
-      and identical(speedup.durations, written.value.durations)
+      and @are_known(written.value.task, written.value.durations, speedup.durations)
       and plan.names.get(speedup.task) == written.value.task
   }
 }
 
+// Whether `durations` are just the weeks that the task took if it's done, and else the estimate.
+spec fn Draft.are_known(self, task: Str, estimate: Odds<Int>, durations: Odds<Int>) -> Bool {
+  done = @done.get(task) else return identical(durations, estimate)
+  is_certain(durations, done.weeks)
+}
+
+// Whether each `done` line names a task, and all that it's after are done too.
+spec fn Draft.are_done_in_order(self) -> Bool {
+  every name, _ in @done {
+    @tasks.get(name) is some(written) and every need in written.needs { @done.has(need) }
+  }
+}
+
 fn Draft.check_done_in_order(self) {
+  claim succeeds == @are_done_in_order()
+
   for name, done in @done {
     for need in @task_named(done.line, name).needs {
       if not @done.has(need) {
@@ -276,6 +302,8 @@ fn Draft.check_done_in_order(self) {
 
 // Once a task is done, what it took replaces any estimate for it, its own or a speedup's.
 fn Draft.known_durations(self, task: Str, estimate: Odds<Int>) -> Odds<Int> {
+  claim @are_known(task, estimate, result)
+
   if @done.get(task) is some(done) { odds.certainly(done.weeks) } else { estimate }
 }
 
@@ -312,7 +340,7 @@ fn Draft.speedup(self, name: Str, offer: SpeedupLine, arranged: Arranged) -> Spe
   claim if succeeds {
     result.name == name
       and result.price == offer.price
-      and identical(result.durations, offer.durations)
+      and @are_known(offer.task, offer.durations, result.durations)
       and arranged.originals.get(result.task) is some(position)
       and @is_position(offer.task, position)
   }

@@ -18,6 +18,13 @@ pub fn appraise(plan: Plan, speedup: Speedup, deadline: Int) -> Offer {
   claim result.on_time.total.value() == ways_in_all(sped_up)
   claim result.on_time.ways.value() == ways_to_finish(plan.network, sped_up, :by_week(deadline))
 
+  // One that leaves its task as it was, as on a task that's done, gets just the plan's own odds.
+  claim if identical(speedup.durations, plan.durations[speedup.task]) {
+    result.on_time.total.value() == ways_in_all(plan.durations)
+      and result.on_time.ways.value()
+        == ways_to_finish(plan.network, plan.durations, :by_week(deadline))
+  }
+
   var durations = plan.durations
   durations[speedup.task] = speedup.durations
   finish = forecast.finish(plan.network, durations)

@@ -22,7 +22,11 @@ proof fn tasks_are_kept(draft: Draft, needs: [List<Int>], arranged: Arranged, pl
     identical(plan.network, arranged.network)
   require every task, original in arranged.originals {
     plan.names[task] == lines[original].key
-      and identical(plan.durations[task], lines[original].value.durations)
+      and draft.are_known(
+        lines[original].key,
+        lines[original].value.durations,
+        plan.durations[task],
+      )
   }
 
   claim draft.has_tasks_of(plan)
