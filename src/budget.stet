@@ -83,6 +83,17 @@ spec fn Goal.is_no_waste(self, package: Package, budget: Price) -> Bool {
     }
 }
 
+// Whether the speedup at `position` leaves its task as it was, as one on a task that's done does.
+spec fn is_idle(plan: Plan, position: Int) -> Bool {
+  plan.speedups.get(position) is some(speedup)
+    and plan.durations.get(speedup.task) is some(own)
+    and identical(speedup.durations, own)
+}
+
+spec fn Goal.has_nothing_idle(self, package: Package) -> Bool {
+  every position in package.speedups { not is_idle(@plan, position) }
+}
+
 // Every task's durations, once a package has been bought.
 pub fn durations_with(plan: Plan, package: Package) -> List<Odds<Int>> {
   claim if go_together(plan.speedups, package.speedups) {
@@ -137,6 +148,9 @@ pub fn best_purchases(plan: Plan, budget: Price, deadline: Int) -> List<Purchase
   claim result.last() is some(last) and goal.is_best(last.package, budget)
   claim result.last() is some(last) and goal.is_no_waste(last.package, budget)
 
+  // Nobody is offered a speedup for a task that's over.
+  claim every purchase in result { goal.has_nothing_idle(purchase.package) }
+
   fitting = packages.fitting(plan.speedups, budget) else panic("a plan with too many is refused")
 
   // By going up in price, this only has to keep the odds of the packages that it returns.
@@ -161,6 +175,10 @@ pub fn best_purchases(plan: Plan, budget: Price, deadline: Int) -> List<Purchase
   }
 
   proof leaders_are_best(goal, best, by_price, budget)
+  prove every purchase in best { goal.has_nothing_idle(purchase.package) } by {
+    best_has_nothing_idle(goal, purchase.package, purchase.package.price)
+  }
+
   best
 }
 

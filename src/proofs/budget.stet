@@ -161,3 +161,27 @@ proof fn best_is_no_waste(goal: Goal, package: Package, budget: Price) {
     prove goal.is_likelier(package, rest)
   }
 }
+
+// Leaving out an idle speedup would give the same odds with fewer speedups, for no more.
+proof fn best_has_nothing_idle(goal: Goal, package: Package, budget: Price) {
+  spec plan = goal.plan
+
+  require goal.is_best(package, budget), no_price_is_negative(plan.speedups)
+
+  claim goal.has_nothing_idle(package)
+
+  prove every at, position in package.speedups { not is_idle(plan, position) } by {
+    rest = leave_out(package, plan.speedups, budget, at)
+    prove goal.prefers(package, rest)
+    if is_idle(plan, position) {
+      prove every task in 0..plan.durations.size {
+        identical(
+          durations_of(plan, package.speedups, task),
+          durations_of(plan, rest.speedups, task),
+        )
+      }
+
+      prove identical(sped_up(plan, package.speedups), sped_up(plan, rest.speedups))
+    }
+  }
+}
