@@ -172,7 +172,6 @@ proof fn best_has_nothing_idle(goal: Goal, package: Package, budget: Price) {
 
   prove every at, position in package.speedups { not is_idle(plan, position) } by {
     rest = leave_out(package, plan.speedups, budget, at)
-    prove goal.prefers(package, rest)
     if is_idle(plan, position) {
       prove every task in 0..plan.durations.size {
         identical(
