@@ -14,7 +14,8 @@ command line or a file that can't be read, and 3 if the output can't be written.
 its reader has closed ends it quietly with 141.
 
 ## Writing a plan
-Each line gives a task, a speedup, the deadline or the budget, in any order. `#` starts a comment.
+Each line gives a task, a speedup, the deadline, the budget or a task that's done, in any order. `#`
+starts a comment.
 
     task survey: 1
     task road after survey: 2 50%, 4 50%
@@ -54,6 +55,30 @@ whichever is later:
 
 Paths that tie are all longest. A circle is refused, as in
 `delays: line 1: circular dependency: a after b after a`.
+
+## Recording the tasks that are done
+As tasks finish, leave their estimates as they are, and add a line `done TASK took WEEKS` for each,
+anywhere in the plan.
+
+    task survey: 1 50%, 2 50%
+    task road after survey: 2 50%, 4 50%
+    done survey took 3
+
+The report then gives the odds from what's now known. Weeks still count from the project's start:
+
+    Chance of finishing
+      week  in that week  by that week
+         5        50.00%        50.00%
+         6            0%        50.00%
+         7        50.00%          100%
+
+- WEEKS is a whole number. It may be 0, and needn't be one that was estimated.
+- A task that's done keeps its row in the tables of longest paths.
+- A speedup can't change a task that's done. It keeps its row, with the change `none`, and is never
+  recommended, alone or in a package. It still counts toward the limit on packages, so delete its
+  line if that gets in the way.
+- A `done` line is refused if it names no task, is the second for its task, or names a task that's
+  after one that isn't done, as in `delays: line 3: road is done, but it's after survey, which isn't`.
 
 ## Spending a budget
 Speedups that do nothing alone may help together. A line `budget AMOUNT` has every package of them
@@ -137,8 +162,12 @@ Proved, for plans of any size and every run that gives an answer:
 - Listing the packages gives up if more than 4,096 fit, and only then.
 - Once a task's chances have been read, its odds are just those. They're refused for their total only
   if that isn't one.
-- Putting the tasks in order keeps each one's name, durations and needs, and each speedup's task,
-  price and durations, and the budget. No need is lost, so no circle is accepted.
+- Putting the tasks in order keeps each one's name and needs, each speedup's task and price, and the
+  budget. No need is lost, so no circle is accepted. It keeps their durations too, unless the task is
+  done.
+- A task that's done has just the weeks that it took, and so has every speedup on it. Such a speedup
+  gets the plan's own odds, and is in none of the packages that are found for the table.
+- A plan is accepted only if each `done` line names a task, and all that it's after are done too.
 - A chance is rounded to the nearest 0.01%, with a half going up, and is classed as impossible or
   certain only if it's exactly that.
 
@@ -148,7 +177,9 @@ Checked on every run, which stops with a panic if one is false:
 - In the orders that the library and the search propose, each task comes once, after all it needs.
 
 Only tested, since the proofs start from what has been read and stop at numbers:
-- reading the plan's text, and the words and line number of a refusal
+- reading the plan's text, including refusing a task's second `done` line, and the words and line
+  number of a refusal
+- that moving a `done` line doesn't change the report
 - that the report asks the proved code the right questions: with the plan's own deadline and odds,
   about every speedup, with the plan's own budget, and about the project with the best package bought
 - that a plan with too many packages is then refused, before any odds are worked out
@@ -162,6 +193,8 @@ The proofs take as given the claims of Stet's own libraries, such as its big num
 The tests compare with a model that tries every combination of durations and measures every path,
 on every network of five tasks and on random ones of up to eight. For the random ones they compare
 whole reports, row by row, in both notations. For a budget, the model tries every set of six speedups
-on up to five tasks. Circles are drawn at random, and their message is read back against the plan's
-text. Line endings, prices and budgets are drawn too. test/large.py checks plans of 100 to 5,000
-tasks, some with a deadline and speedups, and budgets for up to 4,096 packages or 300 speedups.
+on up to five tasks. Whole reports are compared with some tasks done too, and with their lines moved.
+Circles are drawn at random, and their message is read back against the plan's text. Line endings,
+prices, budgets and the weeks taken are drawn too. test/large.py checks plans of 100 to 5,000 tasks,
+some with a deadline and speedups or with tasks done, and budgets for up to 4,096 packages or 300
+speedups.

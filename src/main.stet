@@ -12,6 +12,7 @@ import ./report
 //   deadline 12
 //   speedup overtime on build costs 5000: 7 2/3, 9 1/3
 //   budget 8000
+//   done design took 4  # it's over, and took 4 weeks, whatever was estimated
 data Options {
   plan: cli.FileOrDash?,
   exact: Bool,  // print chances as exact fractions

@@ -97,6 +97,7 @@ test "a wrong command line" with scenarios {
       == CommandResult { exit_code: 2, stderr: "delays: \"x\": no such file or folder\n" }
     expect run_command("--fast forked").exit_code == 2
     expect run_command("--help").stdout.contains("task design")
+    expect run_command("--help").stdout.contains("done design took 4")
   })
 }
 
