@@ -134,59 +134,66 @@ of 32 tasks took 0.4 s with twelve speedups, and 110 s with a budget for all 4,0
 It needed under 20 MB both times, since only the odds of the table's rows are kept.
 
 ## What's proved, and what's only tested
+The proofs cover the working out, from the plan as it was read to the numbers for the report. Reading
+the text and writing the report are only tested. The proofs hold for every run that gives an answer,
+however large the plan, but don't promise that it will give one.
+
 An *outcome* gives each task one duration, so a shared task takes the same time on every path. Its
 chance is the product of those durations' chances. src/outcomes.stet and src/paths.stet define this
 and the longest paths, src/forecast.stet has the main claims, and src/proofs/ has the reasons.
 
-Proved, for plans of any size and every run that gives an answer:
+Proved about the plan:
+- Each duration keeps exactly the chance that was read for it. A task's chances are accepted only if
+  they total one, and are never refused for their total if they do.
+- Putting the tasks in order loses no task and no link, so no circle is accepted. It changes no name,
+  price, deadline or budget, and each speedup stays on its own task. Durations change only for a task
+  that's done.
+- A task that's done takes just the weeks on its `done` line, whatever is bought.
+- A plan is accepted only if each `done` line names a task, and all the tasks that it's after are done
+  too.
+
+Proved about the odds:
 - The chance of finishing in a week, or by it, is exactly that of the outcomes whose longest path
-  ends then. So collapsing and splitting change nothing. That's also the week in which the work ends
-  if each task starts as soon as it can, and no schedule ends sooner.
+  ends in that week, or by it. So collapsing and splitting change nothing. The longest path ends just
+  when the work does if each task starts as soon as it can, and no schedule ends sooner.
 - A task's chance of lying on a longest path is exactly that of the outcomes in which it lies on
   one, counting ties.
 - The finishing chances total exactly one. Each week in which the project can finish gets one row,
   in order, with that week's own chance and the sum of the chances up to it.
+- A chance is rounded to the nearest 0.01%, with a half going up. It counts as impossible or certain
+  only if it's exactly that.
+
+Proved about speedups and budgets:
 - A speedup's odds are the whole project's chance of meeting the deadline, with only its own task's
-  durations replaced. Subtracting two chances, as for its change, is exact.
-- Given the plan's odds and each speedup's, the one that's chosen improves on the plan's, and no other
-  does more, or as much for less. Of equal ones it's the first listed. None is chosen only if none
-  helps.
+  durations replaced. The subtraction that gives its change is exact.
+- The best speedup raises the odds, and no other raises them more, or as much for less. Of equal ones
+  it's the first listed. There's no best speedup only if none helps.
 - A package's odds are the whole project's chance of meeting the deadline, with all of its speedups'
   durations in place at once. Its price is the exact sum of theirs, and it has at most one for each
   task.
-- The package that's chosen fits the budget, and is better than every other that does, by the four
-  rules above. So none has better odds, or the same for less, and leaving out any of its speedups
-  would lower the odds.
-- The packages that are found for the table are just those that are the best for some budget from 0 up
-  to the one given, cheapest first. The last is the one that's chosen.
-- Listing the packages gives up if more than 4,096 fit, and only then.
-- Once a task's chances have been read, its odds are just those. They're refused for their total only
-  if that isn't one.
-- Putting the tasks in order keeps each one's name and needs, each speedup's task and price, and the
-  budget. No need is lost, so no circle is accepted. It keeps their durations too, unless the task is
-  done.
-- A task that's done has just the weeks that it took, and so has every speedup on it. Such a speedup
-  gets the plan's own odds, and is in none of the packages that are found for the table.
-- A plan is accepted only if each `done` line names a task, and all that it's after are done too.
-- A chance is rounded to the nearest 0.01%, with a half going up, and is classed as impossible or
-  certain only if it's exactly that.
+- The best package fits the budget. No other that fits has better odds, or the same for less, and
+  leaving out any of its speedups would lower the odds. Ties are broken as "Spending a budget" says.
+- The budget's table is made from just the packages that are the best for some budget from 0 up to
+  yours, cheapest first. The last is the best package.
+- A speedup on a task that's done leaves the odds as they were, and is in none of those packages.
+- The search for packages gives up if more than 4,096 fit, and only then.
 
 Checked on every run, which stops with a panic if one is false:
-- A circle that the graph library finds really is one. Given that, it's proved that each name in it
-  has the next among the needs that its line gave.
-- In the orders that the library and the search propose, each task comes once, after all it needs.
+- A circle that's found really is one. Given that, it's proved that the names in it follow the plan's
+  own `after` lists.
+- The work takes each task once, after all the tasks that it waits for.
 
-Only tested, since the proofs start from what has been read and stop at numbers:
+Only tested:
 - reading the plan's text, including refusing a task's second `done` line, and the words and line
   number of a refusal
 - that moving a `done` line doesn't change the report
 - that the report asks the proved code the right questions: with the plan's own deadline and odds,
   about every speedup, with the plan's own budget, and about the project with the best package bought
-- that a plan with too many packages is then refused, before any odds are worked out
+- that a plan with too many packages is refused, before any odds are worked out
 - writing the report: which number and name go where, including the best speedup's and the best
   package's, leaving out the row for buying nothing, the rows for weeks with no chance, the order of
   the tasks, the sign of a change, and the text of a percentage, fraction or price
-- that a valid plan gets an answer at all, with no panic, and how long that takes
+- that a valid plan gets an answer at all, with no panic, and the time and memory that it takes
 
 The proofs take as given the claims of Stet's own libraries, such as its big numbers.
 
