@@ -617,3 +617,10 @@ test "a speedup on a task that's done changes nothing, and isn't bought even if 
     """
   expect_report("", text, expected)
 }
+
+test "a deadline that has lost a digit before its comma is refused" with scenarios {
+  with_tool(() => {
+    expect run_command("", input: "task a: 2\ndeadline ,5\n")
+      == CommandResult { exit_code: 1, stderr: "delays: line 2: expected `deadline WEEK`\n" }
+  })
+}
