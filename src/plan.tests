@@ -272,6 +272,17 @@ test "a budget is read or refused just as a price is" (pieces: Pieces) {
   expect parse("{start}budget {amount}").budget == priced.speedups[0].price
 }
 
+test "a deadline is read as written if it's just digits, and else refused" (pieces: Pieces) {
+  (before, between) = (each("", ",", ", "), each(" ", ",", ", "))
+  week = pieces.map(piece => piece.text).join("")
+  text = "task a: 2\n{before}deadline{between}{week} # at the latest, please"
+  if before == "" and between == " " and week.trim().parse_digits(10) is some(number) {
+    expect parse(text).deadline == number
+  } else {
+    expect refusal(text).starts_with("2: expected ")
+  }
+}
+
 test "a budget is refused if too many packages fit it, however many speedups there are" {
   var text = "deadline 1\nbudget AMOUNT\n"
   for n in 0..300 { text.add("task t{n}: 2\nspeedup s{n} on t{n} costs 1: 1\n") }
