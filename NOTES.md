@@ -27,7 +27,8 @@
 - Tasks are independent. One storm that delays two tasks has to be written as a task that both wait
   for.
 - A tangled plan gets no limit, and never an estimate. README.md gives its cost.
-- Finishing in the deadline's week is on time. A plan has one deadline at most.
+- Finishing in the deadline's week is on time. A plan has one deadline at most, and its line is
+  refused if it has a comma anywhere outside its comment.
 - A duration may be 0 weeks, for a milestone. One whose chance is 0 is ignored, and one that's listed
   twice for a task is refused.
 - A plan is refused if the longest durations of all its tasks and speedups total 2^63 weeks or more,

@@ -73,7 +73,7 @@ fn Draft.add_line(edit self, line: Int, content: Str) {
     ["task", name, "after", _, ..] => @add_task(line, name, words[3..], durations)
     ["speedup", name, "on", task, "costs", _] =>
       @add_speedup(line, name, task, amount_in(heading), durations)
-    ["deadline", week] if durations is none => @set_deadline(line, week)
+    ["deadline", week] if durations is none and not heading.has(',') => @set_deadline(line, week)
     ["budget", _] if durations is none => @set_budget(line, amount_in(heading))
     ["done", ..] => @add_done(line, content)
     else => fail mistake(line, "expected {expected_form(words.first() else "")}")
