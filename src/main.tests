@@ -624,3 +624,35 @@ test "a deadline that has lost a digit before its comma is refused" with scenari
       == CommandResult { exit_code: 1, stderr: "delays: line 2: expected `deadline WEEK`\n" }
   })
 }
+
+test "zero-width spaces around `after` get the plan refused" with scenarios {
+  with_tool(() => {
+    expect run_command("", input: "task a: 5\ntask b\u{200b}after\u{200b}a: 2\ndeadline 6\n")
+      == CommandResult {
+        exit_code: 1,
+        stderr: "delays: line 2: this line has an invisible character, U+200B; retype it\n",
+      }
+  })
+}
+
+test "a byte-order mark, a non-joiner in a name and anything in a comment are allowed"
+    with scenarios {
+  text = """
+    \u{feff}task a: 5  # pasted\u{200b} text
+    task b\u{200c}c after a: 2
+    deadline 7  # week 7, at the latest
+    """
+  expected = """
+    Chance of finishing
+      week  in that week  by that week
+         7          100%          100%
+
+    Chance of lying on a longest path
+      a   100%
+      b\u{200c}c  100%
+
+    Chance of finishing by the deadline, week 7: 100%
+
+    """
+  expect_report("", text, expected)
+}
