@@ -81,6 +81,45 @@ test "any kind of space parts words, wherever it is" {
   expect parse(text.replace(" ", space)) == parse(text)
 }
 
+table Invisible    | text: Str  | code: Str {
+  zero_width_space | "\u{200b}" | "U+200B"
+  word_joiner      | "\u{2060}" | "U+2060"
+  byte_order_mark  | "\u{feff}" | "U+FEFF"
+}
+
+const every_kind_of_line = """
+  task a: 5 # first
+
+  task b after a: 1 50%, 2 1/2
+  # a note
+  deadline 6
+  speedup s on b costs 10: 1
+  budget 10
+  done a took 4
+  """
+
+test "wherever invisible characters are, the plan is read as it looks or refused at the first" {
+  var pasted: List<Invisible> = [each(Invisible.all)]
+  if each(false, true) { pasted.push(each(Invisible.all)) }
+  for at in 0..=every_kind_of_line.size {
+    (before, after) = (every_kind_of_line[..at], every_kind_of_line[at..])
+    line = before.count("\n") + 1
+    is_in_comment = (try before.split('\n').last()).has('#')
+    text = before + pasted.map(mark => mark.text).join("") + after
+    seen = if at == 0 and pasted[0] is :byte_order_mark { pasted[1..] } else { pasted[..] }
+    if not is_in_comment and seen.first() is some(mark) {
+      expect refusal(text) == "{line}: this line has an invisible character, {mark.code}; retype it"
+    } else {
+      expect parse(text) == parse(every_kind_of_line)
+    }
+  }
+}
+
+test "joiners may be in names, and names that only look alike are different" {
+  names: List<Text> = ["ab", "a\u{200c}b", "a\u{200d}b", "caf\u{e9}", "cafe\u{301}"]
+  expect parse(names.map(name => "task {name}: 1").join("\n")).names == names
+}
+
 test "a circle is shown, without the tasks that only lead to it" {
   expect refusal("task a after a: 1") == "1: circular dependency: a after a"
   expect refusal("task end after a: 1\ntask a after c: 1\ntask b after a: 1\ntask c after b: 1")
