@@ -33,11 +33,13 @@
   twice for a task is refused.
 - A plan is refused if the longest durations of all its tasks and speedups total 2^63 weeks or more,
   either as estimated or with the weeks that were taken in place of those tasks' estimates.
-- Names are compared exactly, so case counts, and names that only look alike are different. They
-  can't hold control characters. No two tasks share a name, and no two speedups do.
+- Names are compared exactly, so case counts. They can't hold control characters. No two tasks share
+  a name, and no two speedups do.
 - A line ends with LF or CR LF. One with any other line break in the middle, such as a CR by itself
   or U+2028, is refused, even if that's in a comment.
-- Any kind of space parts words, including a no-break space, so a name can't hold one.
+- Any kind of space that has a width parts words, including a no-break space, so a name can't hold one.
+- A line that's refused for an invisible character is shown with the code of its first, as in
+  `U+200B`. An odd line break in that line is shown before it, and any other mistake after.
 - A circle is shown with the line of its first task, and only that task is named twice.
 - A plan with no tasks is refused. Only the first mistake found is shown, and only one circle.
 - The weekly table runs from the earliest possible finish to the latest. A run of weeks in which the

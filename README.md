@@ -29,6 +29,11 @@ starts a comment.
   These have to total exactly one. A duration by itself is certain.
 - A speedup gives one task new durations for a price, and needs a deadline to be judged by.
 - A name is one word, with no `,`, `:` or `#`.
+- A line is refused if it has U+200B, U+2060 or U+FEFF outside its comment. These invisible
+  characters come with pasted text, and can lose a link. One U+FEFF at the very start of the plan is
+  allowed. So are U+200C and U+200D, which some languages need in names.
+- Other invisible characters aren't looked for. Names that only look alike, such as `café` typed in
+  two ways, are different names.
 
 Road and rail each average 3 weeks, so the averages meet that deadline. But the opening waits for
 whichever is later:

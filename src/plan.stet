@@ -43,9 +43,12 @@ type Draft {
 
 pub fn parse(text: Str) -> Plan {
   var draft = Draft {}
-  for index, line in text.trim_prefix("\u{feff}").lines() {
+
+  // `lines` drops the one U+FEFF that may start the plan.
+  for index, line in text.lines() {
     check_one_line(index + 1, line)
     (content, _) = line.cut('#')
+    check_visible(index + 1, content)
     if not content.is_blank() { draft.add_line(index + 1, content) }
   }
 
@@ -59,11 +62,22 @@ fn mistake(line: Int, message: Str) -> Mistake { Mistake { line, message } }
 fn check_one_line(line: Int, text: Str) {
   for c in unicode.trim(text).chars {
     if c is '\r' | '\u{b}' | '\u{c}' | '\u{85}' | '\u{2028}' | '\u{2029}' {
-      code = Int(c).hex(4).upper_ascii()
-      fail mistake(line, "a line has to end with LF or CR LF, but this one is broken by U+{code}")
+      fail mistake(line, "a line has to end with LF or CR LF, but this one is broken by {code(c)}")
     }
   }
 }
+
+// These may stand for a space or for nothing. U+200C and U+200D are left alone, since some
+// languages need them in names.
+fn check_visible(line: Int, content: Str) {
+  for c in content.chars {
+    if c is '\u{200b}' | '\u{2060}' | '\u{feff}' {
+      fail mistake(line, "this line has an invisible character, {code(c)}; retype it")
+    }
+  }
+}
+
+fn code(c: Char) -> Text { "U+{Int(c).hex(4).upper_ascii()}" }
 
 fn Draft.add_line(edit self, line: Int, content: Str) {
   (heading, durations) = content.cut(':')
