@@ -656,3 +656,80 @@ test "a byte-order mark, a non-joiner in a name and anything in a comment are al
     """
   expect_report("", text, expected)
 }
+
+test "speedups on tasks that are done don't get a plan refused" with scenarios {
+  var text = "deadline 3\nbudget 100\n"
+  for n in 1..=13 {
+    text.add("task t{n}: 2 50%, 4 50%\nspeedup s{n} on t{n} costs 1: 2\n")
+    if n < 13 { text.add("done t{n} took 3\n") }
+  }
+
+  expected = """
+    Chance of finishing
+      week  in that week  by that week
+         3        50.00%        50.00%
+         4        50.00%          100%
+
+    Chance of lying on a longest path
+      t1   50.00%
+      t2   50.00%
+      t3   50.00%
+      t4   50.00%
+      t5   50.00%
+      t6   50.00%
+      t7   50.00%
+      t8   50.00%
+      t9   50.00%
+      t10  50.00%
+      t11  50.00%
+      t12  50.00%
+      t13  50.00%
+
+    Chance of finishing by the deadline, week 3: 50.00%
+
+    Speedups, each bought alone
+      speedup  task  price  on time   change
+      s1       t1     1.00   50.00%     none
+      s2       t2     1.00   50.00%     none
+      s3       t3     1.00   50.00%     none
+      s4       t4     1.00   50.00%     none
+      s5       t5     1.00   50.00%     none
+      s6       t6     1.00   50.00%     none
+      s7       t7     1.00   50.00%     none
+      s8       t8     1.00   50.00%     none
+      s9       t9     1.00   50.00%     none
+      s10      t10    1.00   50.00%     none
+      s11      t11    1.00   50.00%     none
+      s12      t12    1.00   50.00%     none
+      s13      t13    1.00     100%  +50.00%
+
+    Best speedup: s13, for 1.00, raises the deadline odds from 50.00% to 100%.
+
+    What a budget of 100.00 can buy
+      price  on time   change  speedups
+       1.00     100%  +50.00%  s13
+
+    Best package: s13, for 1.00, raises the deadline odds from 50.00% to 100%.
+
+    Chance of finishing with the best package
+      week  in that week  by that week
+         3          100%          100%
+
+    Chance of lying on a longest path with the best package
+      t1   100%
+      t2   100%
+      t3   100%
+      t4   100%
+      t5   100%
+      t6   100%
+      t7   100%
+      t8   100%
+      t9   100%
+      t10  100%
+      t11  100%
+      t12  100%
+      t13    0%
+
+    """
+  expect_report("", text, expected)
+}
