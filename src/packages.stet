@@ -8,13 +8,17 @@ pub const max_packages = 4096  // This limit comes from the ticket, and counts t
 // Speedups that are bought together, each by its position in the plan's list, and their price.
 pub data Package { speedups: List<Int>, price: Price }
 
-// Whether these are speedups in the order listed, with at most one for each task.
+// Whether these are speedups in the order listed, with at most one for each task, and none for a
+// task that's done.
 pub spec fn go_together(offered: [Speedup], held: [Int]) -> Bool {
-  (every position in held { 0 <= position < offered.size }) and every second in 0..held.size {
-    every first in 0..second {
-      held[first] < held[second] and offered[held[first]].task != offered[held[second]].task
+  (every position in held {
+    0 <= position < offered.size and not offered[position].is_too_late
+  })
+    and every second in 0..held.size {
+      every first in 0..second {
+        held[first] < held[second] and offered[held[first]].task != offered[held[second]].task
+      }
     }
-  }
 }
 
 pub spec fn cents_for(offered: [Speedup], held: [Int]) -> Int {

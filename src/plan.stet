@@ -20,9 +20,9 @@ pub data Plan {
 
 pub type Price = Decimal(2)
 
-// For its price, a task gets these durations in place of its own. No price changes the past, so for
-// a task that's done they're the weeks that it took.
-pub data Speedup { name: Text, task: Int, price: Price, durations: Odds<Int> }
+// For its price, a task gets these durations in place of its own. No price changes the past, so a
+// speedup on a task that's done is too late, and they're the weeks that it took.
+pub data Speedup { name: Text, task: Int, price: Price, durations: Odds<Int>, is_too_late: Bool }
 
 // Why a plan is refused.
 pub data Mistake { line: Int?, message: Text }
@@ -285,6 +285,7 @@ spec fn Draft.has_speedups_of(self, plan: Plan) -> Bool {
     speedup.name == written.key
       and speedup.price == written.value.price
       and @are_known(written.value.task, written.value.durations, speedup.durations)
+      and speedup.is_too_late == @done.has(written.value.task)
       and plan.names.get(speedup.task) == written.value.task
   }
 }
@@ -355,6 +356,7 @@ fn Draft.speedup(self, name: Str, offer: SpeedupLine, arranged: Arranged) -> Spe
     result.name == name
       and result.price == offer.price
       and @are_known(offer.task, offer.durations, result.durations)
+      and result.is_too_late == @done.has(offer.task)
       and arranged.originals.get(result.task) is some(position)
       and @is_position(offer.task, position)
   }
@@ -362,7 +364,7 @@ fn Draft.speedup(self, name: Str, offer: SpeedupLine, arranged: Arranged) -> Spe
   task = arranged.originals.find(@position_of(offer.line, offer.task))
     else panic("every task is arranged")
   durations = @known_durations(offer.task, offer.durations)
-  Speedup { name, task, price: offer.price, durations }
+  Speedup { name, task, price: offer.price, durations, is_too_late: @done.has(offer.task) }
 }
 
 fn Draft.position_of(self, line: Int, name: Str) -> Int {

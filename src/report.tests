@@ -304,6 +304,36 @@ test "with some tasks done, the report is the model's, wherever their lines are"
   }
 }
 
+// What a report says from its budget on, or else why the plan is refused.
+fn spending(lines: [Text]) -> Text {
+  parsed = plan.parse(lines.join("\n")) catch mistake { return mistake.message }
+  sections = write(parsed, :fractions).split_text("\n\n").map(section => copy section)
+  first =
+    sections.find_where(section => section.contains("budget of")) else panic("it has a budget")
+  sections[first..].join("\n\n")
+}
+
+test "speedups on tasks that are done never change what a budget buys" (seed: u64) {
+  var rng = random.new(seed)
+  var lines: List<Text> = ["deadline 3", "budget {rng.below(8)}"]
+  for n in 0..4 {
+    lines.push("task t{n} after past{n}: 1 1/2, 3 1/2")
+    lines.push("speedup s{n} on t{rng.below(4)} costs {rng.below(3)}: {rng.below(4)}")
+  }
+
+  for n in 0..20 {
+    lines.extend(["task past{n}: 2", "done past{n} took {rng.below(3)}"])
+  }
+
+  before = spending(lines)
+  for n in 0..rng.below(40) {
+    line = "speedup late{n} on past{rng.below(20)} costs {rng.below(2)}: {rng.below(4)}"
+    lines.insert(rng.below(lines.size + 1), line)
+  }
+
+  expect spending(lines) == before
+}
+
 test "a gain that's too small to show still counts, and is never shown as none" {
   text = """
     task a: 1 1/2, 2 1/2
