@@ -1,9 +1,8 @@
 # Notes
 
 ## Open questions about the spec
-- What should become of a speedup whose task is done? The ticket doesn't say. It can't change the
-  past, so by rule 5 it's credited with nothing. Since the layout doesn't change, it keeps its row,
-  and its packages still count toward the 4,096. Leaving it out of both would be the other choice.
+- Should `budget , 500` and `costs , 500` be refused, as `deadline , 5` is? A digit may have been lost
+  there too. They're read as 500, since the ticket allows no other new refusal.
 
 ## Rules that must always hold
 1. A shared task has the same duration on every path through it.
@@ -21,6 +20,8 @@
     whatever is bought. So I'm never told to pay for a speedup on it.
 11. Moving a `done` line to another place in the plan never changes the report.
 12. A plan with no `done` line gets its report from its estimates alone, and is no slower for it.
+13. Adding a speedup on a task that's done never changes which packages fit, or which one I'm told
+    to buy.
 
 ## Other rules
 - Paths that tie are all longest, so the chances of parallel tasks can add up to more than one.
@@ -74,4 +75,5 @@
   list, and a circle is shown before it.
 - A `done` line says nothing of today's date, so the other tasks keep all their durations, even those
   that would have ended by now.
-- A speedup on a task that's done is checked as any other, and its row shows the change `none`.
+- A speedup on a task that's done is checked as any other, and its row shows the change `none`. It
+  belongs to no package, so it doesn't count toward the 4,096, and a budget spends no time on it.

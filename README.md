@@ -80,8 +80,7 @@ The report then gives the odds from what's now known. Weeks still count from the
 - WEEKS is a whole number. It may be 0, and needn't be one that was estimated.
 - A task that's done keeps its row in the tables of longest paths.
 - A speedup can't change a task that's done. It keeps its row, with the change `none`, and is never
-  recommended, alone or in a package. It still counts toward the limit on packages, so delete its
-  line if that gets in the way.
+  recommended. It belongs to no package, so it doesn't count toward the limit on packages.
 - A `done` line is refused if it names no task, is the second for its task, or names a task that's
   after one that isn't done, as in `delays: line 3: road is done, but it's after survey, which isn't`.
 
@@ -180,7 +179,7 @@ Proved about speedups and budgets:
   leaving out any of its speedups would lower the odds. Ties are broken as "Spending a budget" says.
 - The budget's table is made from just the packages that are the best for some budget from 0 up to
   yours, cheapest first. The last is the best package.
-- A speedup on a task that's done leaves the odds as they were, and is in none of those packages.
+- A speedup on a task that's done leaves the odds as they were, and is in no package at all.
 - The search for packages gives up if more than 4,096 fit, and only then.
 
 Checked on every run, which stops with a panic if one is false:

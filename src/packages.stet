@@ -58,7 +58,7 @@ pub fn fitting(offered: [Speedup], budget: Price) -> List<Package>? {
     invariant found.size <= max_packages and are_listed(found, offered, budget, position)
 
     // Each speedup that gets past this adds a package, so the limit bounds the work too.
-    if speedup.price > budget { continue }
+    if speedup.is_too_late or speedup.price > budget { continue }
 
     with_room = found.filter(package => package.has_room_for(speedup, offered, budget))
     larger = with_room.map(package => package.plus(position, speedup.price))

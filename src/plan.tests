@@ -406,12 +406,13 @@ test "a done line hides neither a circle nor a need that's missing" {
   expect refusal("task a after b: 1\ndone a took 1") == "1: there's no task named b"
 }
 
-test "a speedup on a task that's done is still checked, and its packages still count" {
+test "a speedup on a task that's done is still checked, but doesn't count toward the packages" {
   expect refusal("task a: 2\ndone a took 2\ndeadline 1\nspeedup s on a costs 1: 1 50%")
     == "4: the chances total 1/2, but have to total exactly 1"
 
   var text = "deadline 1\nbudget 13\n"
   for n in 0..13 { text.add("task t{n}: 2\nspeedup s{n} on t{n} costs 1: 1\n") }
-  expect refusal(text + "done t0 took 2").starts_with("2: more than 4,096 packages fit")
+  expect refusal(text).starts_with("2: more than 4,096 packages fit")
+  expect refusal(text + "done t0 took 2") == "accepted"
   expect refusal(text + "done t13 took 2") == "29: there's no task named t13"
 }
