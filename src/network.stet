@@ -152,6 +152,16 @@ pub fn Network.first_tasks(self) -> List<Int> {
   first
 }
 
+// The tasks that nothing needs.
+pub fn Network.last_tasks(self) -> List<Int> {
+  var is_needed = List.filled(@size(), false)
+  for needs in @needs {
+    for need in needs { is_needed[need] = true }
+  }
+
+  List.filled_by(@size(), task => task).filter(task => not is_needed[task])
+}
+
 // For each task, all that it waits for, directly or not.
 pub fn Network.ancestors(self) -> List<BitSet> {
   claim result.size == @size() and @are_ancestors(result)

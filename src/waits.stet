@@ -1,0 +1,96 @@
+// Describes a project by who waits for whom, and for how long.
+//
+// Unlike a need, a wait can stand for a whole path. So once a task has a duration, it can be
+// bypassed, whether or not the tasks before it have theirs.
+import ./network { Network }
+import ./odds { Odds }
+
+// The project's start is numbered before the first task, and its end after the last.
+pub const start = -1
+
+// `to` can't begin until this many weeks after `from` has ended.
+pub data Wait { from: Int, to: Int, weeks: Int } where from < to
+
+pub type Waits = List<Wait>
+
+// Of two waits between the same tasks, only the longer matters.
+fn add(edit waits: Waits, wait: Wait) {
+  if waits.find_where(other => other.from == wait.from and other.to == wait.to) is some(at) {
+    if waits[at].weeks < wait.weeks { waits[at] = wait }
+  } else {
+    waits.push(wait)
+  }
+}
+
+pub fn both(first: [Wait], second: [Wait]) -> Waits {
+  var waits = copy first
+  for wait in second { add(edit waits, wait) }
+  waits
+}
+
+// Replaces a task that takes `own` weeks with a wait for each way through it.
+pub fn bypass(waits: [Wait], task: Int, own: Int) -> Waits {
+  var around = waits.filter(wait => wait.from != task and wait.to != task)
+  for before in waits {
+    if before.to != task { continue }
+    for after in waits {
+      if after.from != task { continue }
+      add(edit around, Wait {
+        from: before.from,
+        to: after.to,
+        weeks: before.weeks + own + after.weeks,
+      })
+    }
+  }
+
+  around
+}
+
+// The week in which each task ends, if it's settled: it and all that it waits for are certain, as
+// those that are done are. The task that's `late`, if there is one, takes a week more.
+pub fn settled_ends(network: Network, durations: [Odds<Int>], late: Int?) -> List<Int?> {
+  var ends = List<Int?>()
+  for task, needs in network.needs {
+    is_settled = durations[task].ways.size == 1 and needs.all(need => ends[need] is not none)
+    ends.push(
+      if is_settled {
+        settled_by(needs, ends) + odds.lowest(durations[task]) + Int(late == task)
+      } else {
+        none
+      }
+    )
+  }
+
+  ends
+}
+
+// The week by which those of these tasks that are settled have ended.
+fn settled_by(tasks: [Int], ends: [Int?]) -> Int {
+  var week = 0
+  for task in tasks {
+    if ends[task] is some(end) { week = max(week, end) }
+  }
+
+  week
+}
+
+// A whole project's waits. Settled tasks have none, and link nothing: whatever needs one just waits
+// that long from the start.
+pub fn of(network: Network, durations: [Odds<Int>], late: Int?) -> Waits {
+  ends = settled_ends(network, durations, late)
+  var waits = Waits()
+  for task, needs in network.needs {
+    if ends[task] is none { waits.append(for_needs(task, needs, ends, late)) }
+  }
+
+  waits + for_needs(network.size(), network.last_tasks(), ends, late)
+}
+
+fn for_needs(task: Int, needs: [Int], ends: [Int?], late: Int?) -> Waits {
+  var waits = needs
+    .filter(need => ends[need] is none)
+    .map(need => Wait { from: need, to: task, weeks: Int(late == need) })
+  weeks = settled_by(needs, ends)
+  if weeks > 0 or waits.is_empty() { waits.push(Wait { from: start, to: task, weeks }) }
+  waits
+}
