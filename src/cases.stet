@@ -100,9 +100,12 @@ fn advance(case: Case, step: Step, weeks: Int) -> (Case, Int) {
   (times, delay)
 }
 
-// The odds of each length of the network's longest path.
-pub fn finish(network: Network, durations: [Odds<Int>]) -> Odds<Int> {
-  claim are_finish_odds(result, network, durations)
+// The odds of each length of the network's longest path, or none if that's more work than `limit`.
+pub fn finish(network: Network, durations: [Odds<Int>], limit: F64) -> Odds<Int>? {
+  claim if result is some(weeks) { are_finish_odds(weeks, network, durations) }
+
+  var work = route.work(network)
+  if work > limit { return none }
 
   layout = route.choose(network, durations)
   spec fronts = layout.fronts
@@ -113,6 +116,9 @@ pub fn finish(network: Network, durations: [Odds<Int>]) -> Odds<Int> {
     invariant identical(fronts[at].network, network)
       and identical(fronts[at].draw.durations, durations)
     invariant keeps_odds(fronts[at], cases, reached)
+
+    work += step.work(reached.ways.size, durations[step.task])
+    if work > limit { return none }
 
     split = split_cases(cases, step, durations[step.task])
     next = split.carry(reached, durations[step.task])

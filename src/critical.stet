@@ -41,14 +41,20 @@ type Futures = Map<List<Int>, Nat>
 // A step, the cases before it, and how likely those are.
 type Stage { step: Step, cases: List<Case>, reached: Odds<Int>, split: Split }
 
-pub fn in_network(network: Network, durations: [Odds<Int>]) -> List<CriticalWays> {
-  claim result.size == network.size()
-  claim every task, ways in result { is_counted(ways, network, durations, task) }
+// Returns none if it's more work than `limit`.
+pub fn in_network(network: Network, durations: [Odds<Int>], limit: F64) -> List<CriticalWays>? {
+  claim if result is some(all) {
+    all.size == network.size()
+      and every task, ways in all { is_counted(ways, network, durations, task) }
+  }
+
+  var work = route.work(network)
+  if work > limit { return none }
 
   var critical = List.filled(network.size(), CriticalWays())
   layout = route.choose(network, durations)
   spec fronts = layout.fronts
-  var stages = stages_of(layout, durations)
+  var stages = try stages_of(layout, durations, edit work, limit)
 
   // After the last step there's one case, and one gate, at which every longest path ends.
   var at_end = Futures()
@@ -68,6 +74,9 @@ pub fn in_network(network: Network, durations: [Odds<Int>]) -> List<CriticalWays
     }
 
     task = stage.step.task
+    work += stage.step.work(futures.sum(each => each.size), durations[task])
+    if work > limit { return none }
+
     (before, ways) = stage.go_back(durations[task], futures)
     proof steps.same_project(layout, network, durations, stages.size)
     proof going_back_is_right(
@@ -85,10 +94,10 @@ pub fn in_network(network: Network, durations: [Odds<Int>]) -> List<CriticalWays
   critical
 }
 
-fn stages_of(layout: Layout, durations: [Odds<Int>]) -> List<Stage> {
+fn stages_of(layout: Layout, durations: [Odds<Int>], edit work: F64, limit: F64) -> List<Stage>? {
   spec fronts = layout.fronts
   proved require fronts.size > 0 and layout.is_of(fronts[0].network, durations)
-  claim result.size == layout.steps.size and are_stages(result, fronts)
+  claim if result is some(all) { all.size == layout.steps.size and are_stages(all, fronts) }
 
   var stages = List<Stage>(), current = cases.at_start, reached = odds.certainly(0)
   proof critical_at_start(fronts[0], current, reached)
@@ -97,6 +106,9 @@ fn stages_of(layout: Layout, durations: [Odds<Int>]) -> List<Stage> {
       and are_stages(stages, fronts)
       and keeps_critical(fronts[at], current, reached)
     invariant at == 0 or stages[at - 1].split.cases == current
+
+    work += step.work(current.size, durations[step.task])
+    if work > limit { return none }
 
     proof steps.same_project(layout, fronts[0].network, durations, at)
     split = cases.split_cases(current, step, durations[step.task])

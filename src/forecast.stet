@@ -24,7 +24,7 @@ pub fn finish(network: Network, durations: [Odds<Int>]) -> Odds<Int> {
   collapsed = collapse.collapse(network)
   lengths = collapsed.block_lengths(durations)
   core_lengths = collapsed.core_blocks.map(block => lengths[block])
-  weeks = cases.finish(collapsed.core, core_lengths)
+  weeks = cases.finish(collapsed.core, core_lengths, F64.infinity()) else panic("there's no limit")
   proof collapse.collapse_keeps_odds(
     Blocks { network, durations, collapsed, lengths },
     core_lengths,
@@ -46,7 +46,8 @@ pub fn criticality(network: Network, durations: [Odds<Int>]) -> List<Chance> {
   collapsed = collapse.collapse(network)
   lengths = collapsed.block_lengths(durations)
   core_lengths = collapsed.core_blocks.map(block => lengths[block])
-  core = critical.in_network(collapsed.core, core_lengths)
+  core =
+    critical.in_network(collapsed.core, core_lengths, F64.infinity()) else panic("there's no limit")
   ways = critical.in_tasks(
     collapsed,
     lengths,

@@ -1,5 +1,6 @@
 import ./model
 import ./plan
+import ./route
 
 fn expect_as_modeled(tasks: [model.Task]) {
   project = plan.parse(model.plan_text(tasks))
@@ -8,14 +9,15 @@ fn expect_as_modeled(tasks: [model.Task]) {
   // Splitting into cases has to be right by itself too, since few small networks have a large core.
   for weeks in [
     finish(project.network, project.durations),
-    cases.finish(project.network, project.durations),
+    cases.finish(project.network, project.durations, F64.infinity()) else panic("there's no limit"),
   ] {
     for week in -1..=answer.latest() {
       expect odds.chance_by(weeks, week).fraction() == answer.chance_by(week)
     }
   }
 
-  uncollapsed = critical.in_network(project.network, project.durations)
+  uncollapsed = critical.in_network(project.network, project.durations, F64.infinity())
+    else panic("there's no limit")
   for chances in [
     criticality(project.network, project.durations),
     critical.chances(uncollapsed, project.durations),
@@ -48,4 +50,24 @@ test "every network of five tasks goes as the model says" {
   for links in 0..model.five_task_networks {
     for shortest in [0, 1] { expect_as_modeled(model.five_task_project(links, shortest)) }
   }
+}
+
+test "splitting gives up at its limit, whether the cases or their futures are too many" {
+  // With its parts done, this has few cases, but any of its trials may tie.
+  is_done = each(false, true)
+  var text = ""
+  for a in 0..9 {
+    text.add("task part{a}: 2 30%, 3 50%, 5 20%\n")
+    if is_done { text.add("done part{a} took 3\n") }
+    for b in 0..a {
+      for c in 0..b {
+        text.add("task trial{a}{b}{c} after part{a}, part{b}, part{c}: 6 30%, 8 50%, 11 20%\n")
+      }
+    }
+  }
+
+  project = plan.parse(text)
+  limit = route.work(project.network) + 1e6
+  expect (cases.finish(project.network, project.durations, limit) is not none) == is_done
+  expect critical.in_network(project.network, project.durations, limit) is none
 }

@@ -34,6 +34,9 @@ pub fn choose(network: Network, durations: [Odds<Int>]) -> Layout {
   )
 }
 
+// About what it takes to choose, as `Step.work` counts it.
+pub fn work(network: Network) -> F64 { F64(2 * tries_per_step) * F64(network.size()).powi(2) }
+
 // A beam search for the least effort. It usually wins, but on a very wide network it can open many
 // branches that each look cheap.
 fn search(network: Network, durations: [Odds<Int>]) -> Route {

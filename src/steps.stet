@@ -16,6 +16,12 @@ part proofs/steps, proofs/fronts
 // Passing `task`, which stood at gate number `gate`, leaves these gates.
 pub data Step { task: Int, gate: Int, gates: List<Gate> }
 
+// About how many words of memory it takes to follow this many cases or futures across the step.
+// That's the unit of all limits on work.
+pub fn Step.work(self, count: Int, durations: Odds<Int>) -> F64 {
+  F64(count) * F64(durations.ways.size) * F64(@gates.size + 20)
+}
+
 // Where a gate's time comes from: an earlier gate, the end of the step's task, or the later of
 // them.
 pub type Opening = unchanged(Int) | after_task | after_both(Int)
