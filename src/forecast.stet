@@ -1,8 +1,11 @@
 // Answers questions about a whole project: collapses what it can, and splits the rest into cases.
+// If those are too many and the project falls into small groups, it goes by the groups instead.
 import ./cases
 import ./chance { Chance }
 import ./collapse { Blocks }
 import ./critical
+import ./groups { Grouping }
+import ./hubs { Fallback }
 import ./network { Network }
 import ./odds { Odds, none_is_negative, ways_of, ways_where }
 import ./outcomes { ways_in_all }
@@ -24,7 +27,9 @@ pub fn finish(network: Network, durations: [Odds<Int>]) -> Odds<Int> {
   collapsed = collapse.collapse(network)
   lengths = collapsed.block_lengths(durations)
   core_lengths = collapsed.core_blocks.map(block => lengths[block])
-  weeks = cases.finish(collapsed.core, core_lengths, F64.infinity()) else panic("there's no limit")
+  fallback = hubs.find(network, durations, collapsed.core)
+  weeks = cases.finish(collapsed.core, core_lengths, fallback?.finish_limit else F64.infinity())
+    else return grouping_of(fallback).finish(durations)
   proof collapse.collapse_keeps_odds(
     Blocks { network, durations, collapsed, lengths },
     core_lengths,
@@ -46,8 +51,10 @@ pub fn criticality(network: Network, durations: [Odds<Int>]) -> List<Chance> {
   collapsed = collapse.collapse(network)
   lengths = collapsed.block_lengths(durations)
   core_lengths = collapsed.core_blocks.map(block => lengths[block])
-  core =
-    critical.in_network(collapsed.core, core_lengths, F64.infinity()) else panic("there's no limit")
+  fallback = hubs.find(network, durations, collapsed.core)
+  limit = fallback?.criticality_limit else F64.infinity()
+  core = critical.in_network(collapsed.core, core_lengths, limit)
+    else return grouping_of(fallback).criticality(durations)
   ways = critical.in_tasks(
     collapsed,
     lengths,
@@ -62,4 +69,8 @@ pub fn criticality(network: Network, durations: [Odds<Int>]) -> List<Chance> {
   }
 
   critical.chances(ways, durations)
+}
+
+fn grouping_of(take fallback: Fallback?) -> Grouping {
+  (fallback else panic("splitting has a limit only if there's a fallback")).grouping
 }

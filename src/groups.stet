@@ -60,7 +60,7 @@ pub fn Grouping.criticality(self, durations: [Odds<Int>]) -> List<Chance> {
   }
 
   others = all_but_each(summaries, 0, summaries.size, odds.certainly(Waits()))
-  as_planned = all_weeks(@finish(durations))
+  as_planned = all_weeks(@finish_from(join(others[0], summaries[0]), durations))
   var chances = List<Chance>()
   for task in 0..@network.size() {
     // Only a hub or a settled task can change more than one group.
