@@ -154,12 +154,27 @@ pub fn Network.first_tasks(self) -> List<Int> {
 
 // The tasks that nothing needs.
 pub fn Network.last_tasks(self) -> List<Int> {
+  claim @are_last(result)
+
   var is_needed = List.filled(@size(), false)
   for needs in @needs {
-    for need in needs { is_needed[need] = true }
+    for need in needs {
+      invariant every task, needed in is_needed {
+        not needed or any others in @needs { others.has(task) }
+      }
+
+      is_needed[need] = true
+    }
   }
 
   List.filled_by(@size(), task => task).filter(task => not is_needed[task])
+}
+
+// Whether these are tasks, and all the others are needed.
+pub spec fn Network.are_last(self, tasks: [Int]) -> Bool {
+  (every task in tasks { 0 <= task < @size() }) and every task in 0..@size() {
+    tasks.has(task) or any needs in @needs { needs.has(task) }
+  }
 }
 
 // For each task, all that it waits for, directly or not.

@@ -3,7 +3,14 @@
 // Unlike a need, a wait can stand for a whole path. So once a task has a duration, it can be
 // bypassed, whether or not the tasks before it have theirs.
 import ./network { Network }
-import ./odds { Odds }
+import ./odds { Odds, are_durations }
+import ./outcomes { Draw, all_are_allowed, draw_of, given, weeks_at }
+import ./paths {
+  Period, finish_week, follows, longest_after, longest_from, none_negative, paths_from, paths_of,
+  slipped, ways_if_late,
+}
+
+part proofs/waits, proofs/settled
 
 // The project's start is numbered before the first task, and its end after the last.
 pub const start = -1
@@ -15,6 +22,8 @@ pub type Waits = List<Wait>
 
 // Of two waits between the same tasks, only the longer matters.
 fn add(edit waits: Waits, wait: Wait) {
+  claim are_both(waits, old waits, [wait])
+
   if waits.find_where(other => other.from == wait.from and other.to == wait.to) is some(at) {
     if waits[at].weeks < wait.weeks { waits[at] = wait }
   } else {
@@ -23,17 +32,42 @@ fn add(edit waits: Waits, wait: Wait) {
 }
 
 pub fn both(first: [Wait], second: [Wait]) -> Waits {
+  claim are_both(result, first, second)
+
   var waits = copy first
-  for wait in second { add(edit waits, wait) }
+  for at, wait in second {
+    invariant are_both(waits, first, second[..at])
+
+    add(edit waits, wait)
+  }
+
   waits
 }
 
 // Replaces a task that takes `own` weeks with a wait for each way through it.
 pub fn bypass(waits: [Wait], task: Int, own: Int) -> Waits {
+  claim is_bypass(result, waits, task, own)
+
   var around = waits.filter(wait => wait.from != task and wait.to != task)
-  for before in waits {
+  for i, before in waits {
+    invariant avoids(around, waits, task)
+    invariant every schedule: Schedule {
+      schedule.keeps_all(around)
+        == (schedule.keeps_others(waits, task) and every done in 0..i {
+          every after in waits { schedule.has_room(waits[done], task, own, after) }
+        })
+    }
+
     if before.to != task { continue }
-    for after in waits {
+    spec so_far = around
+    for j, after in waits {
+      invariant avoids(around, waits, task)
+      invariant every schedule: Schedule {
+        schedule.keeps_all(around)
+          == (schedule.keeps_all(so_far)
+            and every done in 0..j { schedule.has_room(before, task, own, waits[done]) })
+      }
+
       if after.from != task { continue }
       add(edit around, Wait {
         from: before.from,
@@ -49,8 +83,12 @@ pub fn bypass(waits: [Wait], task: Int, own: Int) -> Waits {
 // The week in which each task ends, if it's settled: it and all that it waits for are certain, as
 // those that are done are. The task that's `late`, if there is one, takes a week more.
 pub fn settled_ends(network: Network, durations: [Odds<Int>], late: Int?) -> List<Int?> {
+  claim result.size == network.size() and are_ends(result, network, durations, late)
+
   var ends = List<Int?>()
   for task, needs in network.needs {
+    invariant ends.size == task and are_ends(ends, network, durations, late)
+
     is_settled = durations[task].ways.size == 1 and needs.all(need => ends[need] is not none)
     ends.push(
       if is_settled {
@@ -66,6 +104,8 @@ pub fn settled_ends(network: Network, durations: [Odds<Int>], late: Int?) -> Lis
 
 // The week by which those of these tasks that are settled have ended.
 fn settled_by(tasks: [Int], ends: [Int?]) -> Int {
+  claim is_settled_by(tasks, ends, result)
+
   var week = 0
   for task in tasks {
     if ends[task] is some(end) { week = max(week, end) }
@@ -77,16 +117,37 @@ fn settled_by(tasks: [Int], ends: [Int?]) -> Int {
 // A whole project's waits. Settled tasks have none, and link nothing: whatever needs one just waits
 // that long from the start.
 pub fn of(network: Network, durations: [Odds<Int>], late: Int?) -> Waits {
-  ends = settled_ends(network, durations, late)
+  claim if durations.size == network.size() and are_durations(durations) {
+    every period: Period {
+      ways_with(draw_of(durations), result, period)
+        == ways_if_late(network, durations, late, period)
+    }
+  }
+
+  (ends, lasts) = (settled_ends(network, durations, late), network.last_tasks())
+  spec project = Project { network, durations, late, ends, lasts }
   var waits = Waits()
   for task, needs in network.needs {
+    invariant every schedule: Schedule {
+      schedule.keeps_all(waits) == project.is_followed(schedule, task)
+    }
+
     if ends[task] is none { waits.append(for_needs(task, needs, ends, late)) }
   }
 
-  waits + for_needs(network.size(), network.last_tasks(), ends, late)
+  waits.append(for_needs(network.size(), lasts, ends, late))
+  proof if durations.size == network.size() and are_durations(durations) {
+    waits_keep_ways(project, waits)
+  }
+
+  waits
 }
 
 fn for_needs(task: Int, needs: [Int], ends: [Int?], late: Int?) -> Waits {
+  claim every schedule: Schedule {
+    schedule.keeps_all(result) == schedule.waits_for(task, needs, ends, late)
+  }
+
   var waits = needs
     .filter(need => ends[need] is none)
     .map(need => Wait { from: need, to: task, weeks: Int(late == need) })
