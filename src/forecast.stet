@@ -28,8 +28,18 @@ pub fn finish(network: Network, durations: [Odds<Int>]) -> Odds<Int> {
   lengths = collapsed.block_lengths(durations)
   core_lengths = collapsed.core_blocks.map(block => lengths[block])
   fallback = hubs.find(network, durations, collapsed.core)
-  weeks = cases.finish(collapsed.core, core_lengths, fallback?.finish_limit else F64.infinity())
-    else return grouping_of(fallback).finish(durations)
+  weeks = cases.finish(
+    collapsed.core,
+    core_lengths,
+    fallback?.finish_limit else F64.infinity(),
+  ) else {
+    grouping = grouping_of(fallback)
+    by_groups = grouping.finish(durations)
+    proof paths.alike_keeps_ways(network, grouping.network, durations)
+    proof paths.read_finish_odds(by_groups, network, durations)
+    return by_groups
+  }
+
   proof collapse.collapse_keeps_odds(
     Blocks { network, durations, collapsed, lengths },
     core_lengths,
@@ -53,8 +63,12 @@ pub fn criticality(network: Network, durations: [Odds<Int>]) -> List<Chance> {
   core_lengths = collapsed.core_blocks.map(block => lengths[block])
   fallback = hubs.find(network, durations, collapsed.core)
   limit = fallback?.criticality_limit else F64.infinity()
-  core = critical.in_network(collapsed.core, core_lengths, limit)
-    else return grouping_of(fallback).criticality(durations)
+  core = critical.in_network(collapsed.core, core_lengths, limit) else {
+    grouping = grouping_of(fallback)
+    proof paths.alike_keeps_ways(network, grouping.network, durations)
+    return grouping.criticality(durations)
+  }
+
   ways = critical.in_tasks(
     collapsed,
     lengths,

@@ -8,36 +8,57 @@
 import big { Nat }
 import ./chance { Chance }
 import ./network { Network }
-import ./odds { Odds }
-import ./waits { Wait, Waits }
+import ./odds { Odds, are_durations, is_certain, weighted }
+import ./outcomes { draw_of, ways_in_all }
+import ./paths { Period, are_finish_odds, are_late_odds, ways_on_longest_path }
+import ./summaries {
+  Pair, Part, all_are_bypassed, are_lengths, bypass_all, is_joined, join, length_of, lengths_of,
+  nothing_bypassed, parts_join,
+}
+import ./waits { Wait, Waits, same_ways_with, ways_with }
+
+part proofs/groups
 
 // The tasks of each group and the hubs, in the order to bypass them. A hub's `group_of` is none.
+// Nothing is proved of the search for groups, so what it finds is checked here and in `share_out`.
 pub type Grouping {
-  network: Network,
+  pub readonly network: Network,
   groups: List<List<Int>>,
   hubs: List<Int>,
   group_of: List<Int?>,
+}
+  where group_of.size == network.size(),
+    groups.size > 0,
+    are_placed(hubs, group_of, none),
+    every number, group in groups { are_placed(group, group_of, number) },
+    every task, place in group_of {
+      if place is some(number) {
+        0 <= number < groups.size and groups[number].has(task)
+      } else {
+        hubs.has(task)
+      }
+    }
+
+// Whether each of these tasks is listed once, and has this place.
+fn are_placed(tasks: [Int], group_of: [Int?], place: Int?) -> Bool {
+  every at, task in tasks {
+    0 <= task < group_of.size and group_of[task] == place and not tasks[..at].has(task)
+  }
 }
 
 // The odds of the waits that a group leaves, by its number and the waits that it began with.
 type Summaries = Map<(Int, Waits), Odds<Waits>>
 
-// Nothing is proved of the search for groups, so what it finds is checked here and in `share_out`.
 pub fn Grouping.new(
   take network: Network,
   take groups: List<List<Int>>,
   take hubs: List<Int>,
 ) -> Grouping {
-  require groups.size > 0
+  claim identical(result.network, network)
 
   var group_of: List<Int?> = List.filled(network.size(), none)
   for number, group in groups {
     for task in group { group_of[task] = number }
-  }
-
-  if (groups.flat_map(group => group) + hubs).sorted()
-      != List.filled_by(network.size(), task => task) {
-    panic("each task is in one group, or is a hub")
   }
 
   Grouping { network, groups, hubs, group_of }
@@ -45,44 +66,107 @@ pub fn Grouping.new(
 
 // The odds of each week in which the project may finish.
 pub fn Grouping.finish(self, durations: [Odds<Int>]) -> Odds<Int> {
+  proved require @is_for(durations)
+  claim are_finish_odds(result, @network, durations)
+
   var known = Summaries()
-  shares = @share_out(waits.of(@network, durations, none))
-  @finish_from(@join_groups(shares, durations, edit known), durations)
+  shares = @share_out(durations, none)
+  weeks = @finish_from(@join_groups(shares, durations, edit known), durations)
+  prove Sharing { grouping: self, durations, late: none, shares }.is_sound()
+  proof paths.nobody_is_late(weeks, @network, durations)
+  weeks
 }
 
 // Each task's chance of lying on a longest path. With a week more for a task, the project takes a
 // week more in just those outcomes, so their number is what that adds to all the finishes together.
 pub fn Grouping.criticality(self, durations: [Odds<Int>]) -> List<Chance> {
-  var known = Summaries(), summaries = List<Odds<Waits>>()
-  planned = @share_out(waits.of(@network, durations, none))
-  for number, share in planned {
-    summaries.push(@summary(number, share, durations, edit known))
+  proved require @is_for(durations)
+  claim result.size == @network.size()
+  claim every task, chance in result {
+    chance.total.value() == ways_in_all(durations)
+      and chance.ways.value() == ways_on_longest_path(@network, durations, task)
   }
 
-  others = all_but_each(summaries, 0, summaries.size, odds.certainly(Waits()))
-  as_planned = all_weeks(@finish_from(join(others[0], summaries[0]), durations))
+  planned = @share_out(durations, none)
+  spec scope = Scope { grouping: self, durations, shares: planned, low: 0, high: planned.size }
+  var known = Summaries(), alone = List<Odds<Waits>>()
+  for number, share in planned {
+    invariant @are_known(known, durations) and alone.size == number and scope.are_summaries(alone)
+
+    alone.push(@summary(number, share, durations, edit known))
+  }
+
+  nothing = odds.certainly(Waits())
+  proof no_groups(scope, nothing)
+  others = all_but_each(alone, 0, alone.size, nothing, proof_only(scope))
+  as_planned = @finish_with(none, planned, others, durations, edit known)
   var chances = List<Chance>()
   for task in 0..@network.size() {
-    // Only a hub or a settled task can change more than one group.
-    shares = @share_out(waits.of(@network, durations, task))
-    joined = if only_change(planned, shares) is some(number) {
-      join(others[number], @summary(number, shares[number], durations, edit known))
-    } else {
-      @join_groups(shares, durations, edit known)
+    invariant @are_known(known, durations) and chances.size == task
+    invariant every done, chance in chances {
+      chance.total.value() == ways_in_all(durations)
+        and chance.ways.value() == ways_on_longest_path(@network, durations, done)
     }
 
-    late = @finish_from(joined, durations)
-    ways = all_weeks(late).checked_sub(as_planned) else panic("a late task hastens nothing")
+    late = @finish_with(task, planned, others, durations, edit known)
+    ways =
+      all_weeks(late).checked_sub(all_weeks(as_planned)) else panic("a late task hastens nothing")
+    proof paths.slips_add_up(as_planned, late, @network, durations, task)
     chances.push(Chance { ways, total: late.total })
   }
 
   chances
 }
 
+// The finish with a task late. Unless that's a hub or a settled task, only its own group changes,
+// and `others` has all the rest joined already.
+fn Grouping.finish_with(
+  self,
+  late: Int?,
+  planned: [Waits],
+  others: [Odds<Waits>],
+  durations: [Odds<Int>],
+  edit known: Summaries,
+) -> Odds<Int> {
+  spec scope = Scope { grouping: self, durations, shares: planned, low: 0, high: planned.size }
+  proved require @is_for(durations)
+    and @are_known(known, durations)
+    and @are_shares(planned)
+    and scope.are_others(others)
+  claim @are_known(known, durations) and are_late_odds(result, @network, durations, late)
+
+  shares = @share_out(durations, late)
+  spec sharing = Sharing { grouping: self, durations, late, shares }
+  joined = if only_change(planned, shares) is some(number) {
+    summary = @summary(number, shares[number], durations, edit known)
+    all = join(others[number], summary)
+    proof group_joins(
+      scope.outside(number, number + 1),
+      sharing.whole(),
+      number,
+      others[number],
+      summary,
+      all,
+    )
+    all
+  } else {
+    @join_groups(shares, durations, edit known)
+  }
+
+  prove sharing.is_of(self, durations) and sharing.whole().part().is_summed_by(joined)
+  @finish_from(joined, durations)
+}
+
 // A group, if all the others' shares are the same in both.
 fn only_change(planned: [Waits], shares: [Waits]) -> Int? {
+  claim if result is some(only) {
+    every number, share in shares { number == only or share == planned[number] }
+  }
+
   var changed: Int? = none
   for number, share in shares {
+    invariant every done in 0..number { changed == done or shares[done] == planned[done] }
+
     if share == planned[number] { continue }
     if changed is not none { return none }
     changed = number
@@ -94,38 +178,87 @@ fn only_change(planned: [Waits], shares: [Waits]) -> Int? {
 // For each group in `low..high`, all the others joined, given those that are outside that range.
 // Halving it takes far fewer joins than starting again for each group.
 fn all_but_each(
-  summaries: [Odds<Waits>],
+  alone: [Odds<Waits>],
   low: Int,
   high: Int,
   outside: Odds<Waits>,
+  scope: ProofOnly<Scope>,
 ) -> List<Odds<Waits>> {
+  proved require 0 <= low < high <= alone.size == scope.shares.size,
+    scope.grouping.are_shares(scope.shares),
+    scope.are_summaries(alone),
+    scope.outside(low, high).part().is_summed_by(outside)
+  claim scope.outside(low, high).are_others(result)
+
   if high - low == 1 { return [outside] }
 
   middle = low + (high - low) / 2
   var with_upper = copy outside, with_lower = copy outside
-  for number in reverse middle..high { with_upper = join(with_upper, summaries[number]) }
-  for number in low..middle { with_lower = join(with_lower, summaries[number]) }
-  all_but_each(summaries, low, middle, with_upper)
-    + all_but_each(summaries, middle, high, with_lower)
+  for number in reverse middle..high {
+    invariant scope.outside(low, number).part().is_summed_by(with_upper)
+
+    next = join(with_upper, alone[number])
+    proof group_joins(
+      scope.outside(low, number + 1),
+      scope.outside(low, number),
+      number,
+      with_upper,
+      alone[number],
+      next,
+    )
+    with_upper = next
+  }
+
+  for number in low..middle {
+    invariant scope.outside(number, high).part().is_summed_by(with_lower)
+
+    next = join(with_lower, alone[number])
+    proof group_joins(
+      scope.outside(number, high),
+      scope.outside(number + 1, high),
+      number,
+      with_lower,
+      alone[number],
+      next,
+    )
+    with_lower = next
+  }
+
+  all_but_each(alone, low, middle, with_upper, scope)
+    + all_but_each(alone, middle, high, with_lower, scope)
 }
 
 // The sum of the finishes of all the ways in which the project can go.
 fn all_weeks(finish: Odds<Int>) -> Nat {
+  claim result.value() == weighted(finish.ways, week => week),
+    every week, _ in finish.ways { week >= 0 }
+
   var sum = Nat.zero()
   for week, ways in finish.ways { sum = sum.add(ways.mul(Nat.from_u64(u64(week)))) }
   sum
 }
 
 // Gives each wait to the group that it touches. Any that touch none go to the first.
-fn Grouping.share_out(self, all: [Wait]) -> List<Waits> {
+fn Grouping.share_out(self, durations: [Odds<Int>], late: Int?) -> List<Waits> {
+  claim if @is_for(durations) {
+    Sharing { grouping: self, durations, late, shares: result }.is_sound()
+  }
+
+  all = waits.of(@network, durations, late)
   var shares = List.filled(@groups.size, Waits())
-  for wait in all {
+  for at, wait in all {
+    invariant @are_shares(shares) and are_shared(all[..at], shares)
+
     (first, second) = (@group_at(wait.from), @group_at(wait.to))
     if first is not none and second is not none and first != second {
       panic("no wait links two groups")
     }
 
     shares[first else second else 0].push(wait)
+  }
+
+  proof if @is_for(durations) {
+    sharing_is_sound(Sharing { grouping: self, durations, late, shares }, all)
   }
 
   shares
@@ -140,8 +273,14 @@ fn Grouping.summary(
   durations: [Odds<Int>],
   edit known: Summaries,
 ) -> Odds<Waits> {
+  proved require @is_for(durations) and @are_known(known, durations)
+  claim @are_known(known, durations) and @part(number, share, durations).is_summed_by(result)
+
   if known.get((number, share)) is some(summary) { return summary }
-  summary = bypass_all(odds.certainly(share), @groups[number], durations)
+  untouched = odds.certainly(share)
+  proof nothing_bypassed(Part { durations, tasks: [], waits: share }, untouched)
+  summary = bypass_all(untouched, @groups[number], durations)
+  prove Part { durations, tasks: [], waits: share }.plus(@groups[number]).is_summed_by(summary)
   known[(number, share)] = summary
   summary
 }
@@ -152,32 +291,50 @@ fn Grouping.join_groups(
   durations: [Odds<Int>],
   edit known: Summaries,
 ) -> Odds<Waits> {
+  proved require @is_for(durations) and @are_known(known, durations) and @are_shares(shares)
+  spec scope = Scope { grouping: self, durations, shares, low: 0, high: shares.size }
+  claim @are_known(known, durations)
+    and scope.outside(shares.size, shares.size).part().is_summed_by(result)
+
   var joined = odds.certainly(Waits())
+  proof no_groups(scope, joined)
   for number, share in shares {
-    joined = join(joined, @summary(number, share, durations, edit known))
+    invariant @are_known(known, durations)
+      and scope.outside(number, shares.size).part().is_summed_by(joined)
+
+    summary = @summary(number, share, durations, edit known)
+    next = join(joined, summary)
+    proof group_joins(
+      scope.outside(number, shares.size),
+      scope.outside(number + 1, shares.size),
+      number,
+      joined,
+      summary,
+      next,
+    )
+    joined = next
   }
 
   joined
 }
 
 // Takes the odds of all the groups' waits together.
-fn Grouping.finish_from(self, take joined: Odds<Waits>, durations: [Odds<Int>]) -> Odds<Int> {
-  odds.combine(bypass_all(joined, @hubs, durations), odds.certainly(0), (left, _) => {
-    [whole] = left else panic("only the project's start and end are left")
-    whole.weeks
-  })
-}
-
-// A task's duration is chosen once, as it's bypassed, so it's the same on every path.
-fn bypass_all(take before: Odds<Waits>, tasks: [Int], durations: [Odds<Int>]) -> Odds<Waits> {
-  var left = before
-  for task in tasks {
-    left = odds.combine(left, durations[task], (all, own) => waits.bypass(all, task, own))
+fn Grouping.finish_from(self, joined: Odds<Waits>, durations: [Odds<Int>]) -> Odds<Int> {
+  claim every sharing: Sharing {
+    if sharing.is_of(self, durations) and sharing.whole().part().is_summed_by(joined) {
+      are_late_odds(result, @network, durations, sharing.late)
+    }
   }
 
-  left
-}
+  left = bypass_all(joined, @hubs, durations)
+  weeks = lengths_of(left)
+  prove every sharing: Sharing {
+    if sharing.is_of(self, durations) and sharing.whole().part().is_summed_by(joined) {
+      are_late_odds(weeks, @network, durations, sharing.late)
+    }
+  } by {
+    hubs_finish(sharing, left, weeks)
+  }
 
-fn join(first: Odds<Waits>, second: Odds<Waits>) -> Odds<Waits> {
-  odds.combine(first, second, (a, b) => waits.both(a, b))
+  weeks
 }

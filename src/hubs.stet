@@ -7,6 +7,7 @@ import graph
 import ./groups { Grouping }
 import ./network { Network }
 import ./odds { Odds }
+import ./paths { finish_alike }
 import ./route
 import ./waits { Wait, Waits }
 
@@ -39,6 +40,11 @@ type Estimate { least: Waits, most: Waits, cases: F64 = 1.0, work: F64 = 0.0 }
 
 // `core` is what's left of the network once it's collapsed.
 pub fn find(network: Network, durations: [Odds<Int>], core: Network) -> Fallback? {
+  claim if result is some(found) {
+    found.grouping.network.size() == network.size()
+      and finish_alike(network, found.grouping.network)
+  }
+
   if core.size() < 2 * fewest_groups or not has_week_to_spare(durations) { return none }
 
   thin = network.without_shortcuts()

@@ -1,10 +1,10 @@
 // What a project's finish and its longest paths are, once each task has a duration. These
 // definitions are for claims, and never run.
 import ./network { Network }
-import ./odds { Odds, just_one, ways_of, ways_where, weighted }
-import ./outcomes { Outcome, draw_of, given, ways_in_all, weeks_at }
+import ./odds { Odds, are_durations, just_one, ways_of, ways_where, weighted }
+import ./outcomes { Outcome, all_are_allowed, draw_of, given, ways_in_all, weeks_at }
 
-part proofs/paths
+part proofs/paths, proofs/slips
 
 // Some tasks, each of which needs the one before it.
 pub spec data Path { tasks: List<Int> }

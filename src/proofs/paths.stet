@@ -249,15 +249,3 @@ pub proof fn read_finish_odds(finish: Odds<Int>, network: Network, durations: [O
       == ways_where(finish.ways.entry_list(), other => other <= week)
   }
 }
-
-// The ways to finish in a period if the task that's `late`, if there is one, takes a week more.
-pub spec fn ways_if_late(
-  network: Network,
-  durations: [Odds<Int>],
-  late: Int?,
-  period: Period,
-) -> Int {
-  opaque
-
-  draw_of(durations).ways(weeks => period.has(finish_week(network, slipped(weeks, late else -1))))
-}

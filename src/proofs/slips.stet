@@ -1,0 +1,196 @@
+// Why the finishes with a task late say how often it lies on a longest path.
+part of paths
+
+// The ways to finish in a period if the task that's `late`, if there is one, takes a week more.
+pub spec fn ways_if_late(
+  network: Network,
+  durations: [Odds<Int>],
+  late: Int?,
+  period: Period,
+) -> Int {
+  opaque
+
+  draw_of(durations).ways(weeks => period.has(finish_week(network, slipped(weeks, late else -1))))
+}
+
+pub spec fn are_late_odds(
+  finish: Odds<Int>,
+  network: Network,
+  durations: [Odds<Int>],
+  late: Int?,
+) -> Bool {
+  every period: Period {
+    weighted(finish.ways, week => Int(period.has(week)))
+      == ways_if_late(network, durations, late, period)
+  }
+}
+
+pub proof fn nobody_is_late(finish: Odds<Int>, network: Network, durations: [Odds<Int>]) {
+  require are_late_odds(finish, network, durations, none)
+  claim are_finish_odds(finish, network, durations)
+
+  prove every period: Period {
+    ways_if_late(network, durations, none, period) == ways_to_finish(network, durations, period)
+  }
+}
+
+// The sum of the finishes of all the ways in which the tasks can go, with none counted past `cap`.
+spec fn finishes_up_to(network: Network, durations: [Odds<Int>], late: Int, cap: Int) -> Int {
+  draw_of(durations)
+    .outcomes()
+    .sum(outcome => outcome.ways * min(finish_week(network, slipped(outcome.weeks, late)), cap))
+}
+
+// Raising the cap by a week adds one for each way that finishes after it.
+proof fn capped_sums_agree(
+  finish: Odds<Int>,
+  network: Network,
+  durations: [Odds<Int>],
+  late: Int?,
+  cap: Int,
+) {
+  require are_late_odds(finish, network, durations, late),
+    cap >= 0,
+    every week, _ in finish.ways { week >= 0 }
+  decreases cap
+  claim weighted(finish.ways, week => min(week, cap))
+    == finishes_up_to(network, durations, late else -1, cap)
+
+  (all, task) = (draw_of(durations).outcomes(), late else -1)
+  if cap == 0 {
+    prove every outcome in all { finish_week(network, slipped(outcome.weeks, task)) >= 0 } by {
+      paths_of(network, slipped(outcome.weeks, task))
+    }
+
+    prove finishes_up_to(network, durations, task, cap) == 0
+    prove weighted(finish.ways, week => min(week, cap)) == 0
+  } else {
+    capped_sums_agree(finish, network, durations, late, cap - 1)
+    sooner = Period.by_week(cap - 1)
+    unfold ways_if_late(network, durations, late, :ever) 1
+    unfold ways_if_late(network, durations, late, sooner) 1
+    prove weighted(finish.ways, week => min(week, cap))
+        + weighted(finish.ways, week => Int(sooner.has(week)))
+      == weighted(finish.ways, week => min(week, cap - 1))
+        + weighted(finish.ways, week => Int(Period.ever.has(week)))
+    prove finishes_up_to(network, durations, task, cap)
+        + ways_if_late(network, durations, late, sooner)
+      == finishes_up_to(network, durations, task, cap - 1)
+        + ways_if_late(network, durations, late, :ever)
+  }
+}
+
+spec fn all_finishes(network: Network, durations: [Odds<Int>], late: Int) -> Int {
+  draw_of(durations)
+    .outcomes()
+    .sum(outcome => outcome.ways * finish_week(network, slipped(outcome.weeks, late)))
+}
+
+proof fn sums_agree(finish: Odds<Int>, network: Network, durations: [Odds<Int>], late: Int?) {
+  require are_late_odds(finish, network, durations, late),
+    every week, _ in finish.ways { week >= 0 }
+
+  spec task = late else -1
+  claim weighted(finish.ways, week => week) == all_finishes(network, durations, task)
+
+  all = draw_of(durations).outcomes()
+  latest = greatest(all.map(outcome => finish_week(network, slipped(outcome.weeks, task))))
+  cap = max(latest, Int.max_value())
+  capped_sums_agree(finish, network, durations, late, cap)
+  prove every outcome in all { finish_week(network, slipped(outcome.weeks, task)) <= cap }
+  prove finishes_up_to(network, durations, task, cap) == all_finishes(network, durations, task)
+  odds.same_worth(finish.ways, week => min(week, cap), week => week)
+}
+
+// A slip adds just a week to the finish if its task lies on a longest path, and else nothing.
+proof fn slip_adds_a_week(network: Network, weeks: [Int], task: Int) {
+  require 0 <= task < weeks.size
+  claim finish_week(network, slipped(weeks, task))
+    == finish_week(network, weeks) + Int(lies_on_longest_path(network, weeks, task))
+
+  critical_if_slip_matters(network, weeks, task)
+  paths_of(network, weeks)
+  paths_of(network, slipped(weeks, task))
+  prove every from in 0..network.size() {
+    longest_from(network, weeks, from)
+      <= longest_from(network, slipped(weeks, task), from)
+      <= longest_from(network, weeks, from) + 1
+  } by {
+    slip_is_small(network, weeks, task, from)
+  }
+}
+
+pub proof fn slips_add_up(
+  as_planned: Odds<Int>,
+  late: Odds<Int>,
+  network: Network,
+  durations: [Odds<Int>],
+  task: Int,
+) {
+  require are_late_odds(as_planned, network, durations, none),
+    every week, _ in as_planned.ways { week >= 0 }
+  require 0 <= task < durations.size,
+    are_late_odds(late, network, durations, task),
+    every week, _ in late.ways { week >= 0 }
+  claim weighted(late.ways, week => week) - weighted(as_planned.ways, week => week)
+    == ways_on_longest_path(network, durations, task)
+  claim late.total.value() == ways_in_all(durations)
+
+  sums_agree(as_planned, network, durations, none)
+  sums_agree(late, network, durations, task)
+  all_are_allowed(draw_of(durations))
+  prove every outcome in draw_of(durations).outcomes() {
+    finish_week(network, slipped(outcome.weeks, task))
+      == finish_week(network, slipped(outcome.weeks, -1))
+        + Int(lies_on_longest_path(network, outcome.weeks, task))
+  } by {
+    slip_adds_a_week(network, outcome.weeks, task)
+  }
+
+  unfold ways_on_longest_path(network, durations, task) 1
+  prove all_finishes(network, durations, task)
+    == all_finishes(network, durations, -1) + ways_on_longest_path(network, durations, task)
+  unfold ways_if_late(network, durations, task, :ever) 1
+  prove weighted(late.ways, week => Int(Period.ever.has(week))) == late.total.value()
+}
+
+// Networks that finish alike have the same answers.
+pub proof fn alike_keeps_ways(network: Network, other: Network, durations: [Odds<Int>]) {
+  require finish_alike(network, other), are_durations(durations)
+  claim every period: Period {
+    ways_to_finish(network, durations, period) == ways_to_finish(other, durations, period)
+  }
+
+  claim every task in 0..durations.size {
+    ways_on_longest_path(network, durations, task) == ways_on_longest_path(other, durations, task)
+  }
+
+  draw = draw_of(durations)
+  all_are_allowed(draw)
+  prove every outcome in draw.outcomes() { none_negative(outcome.weeks) }
+  prove every period: Period {
+    ways_to_finish(network, durations, period) == ways_to_finish(other, durations, period)
+  } by {
+    unfold ways_to_finish(network, durations, period) 1
+    unfold ways_to_finish(other, durations, period) 1
+    outcomes.same_ways(
+      draw,
+      weeks => period.has(finish_week(network, weeks)),
+      weeks => period.has(finish_week(other, weeks)),
+    )
+  }
+
+  prove every task in 0..durations.size {
+    ways_on_longest_path(network, durations, task) == ways_on_longest_path(other, durations, task)
+  } by {
+    prove every outcome in draw.outcomes() {
+      lies_on_longest_path(network, outcome.weeks, task)
+        == lies_on_longest_path(other, outcome.weeks, task)
+    } by {
+      late = Outcome { weeks: slipped(outcome.weeks, task), ways: 1 }
+      prove none_negative(late.weeks)
+      critical_if_slip_matters(network, outcome.weeks, task)
+      critical_if_slip_matters(other, outcome.weeks, task)
+    }
+  }
+}

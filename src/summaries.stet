@@ -1,0 +1,96 @@
+// Sums up part of a project as the odds of the waits that it leaves.
+import ./odds { Odds, fitted, is_certain, is_combined, over_pairs, ways_where, weighted }
+import ./outcomes { Draw, are_distinct, draw_of }
+import ./paths { Period }
+import ./waits { Bypass, Wait, Waits, are_both, is_bypass, same_ways_with, touch, ways_with }
+
+part proofs/summaries
+
+// The odds of the waits that are left once these tasks have been bypassed.
+pub fn bypass_all(before: Odds<Waits>, tasks: [Int], durations: [Odds<Int>]) -> Odds<Waits> {
+  claim every part: Part {
+    if part.is_summed_by(before) and part.can_add(tasks, durations) {
+      part.plus(tasks).is_summed_by(result)
+    }
+  }
+
+  var left = copy before
+  for at, task in tasks {
+    invariant every part: Part {
+      if part.is_summed_by(before) and part.can_add(tasks, durations) {
+        part.plus(tasks[..at]).is_summed_by(left)
+      }
+    }
+
+    next = bypass(left, task, durations[task])
+    prove every part: Part {
+      if part.is_summed_by(before) and part.can_add(tasks, durations) {
+        part.plus(tasks[..at + 1]).is_summed_by(next)
+      }
+    } by {
+      task_is_bypassed(part.plus(tasks[..at]), task, left, next)
+      prove identical(part.plus(tasks[..at]).plus([task]), part.plus(tasks[..at + 1]))
+    }
+
+    left = next
+  }
+
+  left
+}
+
+// A task's duration is chosen once, here, so it's the same on every path.
+fn bypass(before: Odds<Waits>, task: Int, durations: Odds<Int>) -> Odds<Waits> {
+  claim is_bypassed(before, task, durations, result)
+
+  after = odds.combine(before, durations, (all, own) => waits.bypass(all, task, own))
+  prove every all, _ in before.ways {
+    every own, _ in durations.ways {
+      waits.bypass(all, task, own) returns _
+        and waits.bypass(all, task, own) == bypassed(all, task, own)
+    }
+  }
+
+  prove every around: Waits {
+    every a in before.ways.entry_list() {
+      ways_where(durations.ways.entry_list(), b => waits.bypass(a.key, task, b) == around)
+        == ways_where(durations.ways.entry_list(), b => bypassed(a.key, task, b) == around)
+    }
+  }
+
+  after
+}
+
+// The odds of two independent sets of waits together.
+pub fn join(first: Odds<Waits>, second: Odds<Waits>) -> Odds<Waits> {
+  claim is_joined(first, second, result)
+
+  joined = odds.combine(first, second, (a, b) => waits.both(a, b))
+  prove every a, _ in first.ways {
+    every b, _ in second.ways {
+      waits.both(a, b) returns _ and waits.both(a, b) == both_of(a, b)
+    }
+  }
+
+  prove every all: Waits {
+    every a in first.ways.entry_list() {
+      ways_where(second.ways.entry_list(), b => waits.both(a.key, b) == all)
+        == ways_where(second.ways.entry_list(), b => both_of(a.key, b) == all)
+    }
+  }
+
+  joined
+}
+
+// The odds of the finish, once all of a project's tasks have been bypassed.
+pub fn lengths_of(left: Odds<Waits>) -> Odds<Int> {
+  claim are_lengths(left, result)
+
+  for all, _ in left.ways {
+    if all.size != 1 { panic("only the project's start and end are left") }
+  }
+
+  nothing = odds.certainly(0)
+  weeks = odds.combine(left, nothing, (all, _) => all.first()?.weeks else 0)
+  proof lengths_are_kept(left, nothing, weeks)
+  weeks
+}
