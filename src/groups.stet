@@ -72,7 +72,6 @@ pub fn Grouping.finish(self, durations: [Odds<Int>]) -> Odds<Int> {
   var known = Summaries()
   shares = @share_out(durations, none)
   weeks = @finish_from(@join_groups(shares, durations, edit known), durations)
-  prove Sharing { grouping: self, durations, late: none, shares }.is_sound()
   proof paths.nobody_is_late(weeks, @network, durations)
   weeks
 }
@@ -103,10 +102,6 @@ pub fn Grouping.criticality(self, durations: [Odds<Int>]) -> List<Chance> {
   var chances = List<Chance>()
   for task in 0..@network.size() {
     invariant @are_known(known, durations) and chances.size == task
-    invariant every done, chance in chances {
-      chance.total.value() == ways_in_all(durations)
-        and chance.ways.value() == ways_on_longest_path(@network, durations, done)
-    }
 
     late = @finish_with(task, planned, others, durations, edit known)
     ways =
@@ -153,7 +148,6 @@ fn Grouping.finish_with(
     @join_groups(shares, durations, edit known)
   }
 
-  prove sharing.is_of(self, durations) and sharing.whole().part().is_summed_by(joined)
   @finish_from(joined, durations)
 }
 
@@ -175,8 +169,9 @@ fn only_change(planned: [Waits], shares: [Waits]) -> Int? {
   changed else 0
 }
 
-// For each group in `low..high`, all the others joined, given those that are outside that range.
-// Halving it takes far fewer joins than starting again for each group.
+// For each group in `low..high`, all the others joined, given each group's summary `alone` and
+// those outside the range joined. Halving it takes far fewer joins than starting again for each
+// group.
 fn all_but_each(
   alone: [Odds<Waits>],
   low: Int,
@@ -195,8 +190,6 @@ fn all_but_each(
   middle = low + (high - low) / 2
   var with_upper = copy outside, with_lower = copy outside
   for number in reverse middle..high {
-    invariant scope.outside(low, number).part().is_summed_by(with_upper)
-
     next = join(with_upper, alone[number])
     proof group_joins(
       scope.outside(low, number + 1),
@@ -210,8 +203,6 @@ fn all_but_each(
   }
 
   for number in low..middle {
-    invariant scope.outside(number, high).part().is_summed_by(with_lower)
-
     next = join(with_lower, alone[number])
     proof group_joins(
       scope.outside(number, high),
@@ -246,9 +237,7 @@ fn Grouping.share_out(self, durations: [Odds<Int>], late: Int?) -> List<Waits> {
 
   all = waits.of(@network, durations, late)
   var shares = List.filled(@groups.size, Waits())
-  for at, wait in all {
-    invariant @are_shares(shares) and are_shared(all[..at], shares)
-
+  for wait in all {
     (first, second) = (@group_at(wait.from), @group_at(wait.to))
     if first is not none and second is not none and first != second {
       panic("no wait links two groups")
@@ -299,9 +288,6 @@ fn Grouping.join_groups(
   var joined = odds.certainly(Waits())
   proof no_groups(scope, joined)
   for number, share in shares {
-    invariant @are_known(known, durations)
-      and scope.outside(number, shares.size).part().is_summed_by(joined)
-
     summary = @summary(number, share, durations, edit known)
     next = join(joined, summary)
     proof group_joins(

@@ -35,11 +35,7 @@ pub fn both(first: [Wait], second: [Wait]) -> Waits {
   claim are_both(result, first, second)
 
   var waits = copy first
-  for at, wait in second {
-    invariant are_both(waits, first, second[..at])
-
-    add(edit waits, wait)
-  }
+  for wait in second { add(edit waits, wait) }
 
   waits
 }
@@ -61,7 +57,6 @@ pub fn bypass(waits: [Wait], task: Int, own: Int) -> Waits {
     if before.to != task { continue }
     spec so_far = around
     for j, after in waits {
-      invariant avoids(around, waits, task)
       invariant every schedule: Schedule {
         schedule.keeps_all(around)
           == (schedule.keeps_all(so_far)

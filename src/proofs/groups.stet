@@ -89,9 +89,7 @@ proof fn no_groups(scope: Scope, nothing: Odds<Waits>) {
   require scope.low == 0, scope.high == scope.shares.size, is_certain(nothing, Waits())
   claim scope.part().is_summed_by(nothing)
 
-  part = scope.part()
-  prove part.tasks.first() is none and part.waits.first() is none
-  nothing_bypassed(part, nothing)
+  nothing_bypassed(scope.part(), nothing)
 }
 
 // Whether `next` has the same groups with the same shares, and one more.
@@ -185,7 +183,6 @@ proof fn sharing_is_sound(sharing: Sharing, all: [Wait]) {
   claim sharing.is_sound()
 
   (draw, joined) = (draw_of(sharing.durations), sharing.whole().part().waits)
-  prove (every wait in all { joined.has(wait) }) and every wait in joined { all.has(wait) }
   prove every period: Period {
     ways_with(draw, joined, period) == ways_with(draw, all, period)
   } by {
@@ -205,7 +202,6 @@ proof fn hubs_finish(sharing: Sharing, left: Odds<Waits>, weeks: Odds<Int>) {
 
   prove groups.can_add(grouping.hubs, durations)
   all = groups.plus(grouping.hubs)
-  prove every task in 0..durations.size { all.tasks.has(task) }
   prove every period: Period {
     ways_with(draw_of(durations), all.waits, period)
       == weighted(left.ways, last => Int(period.has(length_of(last))))

@@ -95,6 +95,8 @@ proof fn waits_keep_ways(project: Project, waits: [Wait]) {
         == period.has(finish_week(network, slipped(outcome.weeks, project.late else -1)))
     } by {
       waits_keep_finish(project, waits, outcome.weeks, week_of(period))
+
+      // Finishing in a week also means not finishing by the one before.
       waits_keep_finish(project, waits, outcome.weeks, week_of(period) - 1)
     }
   }
@@ -106,11 +108,9 @@ proof fn waits_keep_finish(project: Project, waits: [Wait], weeks: [Int], deadli
   spec (network, actual) = (project.network, project.actual(weeks))
   claim can_finish(waits, weeks, deadline) == (finish_week(network, actual) <= deadline)
 
-  paths_of(network, actual)
   prove every schedule: Schedule {
     if schedule.is_for(waits, weeks, deadline) { finish_week(network, actual) <= deadline }
   } by {
-    begins_after_needs(project, schedule, network.size())
     prove every task in 0..network.size() { longest_from(network, actual, task) <= deadline } by {
       begins_after_needs(project, schedule, task)
       leaves_time(project, schedule, task)
@@ -121,14 +121,11 @@ proof fn waits_keep_finish(project: Project, waits: [Wait], weeks: [Int], deadli
     starts =
       range_list(0, network.size()).map(task => deadline - longest_from(network, actual, task))
     latest = Schedule { starts, weeks, deadline }
-    prove project.is_latest(latest)
     prove every task in 0..network.size() + 1 {
       latest.waits_for(task, project.needs(task), project.ends, project.late)
     } by {
       latest_waits(project, latest, task)
     }
-
-    prove latest.is_for(waits, weeks, deadline)
   }
 }
 
@@ -155,7 +152,6 @@ proof fn begins_after_needs(project: Project, schedule: Schedule, task: Int) {
   }
 
   if settled_end(project.ends, task) is none {
-    prove schedule.waits_for(task, project.needs(task), project.ends, project.late)
     if project.needs(task).first_where(need => settled_end(project.ends, need) is none)
         is some(need) {
       begins_after_needs(project, schedule, need)
@@ -186,10 +182,7 @@ proof fn leaves_time(project: Project, schedule: Schedule, task: Int) {
   } by {
     leaves_time(project, schedule, next)
     begins_after_needs(project, schedule, next)
-    paths_from(network, actual, next)
   }
-
-  prove project.lasts.has(task) or any next in 0..network.size() { follows(network, next, task) }
 }
 
 // Whether each task begins as late as it can, for a deadline that can be met.
@@ -225,10 +218,5 @@ proof fn latest_waits(project: Project, latest: Schedule, task: Int) {
   } by {
     latest_waits(project, latest, need)
     paths_from(network, actual, need)
-    prove task == network.size() or follows(network, task, need)
-  }
-
-  if settled_end(project.ends, task) is not none {
-    prove project.durations[task].ways.has(latest.weeks[task])
   }
 }

@@ -58,12 +58,7 @@ proof fn capped_sums_agree(
 
   (all, task) = (draw_of(durations).outcomes(), late else -1)
   if cap == 0 {
-    prove every outcome in all { finish_week(network, slipped(outcome.weeks, task)) >= 0 } by {
-      paths_of(network, slipped(outcome.weeks, task))
-    }
-
     prove finishes_up_to(network, durations, task, cap) == 0
-    prove weighted(finish.ways, week => min(week, cap)) == 0
   } else {
     capped_sums_agree(finish, network, durations, late, cap - 1)
     sooner = Period.by_week(cap - 1)
@@ -98,8 +93,6 @@ proof fn sums_agree(finish: Odds<Int>, network: Network, durations: [Odds<Int>],
   cap = max(latest, Int.max_value())
   capped_sums_agree(finish, network, durations, late, cap)
   prove every outcome in all { finish_week(network, slipped(outcome.weeks, task)) <= cap }
-  prove finishes_up_to(network, durations, task, cap) == all_finishes(network, durations, task)
-  odds.same_worth(finish.ways, week => min(week, cap), week => week)
 }
 
 // A slip adds just a week to the finish if its task lies on a longest path, and else nothing.
@@ -109,8 +102,6 @@ proof fn slip_adds_a_week(network: Network, weeks: [Int], task: Int) {
     == finish_week(network, weeks) + Int(lies_on_longest_path(network, weeks, task))
 
   critical_if_slip_matters(network, weeks, task)
-  paths_of(network, weeks)
-  paths_of(network, slipped(weeks, task))
   prove every from in 0..network.size() {
     longest_from(network, weeks, from)
       <= longest_from(network, slipped(weeks, task), from)
@@ -137,6 +128,8 @@ pub proof fn slips_add_up(
   claim late.total.value() == ways_in_all(durations)
 
   sums_agree(as_planned, network, durations, none)
+
+  // Both sums are over the same outcomes, so they can be compared one outcome at a time.
   sums_agree(late, network, durations, task)
   all_are_allowed(draw_of(durations))
   prove every outcome in draw_of(durations).outcomes() {
@@ -171,8 +164,6 @@ pub proof fn alike_keeps_ways(network: Network, other: Network, durations: [Odds
   prove every period: Period {
     ways_to_finish(network, durations, period) == ways_to_finish(other, durations, period)
   } by {
-    unfold ways_to_finish(network, durations, period) 1
-    unfold ways_to_finish(other, durations, period) 1
     outcomes.same_ways(
       draw,
       weeks => period.has(finish_week(network, weeks)),

@@ -100,15 +100,9 @@ proof fn task_is_bypassed(part: Part, task: Int, before: Odds<Waits>, after: Odd
   spec more = part.plus([task])
   claim more.is_summed_by(after)
 
-  unfold part.is_summed_by(before) 1
-  prove every all, _ in before.ways {
-    every own, _ in part.durations[task].ways { more.can_leave(bypassed(all, task, own)) }
-  }
-
   prove every whole: Whole {
     if more.is_in(whole) { more.keeps_ways(after, whole) }
   } by {
-    prove part.is_in(whole)
     bypass_in_whole(part, task, before, after, whole)
   }
 }
@@ -193,8 +187,6 @@ pub proof fn parts_join(pair: Pair, first: Odds<Waits>, second: Odds<Waits>, joi
   require is_joined(first, second, joined)
   claim pair.both.is_summed_by(joined)
 
-  unfold pair.first.is_summed_by(first) 1
-  unfold pair.second.is_summed_by(second) 1
   prove every a, _ in first.ways {
     every b, _ in second.ways { pair.both.can_leave(both_of(a, b)) }
   } by {
@@ -214,10 +206,6 @@ proof fn both_can_leave(pair: Pair, first: [Wait], second: [Wait], all: [Wait]) 
     pair.second.can_leave(second),
     are_both(all, first, second)
   claim pair.both.can_leave(all)
-
-  prove every task: Int {
-    if touch(all, task) { touch(first, task) or touch(second, task) }
-  }
 }
 
 // The second part is in the first one's project, and then what the first leaves is in the second's.
@@ -235,7 +223,6 @@ proof fn join_in_whole(
   outer = Whole { ..whole, waits: pair.second.waits + whole.waits }
   unfold pair.first.is_summed_by(first) 1
   prove pair.first.is_in(outer)
-  unfold pair.first.keeps_ways(first, outer) 1
   same_ways_with(
     whole.draw,
     pair.both.waits + whole.waits,
@@ -276,7 +263,6 @@ proof fn second_in_whole(pair: Pair, left: Waits, second: Odds<Waits>, whole: Wh
 
   unfold pair.second.is_summed_by(second) 1
   prove pair.second.is_in(inner)
-  unfold pair.second.keeps_ways(second, inner) 1
   same_ways_with(
     inner.draw,
     left + (pair.second.waits + whole.waits),
@@ -331,8 +317,6 @@ pub proof fn all_are_bypassed(all: Part, left: Odds<Waits>, period: Period) {
   whole = Whole { draw: draw_of(all.durations), waits: [], period }
   unfold all.is_summed_by(left) 1
   prove all.is_in(whole)
-  unfold all.keeps_ways(left, whole) 1
-  prove all.waits + whole.waits == all.waits
   prove every last, _ in left.ways {
     all.ways_after(whole, last) == Int(period.has(length_of(last)))
   } by {

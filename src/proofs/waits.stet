@@ -62,15 +62,7 @@ pub proof fn same_ways_with(draw: Draw, waits: [Wait], others: [Wait], period: P
 
   prove every outcome in draw.outcomes() {
     finishes_in(waits, outcome.weeks, period) == finishes_in(others, outcome.weeks, period)
-  } by {
-    same_deadlines(waits, others, outcome.weeks, week_of(period))
-    same_deadlines(waits, others, outcome.weeks, week_of(period) - 1)
   }
-}
-
-proof fn same_deadlines(waits: [Wait], others: [Wait], weeks: [Int], deadline: Int) {
-  require every schedule: Schedule { schedule.keeps_all(waits) == schedule.keeps_all(others) }
-  claim can_finish(waits, weeks, deadline) == can_finish(others, weeks, deadline)
 }
 
 spec fn Schedule.keeps_others(self, waits: [Wait], task: Int) -> Bool {
@@ -124,6 +116,8 @@ pub proof fn bypass_keeps_ways(draw: Draw, bypass: Bypass, period: Period) {
       == finishes_in(bypass.around + bypass.rest, outcome.weeks, period)
   } by {
     bypass_keeps_deadline(bypass, outcome.weeks, week_of(period))
+
+    // Finishing in a week also means not finishing by the one before.
     bypass_keeps_deadline(bypass, outcome.weeks, week_of(period) - 1)
   }
 }
@@ -141,12 +135,7 @@ pub proof fn ways_by_duration(draw: Draw, waits: [Wait], period: Period, task: I
     own => ways_given(draw.without(task), waits, period, task, own),
   )
 
-  unfold ways_with(draw, waits, period) 1
   outcomes.split_on(draw, task, weeks => finishes_in(waits, weeks, period))
-  prove every own, _ in draw.durations[task].ways {
-    ways_given(draw.without(task), waits, period, task, own)
-      == draw.without(task).ways(weeks => finishes_in(waits, given(weeks, task, own), period))
-  }
 }
 
 proof fn bypass_keeps_deadline(bypass: Bypass, weeks: [Int], deadline: Int) {
@@ -195,27 +184,15 @@ proof fn task_fits_in(bypass: Bypass, schedule: Schedule) {
   spec weeks = given(schedule.weeks, task, own)
   claim can_finish(waits + bypass.rest, weeks, schedule.deadline)
 
-  prove schedule.keeps_all(bypass.around) and schedule.keeps_all(bypass.rest)
   latest = -paths.greatest(waits.map(after => own + after.weeks - schedule.begins(after.to)))
-  prove every after in waits { latest + own + after.weeks <= schedule.begins(after.to) }
   begins = latest + paths.greatest(waits.map(before => if before.to == task {
     schedule.ends(before.from) + before.weeks - latest
   } else {
     0
   }))
 
-  prove every before in waits {
-    before.to != task or schedule.ends(before.from) + before.weeks <= begins
-  }
-
-  prove every after in waits {
-    after.from != task or begins + own + after.weeks <= schedule.begins(after.to)
-  }
-
   with_task = Schedule { ..schedule, starts: given(schedule.starts, task, begins), weeks }
   prove with_task.keeps_all(waits)
-  prove with_task.keeps_all(bypass.rest)
-  prove with_task.is_for(waits + bypass.rest, weeks, schedule.deadline)
 }
 
 // Once every task has been bypassed, one wait is the whole project.
@@ -228,6 +205,8 @@ pub proof fn last_wait(draw: Draw, wait: Wait, period: Period) {
   all_are_allowed(draw)
   weeks = draw.outcomes()[0].weeks
   only_wait(wait, weeks, week_of(period))
+
+  // Finishing in a week also means not finishing by the one before.
   only_wait(wait, weeks, week_of(period) - 1)
 }
 
