@@ -27,7 +27,9 @@
 - Paths that tie are all longest, so the chances of parallel tasks can add up to more than one.
 - Tasks are independent. One storm that delays two tasks has to be written as a task that both wait
   for.
-- A tangled plan gets no limit, and never an estimate. README.md gives its cost.
+- Twenty sites that share a review are answered within seconds and in under 1 GB, whatever their tasks
+  are called. So is unfinished work that falls into small groups, linked only through tasks that are done.
+- Any other tangled plan gets no limit, and never an estimate. README.md gives its cost.
 - Finishing in the deadline's week is on time. A plan has one deadline at most, and its line is
   refused if it has a comma anywhere outside its comment.
 - A duration may be 0 weeks, for a milestone. One whose chance is 0 is ignored, and one that's listed

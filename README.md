@@ -115,8 +115,28 @@ the combinations of twelve speedups, or hundreds of speedups if few can be bough
 It collapses chains and parallel branches (src/collapse.stet), and then splits what's left into
 cases where branches share a task (src/cases.stet). All chances are fractions of any size.
 
-There's no limit on a plan's tasks, but the cases grow exponentially with the number of uncertain branches
-that are cross-linked at the same time. With three durations for every task:
+There's no limit on a plan's tasks, but the cases grow exponentially with the number of branches
+that are cross-linked at the same time. So when they get too many, it tries another way, which is
+just as exact (src/groups.stet). It sets aside the tasks that are done, and up to five that are
+widely shared, such as a review. If what's left falls into four or more small groups, it works those
+out one at a time. Such plans are quick, whatever their tasks are called. With three durations for
+every task:
+
+| Plan | Time | Memory |
+|-|-|-|
+| 20 sites, each with a design, an order and a build, and one review between designs and builds | under 1 s | 30 to 250 MB |
+| The same with durations anywhere from 1 to 52 weeks | 4 s | 170 MB |
+| The same with five durations for every task, or seven | 2 to 9 s, or 22 s | 130 MB |
+| 200 such sites | 1 to 3 s | 20 to 210 MB |
+| 200 such sites, with the designs and the review done | 0.4 s | 4 MB |
+| 1,000 of those | 13 s | 40 MB |
+| 30 groups of 12 tasks, linked only through tasks that are done | 1 s | 10 MB |
+| 300 groups of 5, linked that way | 2 s | 15 MB |
+
+Other tangles are costly, and get no limit and no estimate. A plan is one of those if any of its
+groups has more than 24 tasks, or too many outcomes: about 16 cross-linked tasks can be too many,
+and so can a site with ten durations for every task. It may be one if its sites go through several
+reviews in turn, or if many unfinished tasks are shared. With three durations for every task:
 
 | Plan | Time | Memory |
 |-|-|-|
@@ -135,7 +155,8 @@ tasks that are linked at random, even if all their durations are certain.
 
 Each package that fits a budget works out the finish again too, so multiply by their number. A tangle
 of 32 tasks took 0.4 s with twelve speedups, and 110 s with a budget for all 4,096 of their packages.
-It needed under 20 MB both times, since only the odds of the table's rows are kept.
+It needed under 20 MB both times, since only the odds of the table's rows are kept. Twenty sites with a
+review took 17 s with a budget for 256 packages.
 
 ## What's proved, and what's only tested
 The proofs cover the working out, from the plan as it was read to the numbers for the report. Reading
@@ -158,8 +179,8 @@ Proved about the plan:
 
 Proved about the odds:
 - The chance of finishing in a week, or by it, is exactly that of the outcomes whose longest path
-  ends in that week, or by it. So collapsing and splitting change nothing. The longest path ends just
-  when the work does if each task starts as soon as it can, and no schedule ends sooner.
+  ends in that week, or by it. So collapsing, splitting and going by groups change nothing. The longest
+  path ends just when the work does if each task starts as soon as it can, and no schedule ends sooner.
 - A task's chance of lying on a longest path is exactly that of the outcomes in which it lies on
   one, counting ties.
 - The finishing chances total exactly one. Each week in which the project can finish gets one row,
@@ -185,7 +206,9 @@ Proved about speedups and budgets:
 Checked on every run, which stops with a panic if one is false:
 - A circle that's found really is one. Given that, it's proved that the names in it follow the plan's
   own `after` lists.
-- The work takes each task once, after all the tasks that it waits for.
+- Splitting takes each task once, after all the tasks that it waits for.
+- Going by groups takes each task once, and no task that's still uncertain links two groups unless it
+  was set aside.
 
 Only tested:
 - reading the plan's text, including refusing a task's second `done` line, and the words and line
@@ -197,15 +220,19 @@ Only tested:
 - writing the report: which number and name go where, including the best speedup's and the best
   package's, leaving out the row for buying nothing, the rows for weeks with no chance, the order of
   the tasks, the sign of a change, and the text of a percentage, fraction or price
-- that a valid plan gets an answer at all, with no panic, and the time and memory that it takes
+- that a valid plan gets an answer at all, with no panic, and the time and memory that it takes,
+  including that groups are found and used when they should be
 
 The proofs take as given the claims of Stet's own libraries, such as its big numbers.
 
-The tests compare with a model that tries every combination of durations and measures every path,
-on every network of five tasks and on random ones of up to eight. For the random ones they compare
-whole reports, row by row, in both notations. For a budget, the model tries every set of six speedups
-on up to five tasks. Whole reports are compared with some tasks done too, and with their lines moved.
-Circles are drawn at random, and their message is read back against the plan's text. Line endings,
-prices, budgets and the weeks taken are drawn too. test/large.py checks plans of 100 to 5,000 tasks,
-some with a deadline and speedups or with tasks done, and budgets for up to 4,096 packages or 300
-speedups.
+The tests compare with a model that tries every combination of durations and measures every path, on
+every network of five tasks and on random ones of up to eight. For the random ones they compare
+whole reports, row by row, in both notations. For a budget, the model tries every set of six
+speedups on up to five tasks. Whole reports are compared with some tasks done too, and with their
+lines moved. Circles are drawn at random, and their message is read back against the plan's text.
+Line endings, prices, deadlines, budgets and the weeks taken are drawn too, and invisible characters
+are tried at every place in a plan. The small networks are also worked out by groups, which are
+drawn at random. test/shared.py checks sites with a review, and groups that share only tasks that
+are done, against formulas and a limit on time and memory. test/large.py checks plans of 100 to
+5,000 tasks, some with a deadline and speedups or with tasks done, and budgets for up to 4,096
+packages or 300 speedups.
