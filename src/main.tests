@@ -11,6 +11,22 @@ fn with_tool(scene: fn()) {
   scenarios.run(main, autostart: false, files: [("forked", forked)], scene)
 }
 
+fn expect_report(arguments: Str, text: Str, expected: Str) {
+  with_tool(() => {
+    expect run_command(arguments, input: text) == CommandResult { stdout: expected }
+  })
+}
+
+// A plan that's refused gets exit code 1, no report, and one line that says why.
+fn expect_refusal(text: [u8], why: Str) {
+  with_tool(() => {
+    write_file("plan", text)
+    refused = CommandResult { exit_code: 1, stderr: "delays: {why}\n" }
+    expect run_command("plan") == refused
+    if text.utf8() is some(input) { expect run_command("", input) == refused }
+  })
+}
+
 test "the report, from a file or from standard input" with scenarios {
   expected = """
     Chance of finishing
@@ -77,18 +93,12 @@ test "nothing is recommended for a deadline that's out of reach, or safe already
 }
 
 test "a plan that's refused prints only why" with scenarios {
-  with_tool(() => {
-    expect run_command("", input: "task a after b: 1\ntask b after a: 1") == CommandResult {
-      exit_code: 1,
-      stderr: "delays: line 1: circular dependency: a after b after a\n",
-    }
-
-    expect run_command("", input: "")
-      == CommandResult { exit_code: 1, stderr: "delays: the plan has no tasks\n" }
-    write_file("binary", [u8(0xff)])
-    expect run_command("binary")
-      == CommandResult { exit_code: 1, stderr: "delays: the plan isn't UTF-8 text\n" }
-  })
+  expect_refusal(
+    "task a after b: 1\ntask b after a: 1",
+    "line 1: circular dependency: a after b after a",
+  )
+  expect_refusal("", "the plan has no tasks")
+  expect_refusal([u8(0xff)], "the plan isn't UTF-8 text")
 }
 
 test "a wrong command line" with scenarios {
@@ -98,12 +108,6 @@ test "a wrong command line" with scenarios {
     expect run_command("--fast forked").exit_code == 2
     expect run_command("--help").stdout.contains("task design")
     expect run_command("--help").stdout.contains("done design took 4")
-  })
-}
-
-fn expect_report(arguments: Str, text: Str, expected: Str) {
-  with_tool(() => {
-    expect run_command(arguments, input: text) == CommandResult { stdout: expected }
   })
 }
 
@@ -375,24 +379,18 @@ test "a budget that's refused prints only why" with scenarios {
     crowded.add("task t{n}: 2\nspeedup s{n} on t{n} costs 1: 1\n")
   }
 
-  refusals: List<(Text, Text)> = [
-    (
-      "task a: 2\nbudget 100\n",
-      "line 2: a budget needs a `deadline WEEK` line to judge its packages by",
-    ),
-    (
-      "task a: 2\ndeadline 1\nbudget 15.000\n",
-      "line 3: expected a budget such as 1200 or 99.50, but found 15.000",
-    ),
-    (crowded, "line 2: more than 4,096 packages fit the budget; lower it or list fewer speedups"),
-  ]
-
-  with_tool(() => {
-    for (text, why) in refusals {
-      expect run_command("", input: text)
-        == CommandResult { exit_code: 1, stderr: "delays: {why}\n" }
-    }
-  })
+  expect_refusal(
+    crowded,
+    "line 2: more than 4,096 packages fit the budget; lower it or list fewer speedups",
+  )
+  expect_refusal(
+    "task a: 2\nbudget 100\n",
+    "line 2: a budget needs a `deadline WEEK` line to judge its packages by",
+  )
+  expect_refusal(
+    "task a: 2\ndeadline 1\nbudget 15.000\n",
+    "line 3: expected a budget such as 1200 or 99.50, but found 15.000",
+  )
 }
 
 test "a budget with no speedups buys nothing" with scenarios {
@@ -557,12 +555,7 @@ test "a done line that's refused prints only why" with scenarios {
     ),
   ]
 
-  with_tool(() => {
-    for (text, why) in refusals {
-      expect run_command("", input: "task survey: 1\n{text}")
-        == CommandResult { exit_code: 1, stderr: "delays: {why}\n" }
-    }
-  })
+  for (text, why) in refusals { expect_refusal("task survey: 1\n{text}", why) }
 }
 
 test "a speedup on a task that's done changes nothing, and isn't bought even if it's free"
@@ -619,20 +612,14 @@ test "a speedup on a task that's done changes nothing, and isn't bought even if 
 }
 
 test "a deadline that has lost a digit before its comma is refused" with scenarios {
-  with_tool(() => {
-    expect run_command("", input: "task a: 2\ndeadline ,5\n")
-      == CommandResult { exit_code: 1, stderr: "delays: line 2: expected `deadline WEEK`\n" }
-  })
+  expect_refusal("task a: 2\ndeadline ,5\n", "line 2: expected `deadline WEEK`")
 }
 
 test "zero-width spaces around `after` get the plan refused" with scenarios {
-  with_tool(() => {
-    expect run_command("", input: "task a: 5\ntask b\u{200b}after\u{200b}a: 2\ndeadline 6\n")
-      == CommandResult {
-        exit_code: 1,
-        stderr: "delays: line 2: this line has an invisible character, U+200B; retype it\n",
-      }
-  })
+  expect_refusal(
+    "task a: 5\ntask b\u{200b}after\u{200b}a: 2\ndeadline 6\n",
+    "line 2: this line has an invisible character, U+200B; retype it",
+  )
 }
 
 test "a byte-order mark, a non-joiner in a name and anything in a comment are allowed"
