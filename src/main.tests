@@ -103,8 +103,9 @@ test "a plan that's refused prints only why" with scenarios {
 
 test "a wrong command line" with scenarios {
   with_tool(() => {
-    expect run_command("x")
-      == CommandResult { exit_code: 2, stderr: "delays: \"x\": no such file or folder\n" }
+    name = each("x", "missing.plan")
+    expect run_command(name)
+      == CommandResult { exit_code: 2, stderr: "delays: \"{name}\": no such file or folder\n" }
     expect run_command("--fast forked").exit_code == 2
     expect run_command("--help").stdout.contains("task design")
     expect run_command("--help").stdout.contains("done design took 4")
@@ -716,6 +717,185 @@ test "speedups on tasks that are done don't get a plan refused" with scenarios {
       t11  100%
       t12  100%
       t13    0%
+
+    """
+  expect_report("", text, expected)
+}
+
+test "exact odds of a plan in a file, whose branches share only some of their needs"
+    with scenarios {
+  text = """
+    task permit: 1 1/2, 3 1/2
+    task design: 2
+    task road after permit: 2 2/3, 3 1/3
+    task bridge after permit, design: 1 75%, 2 25%
+    """
+  expected = """
+    Chance of finishing
+      week  in that week  by that week
+         3           1/4           1/4
+         4           1/4           1/2
+         5           1/3           5/6
+         6           1/6             1
+
+    Chance of lying on a longest path
+      permit  11/12
+      road    11/12
+      bridge  11/24
+      design    3/8
+
+    """
+  with_tool(() => {
+    write_file("works.plan", text)
+    expect run_command("--exact works.plan") == CommandResult { stdout: expected }
+  })
+}
+
+test "a circle is shown from its first task, without one that only waits for it" with scenarios {
+  text = """
+    task opening after deck: 1
+    task deck after piers: 4
+    task steel after deck: 6
+    task piers after steel: 7
+    """
+  expect_refusal(text, "line 2: circular dependency: deck after piers after steel after deck")
+}
+
+test "a gain that's too small to show is recommended at any price" with scenarios {
+  text = """
+    task a: 1 99.999%, 9 0.001%
+    task b: 1 99.9989%, 9 0.0011%
+    deadline 5
+    speedup cheap on a costs 10: 1
+    speedup dear on b costs 1000000: 1
+    """
+  expected = """
+    Chance of finishing
+      week  in that week  by that week
+         1       >99.99%       >99.99%
+       2-8            0%       >99.99%
+         9        <0.01%          100%
+
+    Chance of lying on a longest path
+      b  >99.99%
+      a  >99.99%
+
+    Chance of finishing by the deadline, week 5: >99.99%
+
+    Speedups, each bought alone
+      speedup  task         price  on time   change
+      cheap    a            10.00  >99.99%  +<0.01%
+      dear     b     1,000,000.00  >99.99%  +<0.01%
+
+    Best speedup: dear, for 1,000,000.00, raises the deadline odds from >99.99% to >99.99%.
+
+    """
+  expect_report("", text, expected)
+}
+
+test "of speedups with the same gain, the cheapest wins, and then the first listed" with scenarios {
+  text = """
+    task road: 2 50%, 4 50%
+    deadline 3
+    speedup gamble on road costs 0: 1 25%, 9 75%
+    speedup dear on road costs 900: 2
+    speedup crew on road costs 500: 3
+    speedup twin on road costs 500: 1
+    """
+  expected = """
+    Chance of finishing
+      week  in that week  by that week
+         2        50.00%        50.00%
+         3            0%        50.00%
+         4        50.00%          100%
+
+    Chance of lying on a longest path
+      road  100%
+
+    Chance of finishing by the deadline, week 3: 50.00%
+
+    Speedups, each bought alone
+      speedup  task   price  on time   change
+      gamble   road    0.00   25.00%  -25.00%
+      dear     road  900.00     100%  +50.00%
+      crew     road  500.00     100%  +50.00%
+      twin     road  500.00     100%  +50.00%
+
+    Best speedup: crew, for 500.00, raises the deadline odds from 50.00% to 100%.
+
+    """
+  expect_report("-", text, expected)
+}
+
+test "three chances of 33.3% are refused, with their total" with scenarios {
+  text = """
+    task survey: 1
+    task road after survey: 1 33.3%, 2 33.3%, 3 33.3%
+    """
+  expect_refusal(text, "line 2: the chances total 999/1000, but have to total exactly 1")
+}
+
+test "an unfinished task keeps a duration that the calendar has ruled out" with scenarios {
+  text = """
+    task survey: 10
+    task permit: 2 90%, 20 10%
+    task build after permit: 9
+    done survey took 10
+    deadline 12
+    """
+  expected = """
+    Chance of finishing
+       week  in that week  by that week
+         11        90.00%        90.00%
+      12-28            0%        90.00%
+         29        10.00%          100%
+
+    Chance of lying on a longest path
+      permit  100%
+      build   100%
+      survey    0%
+
+    Chance of finishing by the deadline, week 12: 90.00%
+
+    """
+  expect_report("", text, expected)
+}
+
+test "a comma that stands apart before an amount only parts words" with scenarios {
+  text = """
+    task a: 2
+    deadline 1
+    budget , 500
+    speedup rush on a costs , 500: 1
+    """
+  expected = """
+    Chance of finishing
+      week  in that week  by that week
+         2          100%          100%
+
+    Chance of lying on a longest path
+      a  100%
+
+    Chance of finishing by the deadline, week 1: 0%
+
+    Speedups, each bought alone
+      speedup  task   price  on time  change
+      rush     a     500.00     100%   +100%
+
+    Best speedup: rush, for 500.00, raises the deadline odds from 0% to 100%.
+
+    What a budget of 500.00 can buy
+       price  on time  change  speedups
+      500.00     100%   +100%  rush
+
+    Best package: rush, for 500.00, raises the deadline odds from 0% to 100%.
+
+    Chance of finishing with the best package
+      week  in that week  by that week
+         1          100%          100%
+
+    Chance of lying on a longest path with the best package
+      a  100%
 
     """
   expect_report("", text, expected)
