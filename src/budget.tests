@@ -1,6 +1,8 @@
+import ./reading
+
 // Describes each of the best purchases as "names: price, odds".
 fn best_for(text: Str, budget: Price) -> List<Text> {
-  project = plan.parse(text)
+  project = reading.parse(text)
   deadline = project.deadline else panic("the plan has a deadline")
   best_purchases(project, budget, deadline).map(purchase => {
     names = purchase.package.speedups.map(at => project.speedups[at].name).join(" ")

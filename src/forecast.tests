@@ -1,9 +1,9 @@
 import ./model
-import ./plan
+import ./reading
 import ./route
 
 fn expect_as_modeled(tasks: [model.Task]) {
-  project = plan.parse(model.plan_text(tasks))
+  project = reading.parse(model.plan_text(tasks))
   answer = model.solve(tasks)
 
   // Splitting into cases has to be right by itself too, since few small networks have a large core.
@@ -32,12 +32,13 @@ fn expect_as_modeled(tasks: [model.Task]) {
 
 test "a shared task takes the same time on both its paths" {
   // Drawing it once for each path would give 1/4.
-  project = plan.parse("task a: 1 50%, 5 50%\ntask b after a: 1\ntask c after a: 1")
+  project = reading.parse("task a: 1 50%, 5 50%\ntask b after a: 1\ntask c after a: 1")
   expect odds.chance_by(finish(project.network, project.durations), 2).fraction() == "1/2"
 }
 
 test "tied paths are all longest, and a task on two of them counts once" {
-  project = plan.parse("task a: 1 50%, 2 50%\ntask b: 1\ntask c after a: 1\ntask d after a, b: 1")
+  project =
+    reading.parse("task a: 1 50%, 2 50%\ntask b: 1\ntask c after a: 1\ntask d after a, b: 1")
   expect criticality(project.network, project.durations).map(chance => chance.fraction())
     == ["1", "1/2", "1", "1"]
 }
@@ -66,7 +67,7 @@ test "splitting gives up at its limit, whether the cases or their futures are to
     }
   }
 
-  project = plan.parse(text)
+  project = reading.parse(text)
   limit = route.work(project.network) + 1e6
   expect (cases.finish(project.network, project.durations, limit) is not none) == is_done
   expect critical.in_network(project.network, project.durations, limit) is none

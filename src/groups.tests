@@ -1,6 +1,7 @@
 import random
 import ./model
 import ./plan { Plan }
+import ./reading
 
 // Puts each task in one of up to four groups, unless it's drawn as a hub or would link two of them.
 // Tasks that are done link nothing.
@@ -24,7 +25,7 @@ fn expect_as_modeled(take planned: List<model.Task>, seed: u64) {
     if is_ready and rng.below(3) == 0 { tasks[task].took = rng.below(3) }
   }
 
-  project = plan.parse(model.plan_text(tasks) + model.done_lines(tasks).join("\n"))
+  project = reading.parse(model.plan_text(tasks) + model.done_lines(tasks).join("\n"))
   numbers =
     project.names.map(name => name.trim_prefix("t").to_int() else panic("it's the model's name"))
   grouping = any_grouping(project, numbers.map(number => tasks[number].took is not none), edit rng)

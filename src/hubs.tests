@@ -4,6 +4,7 @@ import ./collapse
 import ./critical
 import ./model
 import ./plan { Plan }
+import ./reading
 
 fn fallback_for(project: Plan) -> Fallback? {
   find(project.network, project.durations, collapse.collapse(project.network).core)
@@ -33,7 +34,7 @@ fn sites(count: Int, edit rng: random.Rng) -> List<Text> {
 
 test "the groups that are found give the same answers as splitting" (seed: u64) {
   var rng = random.new(seed)
-  project = plan.parse(sites(5, edit rng).join("\n"))
+  project = reading.parse(sites(5, edit rng).join("\n"))
   (network, durations) = (project.network, project.durations)
   grouping = (try fallback_for(project)).grouping
   expect grouping.finish(durations) == try cases.finish(network, durations, F64.infinity())
@@ -47,7 +48,7 @@ test "a tangle with no small groups is left to splitting, with no limit" {
     text.add("task t{n} after t{n - 2}, t{n - 3}: 1 50%, 2 50%\n")
   }
 
-  expect fallback_for(plan.parse(text)) is none
+  expect fallback_for(reading.parse(text)) is none
 }
 
 test "so is a plan in which a week more couldn't be counted" {
@@ -58,7 +59,7 @@ test "so is a plan in which a week more couldn't be counted" {
   }
 
   most = Int.max_value() - 10
-  expect fallback_for(plan.parse(text.replace("WEEKS", "{most}"))) is none
-  project = plan.parse(text.replace("WEEKS", "{most - 1}"))
+  expect fallback_for(reading.parse(text.replace("WEEKS", "{most}"))) is none
+  project = reading.parse(text.replace("WEEKS", "{most - 1}"))
   expect (try fallback_for(project)).grouping.criticality(project.durations)[0].fraction() == "1"
 }

@@ -2,7 +2,8 @@
 import cli
 import io
 import system
-import ./plan
+import ./plan { Plan }
+import ./reading
 import ./report
 
 // Prints exact completion odds for the project in PLAN, or on standard input. Its lines look like:
@@ -28,14 +29,14 @@ table Exit     | code: u8 {
 
 type Failure { exit: Exit, message: Text }
 
-fn read_plan(file: cli.FileOrDash?) -> plan.Plan {
+fn read_plan(file: cli.FileOrDash?) -> Plan {
   bytes = io.reader_or_stdin(file?.path()).read_all() catch e {
     fail Failure { exit: :unreadable, message: "{e}" }
   }
 
   text = bytes.utf8()
     else fail Failure { exit: :refused_plan, message: "the plan isn't UTF-8 text" }
-  plan.parse(text) catch mistake {
+  reading.parse(text) catch mistake {
     place = if mistake.line is some(line) { "line {line}: " } else { "" }
     fail Failure { exit: :refused_plan, message: place + mistake.message }
   }

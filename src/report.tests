@@ -2,7 +2,7 @@
 import random
 import tasks
 import ./model { Answer }
-import ./plan
+import ./reading
 
 data Speedup { task: Int, price: Int, durations: List<(Int, Int)> }
 
@@ -123,7 +123,7 @@ test "the report is the model's, in whatever order the tasks are listed" (seed: 
     offers.push(offer)
   }
 
-  parsed = plan.parse(lines.join("\n"))
+  parsed = reading.parse(lines.join("\n"))
   for notation in Notation.all {
     var expected =
       finish_lines(answer, notation) + critical_lines(project, parsed.names, answer, notation)
@@ -250,9 +250,9 @@ test "a budget adds the model's packages to the report, and changes nothing befo
     offers.push(offer)
   }
 
-  without = plan.parse(lines.join("\n"))
+  without = reading.parse(lines.join("\n"))
   lines.insert(rng.below(lines.size + 1), "budget {amount}")
-  parsed = plan.parse(lines.join("\n"))
+  parsed = reading.parse(lines.join("\n"))
   rows = winners(every_package(project, offers), amount, deadline)
   for notation in Notation.all {
     printed = write(parsed, notation)
@@ -285,9 +285,9 @@ test "with some tasks done, the report is the model's, wherever their lines are"
 
   for number, offer in offers { lines.push(offer.line(number)) }
 
-  parsed = plan.parse((lines + model.done_lines(project)).join("\n"))
+  parsed = reading.parse((lines + model.done_lines(project)).join("\n"))
   for line in model.done_lines(project) { lines.insert(rng.below(lines.size + 1), line) }
-  moved = plan.parse(lines.join("\n"))
+  moved = reading.parse(lines.join("\n"))
 
   rows = winners(every_package(project, offers), amount, deadline)
   for notation in Notation.all {
@@ -306,7 +306,7 @@ test "with some tasks done, the report is the model's, wherever their lines are"
 
 // What a report says from its budget on, or else why the plan is refused.
 fn spending(lines: [Text]) -> Text {
-  parsed = plan.parse(lines.join("\n")) catch mistake { return mistake.message }
+  parsed = reading.parse(lines.join("\n")) catch mistake { return mistake.message }
   sections = write(parsed, :fractions).split_text("\n\n").map(section => copy section)
   first =
     sections.find_where(section => section.contains("budget of")) else panic("it has a budget")
@@ -342,7 +342,7 @@ test "a gain that's too small to show still counts, and is never shown as none" 
     speedup better on a costs 2: 1 500002/1000000, 2 499998/1000000
     speedup worse on a costs 0: 1 499999/1000000, 2 500001/1000000
     """
-  printed = write(plan.parse(text), :percentages)
+  printed = write(reading.parse(text), :percentages)
   expect printed.count("+<0.01%") == 2 and printed.count("-<0.01%") == 1
   expect printed.contains("Best speedup: better,")
 }
@@ -362,7 +362,7 @@ test "a damaged plan is refused or answered, with no panic or hang" (position: u
   at = Int(position) % input.size
   if new_byte is some(byte) { input[at] = byte } else { input.truncate(at) }
   _ = tasks.isolated(limits: tasks.Limits { cpu: :total(1s) }, () => {
-    project = plan.parse(input.utf8_lossy()) catch _ { return 0 }
+    project = reading.parse(input.utf8_lossy()) catch _ { return 0 }
     write(project, :percentages).size
   })
 }
@@ -370,7 +370,7 @@ test "a damaged plan is refused or answered, with no panic or hang" (position: u
 test "the longest durations that can be counted don't overflow" {
   text =
     "task a: 0 1/2, 9223372036854775804 1/2\ntask b: 1\ntask c after a: 1\ntask d after a, b: 1"
-  expect write(plan.parse(text), :fractions).contains("3-9223372036854775804")
+  expect write(reading.parse(text), :fractions).contains("3-9223372036854775804")
 }
 
 test "a package's durations don't overflow either" {
@@ -382,11 +382,11 @@ test "a package's durations don't overflow either" {
     speedup s on a costs 1: 1 9/10, 4611686018427387901 1/10
     speedup t on b costs 1: 1 9/10, 4611686018427387902 1/10
     """
-  expect rows_of(write(plan.parse(text), :fractions)).has("9223372036854775803 1/100 1")
+  expect rows_of(write(reading.parse(text), :fractions)).has("9223372036854775803 1/100 1")
 }
 
 test "nor do the most weeks that a task can have taken" {
   most = Int.max_value()
   text = "task a: 1\ntask b after a: 0\ndone a took {most}\ndeadline {most}"
-  expect rows_of(write(plan.parse(text), :fractions)).has("{most} 1 1")
+  expect rows_of(write(reading.parse(text), :fractions)).has("{most} 1 1")
 }

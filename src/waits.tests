@@ -1,4 +1,4 @@
-import ./plan
+import ./reading
 
 fn listed(waits: [Wait]) -> List<(Int, Int, Int)> {
   waits.map(wait => (wait.from, wait.to, wait.weeks)).sorted()
@@ -19,7 +19,7 @@ test "a task is bypassed from all that it waits for to all that wait for it" {
 }
 
 test "settled tasks link nothing, and a late task delays all that wait for it" {
-  project = plan.parse("""
+  project = reading.parse("""
     task a: 1 50%, 2 50%
     task b after a: 2
     task c after b: 1 50%, 2 50%

@@ -1,5 +1,5 @@
 // Why numbering the tasks and putting them in order loses nothing that was written.
-part of plan
+part of draft
 
 spec fn Draft.is_position(self, name: Str, position: Int) -> Bool {
   0 <= position < @tasks.size and @tasks.entry_list()[position].key == name
