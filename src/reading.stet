@@ -1,7 +1,7 @@
 // Reads a plan's text, a line at a time. What takes the whole plan to check is in draft.stet.
 import unicode
 import ./chance { Chance, fraction_text }
-import ./draft { BudgetLine, DoneLine, Draft, SpeedupLine, TaskLine, mistake }
+import ./draft { BudgetLine, DoneLine, Draft, Mistake, SpeedupLine, TaskLine, mistake }
 import ./odds { Odds }
 import ./plan { Plan, Price }
 
@@ -41,43 +41,81 @@ fn check_visible(line: Int, content: Str) {
 
 fn code(c: Char) -> Text { "U+{Int(c).hex(4).upper_ascii()}" }
 
+// A line's first word says what kind it is.
+table Kind | form: Str {
+  task     | "`task NAME: DURATIONS` or `task NAME after NAME, NAME: DURATIONS`"
+  speedup  | "`speedup NAME on TASK costs PRICE: DURATIONS`, with no commas in the price"
+  deadline | "`deadline WEEK`"
+  budget   | "`budget AMOUNT`, with no commas in the amount"
+  done     | "`done TASK took WEEKS`"
+}
+
 fn add_line(edit draft: Draft, line: Int, content: Str) {
   (heading, durations) = content.cut(':')
-  words = unicode.words(heading.replace(",", " ")).map(word => copy word)
+  kind = Kind.from_name(first_word(heading)) else fail mistake(
+    line,
+    "expected a line that begins with task, speedup, deadline, budget or done",
+  )
+
+  words = kind.words(heading, content) else fail kind.misshapen(line)
   match words {
     ["task", name] => add_task(edit draft, line, name, [], durations)
     ["task", name, "after", _, ..] => add_task(edit draft, line, name, words[3..], durations)
-    ["speedup", name, "on", task, "costs", _] =>
-      add_speedup(edit draft, line, name, task, amount_in(heading), durations)
-    ["deadline", week] if durations is none and not heading.has(',') =>
-      set_deadline(edit draft, line, week)
-    ["budget", _] if durations is none => set_budget(edit draft, line, amount_in(heading))
-    ["done", ..] => add_done(edit draft, line, content)
-    else => fail mistake(line, "expected {expected_form(words.first() else "")}")
+    ["speedup", name, "on", task, "costs", price] =>
+      add_speedup(edit draft, line, name, task, price, durations)
+    ["deadline", week] if durations is none => set_deadline(edit draft, line, week)
+    ["budget", amount] if durations is none => set_budget(edit draft, line, amount)
+    ["done", task, "took", weeks] => add_done(edit draft, line, task, weeks)
+    else => fail kind.misshapen(line)
   }
 }
 
-// A heading's last word, with its commas, since one in an amount may be a decimal mark.
-fn amount_in(heading: Str) -> Str {
-  unicode.words(heading).last() else panic("the heading has words")
+fn Kind.misshapen(self, line: Int) -> Mistake { mistake(line, "expected {@form}") }
+
+// The words of a line, without its durations, or none if it may not have the comma that it has.
+// This is the one place that says what a comma does in them. A comma beside a number may be a
+// decimal mark or stand for a lost digit, so `,5` must never be read as 5.
+fn Kind.words(self, heading: Str, content: Str) -> List<Str>? {
+  match self {
+    // A comma parts words, as a space does.
+    :task => split_at_commas_too(heading)
+
+    // So it does here, but the amount, which comes last, keeps its commas and is refused for them.
+    :speedup | :budget => {
+      var words = split_at_commas_too(heading)
+      words[words.size - 1] = try unicode.words(heading).last()
+      words
+    }
+
+    // No comma is allowed.
+    :deadline => if heading.has(',') { none } else { unicode.words(heading) }
+
+    // A comma or a colon stays in its word, which is then no task's name and no number.
+    :done => unicode.words(content)
+  }
 }
 
-table expected_form(first_word: Str) -> Str {
-  "task"     => "`task NAME: DURATIONS` or `task NAME after NAME, NAME: DURATIONS`"
-  "speedup"  => "`speedup NAME on TASK costs PRICE: DURATIONS`, with no commas in the price"
-  "deadline" => "`deadline WEEK`"
-  "budget"   => "`budget AMOUNT`, with no commas in the amount"
-  "done"     => "`done TASK took WEEKS`"
-  else       => "a line that begins with task, speedup, deadline, budget or done"
+fn split_at_commas_too(text: Str) -> List<Str> {
+  text.split(',').list().flat_map(piece => unicode.words(piece))
 }
 
-fn add_task(edit draft: Draft, line: Int, name: Str, needs: [Text], durations: Str?) {
+// Commas around it don't hide a line's kind, so that a refusal can show the right form.
+fn first_word(heading: Str) -> Str {
+  (_, rest) = unicode.split_prefix_where(heading, c => c == ',' or c.is_space())
+  unicode.split_prefix_where(rest, c => c != ',' and not c.is_space()).0
+}
+
+fn add_task(edit draft: Draft, line: Int, name: Str, needs: [Str], durations: Str?) {
   check_name(line, name)
   if draft.tasks.get(name) is some(first) {
     fail mistake(line, "task {name} is already on line {first.line}")
   }
 
-  draft.tasks[name] = TaskLine { line, needs, durations: parse_durations(line, durations) }
+  draft.tasks[name] = TaskLine {
+    line,
+    needs: needs.map(need => copy need),
+    durations: parse_durations(line, durations),
+  }
 }
 
 fn add_speedup(
@@ -127,10 +165,7 @@ fn set_budget(edit draft: Draft, line: Int, amount: Str) {
   draft.budget = BudgetLine { line, amount: parse_amount(line, "budget", amount) }
 }
 
-// This takes the words with their commas, so that `took ,5` isn't read as five weeks.
-fn add_done(edit draft: Draft, line: Int, content: Str) {
-  ["done", task, "took", weeks] =
-    unicode.words(content) else fail mistake(line, "expected {expected_form("done")}")
+fn add_done(edit draft: Draft, line: Int, task: Str, weeks: Str) {
   if draft.done.get(task) is some(first) {
     fail mistake(line, "{task} is already done on line {first.line}")
   }

@@ -171,6 +171,33 @@ test "mistakes in deadlines and speedups" {
     == "3: the durations add up to more weeks than can be counted"
 }
 
+test "commas part words in a task's line, and before an amount" {
+  plain = "task a: 1\ntask b after a: 1\nspeedup s on a costs 5: 0\nbudget 5\ndeadline 1"
+  (from, to) = each(
+    ("task b after a:", ",task,b,after,,a,:"),
+    ("speedup s on a costs", ", speedup,s ,on, a costs,"),
+    ("costs 5", "costs , 5"),
+    ("budget 5", ",budget , 5"),
+  )
+  expect parse(plain.replace(from, to)) == parse(plain)
+}
+
+test "a comma that touches an amount, or follows it, gets the line refused" {
+  (rest, found) = each((" ,5", ",5"), (" 5,", "5,"), (" 5 ,", ","))
+  expect refusal("budget{rest}") == "1: expected a budget such as 1200 or 99.50, but found {found}"
+  expect refusal("speedup s on a costs{rest}: 1")
+    == "1: expected a price such as 1200 or 99.50, but found {found}"
+  expect refusal("budget,5") == "1: expected a budget such as 1200 or 99.50, but found budget,5"
+}
+
+test "a deadline or a done line is refused with a comma anywhere" {
+  expect refusal(each(",deadline 5", "deadline , 5", "deadline 5,"))
+    == "1: expected `deadline WEEK`"
+  expect refusal(each(",done a took 1", "done,a took 1", "done a took , 1"))
+    == "1: expected `done TASK took WEEKS`"
+  expect refusal("task a: 1\ndone a, took 1") == "2: there's no task named a,"
+}
+
 test "a price with a European separator isn't read as some other amount" {
   price = each("15.000", ",50")
   expect refusal("task a: 5\ndeadline 4\nspeedup s on a costs {price}: 4")
