@@ -1,33 +1,17 @@
 import ./model
+import ./modeled { Modeled }
 import ./reading
 import ./route
 
-fn expect_as_modeled(tasks: [model.Task]) {
-  project = reading.parse(model.plan_text(tasks))
-  answer = model.solve(tasks)
+fn try_with_and_without_collapsing(tasks: [model.Task]) {
+  modeled = Modeled(tasks)
+  (network, durations) = (modeled.project.network, modeled.project.durations)
+  modeled.expect_forecast(finish(network, durations), criticality(network, durations))
 
   // Splitting into cases has to be right by itself too, since few small networks have a large core.
-  for weeks in [
-    finish(project.network, project.durations),
-    cases.finish(project.network, project.durations, F64.infinity()) else panic("there's no limit"),
-  ] {
-    for week in -1..=answer.latest() {
-      expect odds.chance_by(weeks, week).fraction() == answer.chance_by(week)
-    }
-  }
-
-  uncollapsed = critical.in_network(project.network, project.durations, F64.infinity())
-    else panic("there's no limit")
-  for chances in [
-    criticality(project.network, project.durations),
-    critical.chances(uncollapsed, project.durations),
-  ] {
-    for number, _ in tasks {
-      task = project.names.find("t{number}") else panic("the plan has every task")
-      expect chances[task].fraction()
-        == model.fraction(answer.critical_ways(number), answer.total())
-    }
-  }
+  weeks = cases.finish(network, durations, F64.infinity()) else panic("there's no limit")
+  ways = critical.in_network(network, durations, F64.infinity()) else panic("there's no limit")
+  modeled.expect_forecast(weeks, critical.chances(ways, durations))
 }
 
 test "a shared task takes the same time on both its paths" {
@@ -44,12 +28,14 @@ test "tied paths are all longest, and a task on two of them counts once" {
 }
 
 test "random projects go as the model says" (seed: u64) {
-  expect_as_modeled(model.random_project(seed))
+  try_with_and_without_collapsing(model.random_project(seed))
 }
 
 test "every network of five tasks goes as the model says" {
   for links in 0..model.five_task_networks {
-    for shortest in [0, 1] { expect_as_modeled(model.five_task_project(links, shortest)) }
+    for shortest in [0, 1] {
+      try_with_and_without_collapsing(model.five_task_project(links, shortest))
+    }
   }
 }
 

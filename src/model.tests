@@ -33,6 +33,14 @@ pub fn random_durations(edit rng: random.Rng, spread: Int) -> List<(Int, Int)> {
   durations
 }
 
+// Marks a task as done with a chance of `thirds` in three, if all that it needs are done.
+pub fn mark_some_done(edit tasks: List<Task>, thirds: Int, most_weeks: Int, edit rng: random.Rng) {
+  for task in 0..tasks.size {
+    is_ready = tasks[task].needs.all(need => tasks[need].took is not none)
+    if is_ready and rng.below(3) < thirds { tasks[task].took = rng.below(most_weeks + 1) }
+  }
+}
+
 pub const five_task_networks = 1 << 10
 
 // Each bit of `links` says whether one of five tasks needs one before it.
@@ -65,6 +73,11 @@ pub fn plan_text(tasks: [Task]) -> Text {
   }
 
   text
+}
+
+// The number of the task that `plan_text` gave this name, such as 3 for `t3`.
+pub fn number_of(name: Str) -> Int {
+  name.trim_prefix("t").to_int() else panic("it's the model's name")
 }
 
 pub fn done_lines(tasks: [Task]) -> List<Text> {

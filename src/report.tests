@@ -10,6 +10,41 @@ fn Speedup.line(self, number: Int) -> Text {
   "speedup s{number} on t{@task} costs {@price}: {model.durations_text(@durations)}"
 }
 
+// Speedups on any of a project's tasks, at prices that often tie.
+fn random_speedups(
+  count: Int,
+  project: [model.Task],
+  edit rng: random.Rng,
+  draw_durations: fn(edit random.Rng) -> List<(Int, Int)>,
+) -> List<Speedup> {
+  List.filled_by(count, _ => Speedup {
+    task: rng.below(project.size),
+    price: rng.below(3),
+    durations: draw_durations(edit rng),
+  })
+}
+
+fn short_durations(edit rng: random.Rng) -> List<(Int, Int)> { model.random_durations(edit rng, 1) }
+
+// Most of these are certain, so that packages often tie.
+fn mostly_certain_durations(edit rng: random.Rng) -> List<(Int, Int)> {
+  if rng.below(3) == 0 { model.random_durations(edit rng, 2) } else { [(rng.below(2), 1)] }
+}
+
+// A plan's tasks in any order, and then its deadline and speedups. It has no budget or `done` line.
+fn plan_lines(
+  project: [model.Task],
+  offers: [Speedup],
+  deadline: Int,
+  edit rng: random.Rng,
+) -> List<Text> {
+  var lines: List<Text> = model.plan_text(project).lines().map(line => copy line)
+  rng.shuffle(edit lines)
+  lines.push("deadline {deadline}")
+  for number, offer in offers { lines.push(offer.line(number)) }
+  lines
+}
+
 // The examples in main.tests check the spacing.
 fn rows_of(printed: Str) -> List<Text> {
   printed.lines().filter(line => not line.is_empty()).map(line => line.words().list().join(" "))
@@ -51,7 +86,7 @@ fn critical_lines(
   answer: Answer,
   notation: Notation,
 ) -> List<Text> {
-  order = names.map(name => name.trim_prefix("t").to_int() else panic("it's the model's name"))
+  order = names.map(name => model.number_of(name))
   expect order.sorted() == List.filled_by(project.size, task => task)
   for at, task in order {
     expect project[task].needs.all(need => order[..at].has(need))
@@ -102,36 +137,32 @@ fn speedup_lines(
   lines + [advice]
 }
 
+// All that a report says before it comes to a budget.
+fn lines_before_budget(
+  project: [model.Task],
+  names: [Text],
+  offers: [Speedup],
+  deadline: Int,
+  notation: Notation,
+) -> List<Text> {
+  answer = model.solve(project)
+  var lines = finish_lines(answer, notation) + critical_lines(project, names, answer, notation)
+  lines.push(
+    "Chance of finishing by the deadline, week {deadline}: {shown_by(notation, answer, deadline)}"
+  )
+  lines + speedup_lines(project, offers, deadline, notation)
+}
+
 test "the report is the model's, in whatever order the tasks are listed" (seed: u64) {
   project = model.random_project(seed)
-  answer = model.solve(project)
   var rng = random.new(~seed)
-  deadline = max(answer.latest() - rng.below(5), 0)
+  deadline = max(model.solve(project).latest() - rng.below(5), 0)
+  offers = random_speedups(3, project, edit rng, short_durations)
 
-  var lines: List<Text> = model.plan_text(project).lines().map(line => copy line)
-  rng.shuffle(edit lines)
-  lines.push("deadline {deadline}")
-  var offers = List<Speedup>()
-  for number in 0..3 {
-    offer = Speedup {
-      task: rng.below(project.size),
-      price: rng.below(3),
-      durations: model.random_durations(edit rng, 1),
-    }
-
-    lines.push(offer.line(number))
-    offers.push(offer)
-  }
-
-  parsed = reading.parse(lines.join("\n"))
+  parsed = reading.parse(plan_lines(project, offers, deadline, edit rng).join("\n"))
   for notation in Notation.all {
-    var expected =
-      finish_lines(answer, notation) + critical_lines(project, parsed.names, answer, notation)
-    expected.push(
-      "Chance of finishing by the deadline, week {deadline}: {shown_by(notation, answer, deadline)}"
-    )
-    expected.append(speedup_lines(project, offers, deadline, notation))
-    expect rows_of(write(parsed, notation)) == expected
+    expect rows_of(write(parsed, notation))
+      == lines_before_budget(project, parsed.names, offers, deadline, notation)
   }
 }
 
@@ -228,28 +259,9 @@ test "a budget adds the model's packages to the report, and changes nothing befo
   project.truncate(5)
   deadline = max(model.solve(project).latest() - 1 - rng.below(4), 0)
   amount = rng.below(7)
+  offers = random_speedups(6, project, edit rng, mostly_certain_durations)
 
-  var lines: List<Text> = model.plan_text(project).lines().map(line => copy line)
-  rng.shuffle(edit lines)
-  lines.push("deadline {deadline}")
-
-  // Most speedups are cheap and certain, so that packages often tie.
-  var offers = List<Speedup>()
-  for number in 0..6 {
-    offer = Speedup {
-      task: rng.below(project.size),
-      price: rng.below(3),
-      durations: if rng.below(3) == 0 {
-        model.random_durations(edit rng, 2)
-      } else {
-        [(rng.below(2), 1)]
-      },
-    }
-
-    lines.push(offer.line(number))
-    offers.push(offer)
-  }
-
+  var lines = plan_lines(project, offers, deadline, edit rng)
   without = reading.parse(lines.join("\n"))
   lines.insert(rng.below(lines.size + 1), "budget {amount}")
   parsed = reading.parse(lines.join("\n"))
@@ -264,42 +276,25 @@ test "a budget adds the model's packages to the report, and changes nothing befo
 test "with some tasks done, the report is the model's, wherever their lines are" (seed: u64) {
   var project = model.random_project(seed), rng = random.new(~seed)
   project.truncate(6)
-  for task in 0..project.size {
-    is_ready = project[task].needs.all(need => project[need].took is not none)
-    if is_ready and rng.below(3) > 0 { project[task].took = rng.below(6) }
-  }
-
-  answer = model.solve(project)
-  deadline = max(answer.latest() - 1 - rng.below(3), 0)
+  model.mark_some_done(edit project, thirds: 2, most_weeks: 5, edit rng)
+  deadline = max(model.solve(project).latest() - 1 - rng.below(3), 0)
   amount = rng.below(5)
-  var lines: List<Text> = model.plan_text(project).lines().map(line => copy line)
-  rng.shuffle(edit lines)
-  lines.extend(["deadline {deadline}", "budget {amount}"])
 
   // Speedups fall on any task, done or not.
-  offers = List.filled_by(5, _ => Speedup {
-    task: rng.below(project.size),
-    price: rng.below(3),
-    durations: model.random_durations(edit rng, 1),
-  })
+  offers = random_speedups(5, project, edit rng, short_durations)
 
-  for number, offer in offers { lines.push(offer.line(number)) }
-
+  var lines = plan_lines(project, offers, deadline, edit rng)
+  lines.push("budget {amount}")
   parsed = reading.parse((lines + model.done_lines(project)).join("\n"))
   for line in model.done_lines(project) { lines.insert(rng.below(lines.size + 1), line) }
   moved = reading.parse(lines.join("\n"))
 
   rows = winners(every_package(project, offers), amount, deadline)
   for notation in Notation.all {
-    var expected =
-      finish_lines(answer, notation) + critical_lines(project, parsed.names, answer, notation)
-    expected.push(
-      "Chance of finishing by the deadline, week {deadline}: {shown_by(notation, answer, deadline)}"
-    )
-    expected.append(speedup_lines(project, offers, deadline, notation))
-    expected.append(budget_lines(project, parsed.names, rows, amount, deadline, notation))
     printed = write(parsed, notation)
-    expect rows_of(printed) == expected
+    expect rows_of(printed)
+      == lines_before_budget(project, parsed.names, offers, deadline, notation)
+        + budget_lines(project, parsed.names, rows, amount, deadline, notation)
     expect write(moved, notation) == printed
   }
 }
