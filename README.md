@@ -232,7 +232,7 @@ speedups on up to five tasks. Whole reports are compared with some tasks done to
 lines moved. Circles are drawn at random, and their message is read back against the plan's text.
 Line endings, prices, deadlines, budgets and the weeks taken are drawn too, and invisible characters
 are tried at every place in a plan. The small networks are also worked out by groups, which are
-drawn at random. test/shared.py checks sites with a review, and groups that share only tasks that
+drawn at random. test/sites_and_groups.py checks sites with a review, and groups that share only tasks that
 are done, against formulas and a limit on time and memory. test/large.py checks plans of 100 to
 5,000 tasks, some with a deadline and speedups or with tasks done, and budgets for up to 4,096
 packages or 300 speedups.

@@ -2,29 +2,21 @@
 """Checks that the built program, $PROGRAM, is quick and right when many branches share tasks."""
 import itertools
 import math
-import os
 import random
 import resource
-import subprocess
 from collections import Counter
 from fractions import Fraction
-from functools import cache
+from functools import cache, partial
 from pathlib import Path
 
+import helpers
 
-def answer(plan, *options):
+
+def quick_report(plan, *options):
     """Returns the report, which has to come within seconds and in under 1 GB."""
-    command = [os.environ["PROGRAM"], *options]
-    done = subprocess.run(command, input=plan, text=True, capture_output=True, timeout=15)
-    assert (done.returncode, done.stderr) == (0, "")
+    printed = helpers.report(plan, *options, seconds=15)
     assert resource.getrusage(resource.RUSAGE_CHILDREN).ru_maxrss < 1_000_000  # in KB
-    return done.stdout
-
-
-for name in ["nine-sites", "twenty-sites", "sites-after-review", "trials-after-parts"]:
-    case = Path(__file__).parent / "cases" / name
-    plan, report = case.with_suffix(".plan").read_text(), case.with_suffix(".out").read_text()
-    assert answer(plan) == report, name
+    return printed
 
 
 # Below, a task's durations are a tuple of (weeks, tenths of a chance), or just ((weeks, 1),) if
@@ -39,31 +31,30 @@ def mean(finish):
     return Fraction(sum(week * ways for week, ways in finish.items()), finish.total())
 
 
-def check(rng, needs, durations, finish_of):
+def expect_formula(rng, needs, durations, finish_of):
     """Runs a plan, with its names and the order of its lines drawn, and checks every chance.
     `finish_of` is a formula for plans of its shape."""
     names = [f"n{number}" for number in rng.sample(range(10**6), len(needs))]
     lines = []
     for name, earlier, own in zip(names, needs, durations):
-        after = " after " + ", ".join(names[need] for need in earlier) if earlier else ""
+        after = [names[need] for need in earlier]
         if len(own) == 1:
-            lines += [f"task {name}{after}: 1 50%, 9 50%", f"done {name} took {own[0][0]}"]
+            lines.append(helpers.task_line(name, after, {1: Fraction(1, 2), 9: Fraction(1, 2)}))
+            lines.append(helpers.done_line(name, own[0][0]))
         else:
-            lines.append(f"task {name}{after}: " + ", ".join(f"{w} {n}/10" for w, n in own))
+            lines.append(helpers.task_line(name, after, {w: Fraction(n, 10) for w, n in own}))
     rng.shuffle(lines)
-    sections = answer("\n".join(lines), "--exact").split("\n\n")
-    weeks, critical = ([row.split() for row in section.splitlines()] for section in sections)
+    weekly, critical = helpers.chances(quick_report("".join(lines), "--exact"))
 
     finish = finish_of(durations)
-    expected = {week: Fraction(ways, finish.total()) for week, ways in finish.items() if ways}
-    assert {int(week): Fraction(own) for week, own, _ in weeks[2:] if own != "0"} == expected
+    assert weekly == {week: Fraction(ways, finish.total()) for week, ways in finish.items() if ways}
 
     # A week more for a task makes the project a week later just when it's on a longest path.
     expected = {}
     for task, own in enumerate(durations):
         slower = durations[:task] + [tuple((w + 1, n) for w, n in own)] + durations[task + 1 :]
         expected[names[task]] = mean(finish_of(slower)) - mean(finish)
-    assert {name: Fraction(chance) for name, chance in critical[1:]} == expected
+    assert critical == expected
 
 
 @cache
@@ -102,26 +93,12 @@ def sites(count):
     return [[]] * count + [list(range(count))] + orders + builds
 
 
-# Sites with one review: narrow estimates that often tie, wide ones, and some designs done.
-for seed, (count, spread, done) in enumerate([(12, 2, 0), (20, 4, 0), (20, 7, 0), (30, 3, 15)]):
-    rng = random.Random(seed)
-    durations = [estimate(rng, spread) for _ in range(3 * count + 1)]
-    durations[:done] = [((rng.randint(3, 5), 1),) for _ in range(done)]
-    check(rng, sites(count), durations, finish_of_sites)
-
-
 def finish_with_ends(durations):
     """Takes a permit that all the sites are after, then the sites, and then an opening."""
     finish, between = Counter(), finish_of_sites(durations[1:-1]).items()
     for choice in itertools.product(durations[0], between, durations[-1]):
         finish[sum(weeks for weeks, _ in choice)] += math.prod(ways for _, ways in choice)
     return finish
-
-
-rng = random.Random(4)
-needs = [[]] + [[need + 1 for need in earlier] or [0] for earlier in sites(15)]
-needs.append(list(range(len(needs) - 15, len(needs))))
-check(rng, needs, [estimate(rng, 3) for _ in needs], finish_with_ends)
 
 
 @cache
@@ -156,20 +133,55 @@ def finish_of_groups(needs, done, groups, durations):
     return finish
 
 
-# Small groups that are linked only through a tangle of tasks that are done. The groups are of three
-# kinds, so that many of them can tie.
-for seed, (done, count, size) in enumerate([(9, 80, 1), (40, 60, 3), (12, 40, 6), (60, 150, 4)]):
-    rng = random.Random(seed)
-    needs = [rng.sample(range(task), min(task, rng.randint(0, 2))) for task in range(done)]
-    durations, groups = [((int(not earlier), 1),) for earlier in needs], []
-    kinds = [
-        [(rng.sample(range(n), min(n, rng.randint(1, 2))), estimate(rng, 2)) for n in range(size)]
-        for _ in range(3)
-    ]
-    for _ in range(count):
-        groups.append(range(len(needs), len(needs) + size))
-        for earlier, own in rng.choice(kinds):
-            shared = rng.sample(range(done), rng.randint(0 if earlier else 1, 3))
-            needs.append([groups[-1][at] for at in earlier] + shared)
-            durations.append(own)
-    check(rng, needs, durations, lambda changed: finish_of_groups(needs, done, groups, changed))
+def check_saved_reports():
+    for name in ["nine-sites", "twenty-sites", "sites-after-review", "trials-after-parts"]:
+        case = Path(__file__).parent / "cases" / name
+        plan, report = case.with_suffix(".plan").read_text(), case.with_suffix(".out").read_text()
+        assert quick_report(plan) == report, name
+
+
+def check_sites_with_one_review():
+    """Has narrow estimates that often tie, wide ones, and some designs done."""
+    shapes = [(12, 2, 0), (20, 4, 0), (20, 7, 0), (30, 3, 15)]
+    for seed, (count, spread, done) in enumerate(shapes):
+        rng = random.Random(seed)
+        durations = [estimate(rng, spread) for _ in range(3 * count + 1)]
+        durations[:done] = [((rng.randint(3, 5), 1),) for _ in range(done)]
+        expect_formula(rng, sites(count), durations, finish_of_sites)
+
+
+def check_sites_between_permit_and_opening():
+    rng = random.Random(4)
+    needs = [[]] + [[need + 1 for need in earlier] or [0] for earlier in sites(15)]
+    needs.append(list(range(len(needs) - 15, len(needs))))
+    expect_formula(rng, needs, [estimate(rng, 3) for _ in needs], finish_with_ends)
+
+
+def check_groups_after_done_tasks():
+    """Small groups are linked only through a tangle of tasks that are done. The groups are of three
+    kinds, so that many of them can tie."""
+    shapes = [(9, 80, 1), (40, 60, 3), (12, 40, 6), (60, 150, 4)]
+    for seed, (done, count, size) in enumerate(shapes):
+        rng = random.Random(seed)
+        needs = [rng.sample(range(task), min(task, rng.randint(0, 2))) for task in range(done)]
+        durations, groups = [((int(not earlier), 1),) for earlier in needs], []
+        kinds = [
+            [
+                (rng.sample(range(n), min(n, rng.randint(1, 2))), estimate(rng, 2))
+                for n in range(size)
+            ]
+            for _ in range(3)
+        ]
+        for _ in range(count):
+            groups.append(range(len(needs), len(needs) + size))
+            for earlier, own in rng.choice(kinds):
+                shared = rng.sample(range(done), rng.randint(0 if earlier else 1, 3))
+                needs.append([groups[-1][at] for at in earlier] + shared)
+                durations.append(own)
+        expect_formula(rng, needs, durations, partial(finish_of_groups, needs, done, groups))
+
+
+check_saved_reports()
+check_sites_with_one_review()
+check_sites_between_permit_and_opening()
+check_groups_after_done_tasks()
