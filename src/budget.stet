@@ -22,7 +22,7 @@ spec fn durations_of(plan: Plan, held: [Int], task: Int) -> Odds<Int> {
 
   position = held.first_where(position => plan.speedups.get(position)?.task == task)
     else return plan.durations[task]
-  plan.speedups[position].durations
+  plan.speedups[position].durations else plan.durations[task]
 }
 
 // What packages are judged by.
@@ -83,15 +83,16 @@ spec fn Goal.is_no_waste(self, package: Package, budget: Price) -> Bool {
     }
 }
 
-// Whether the speedup at `position` leaves its task as it was, as one on a task that's done does.
-spec fn is_idle(plan: Plan, position: Int) -> Bool {
+// Whether the speedup at `position` offers just the durations that its task has already.
+spec fn repeats_estimate(plan: Plan, position: Int) -> Bool {
   plan.speedups.get(position) is some(speedup)
+    and speedup.durations is some(offered)
     and plan.durations.get(speedup.task) is some(own)
-    and identical(speedup.durations, own)
+    and identical(offered, own)
 }
 
-spec fn Goal.has_nothing_idle(self, package: Package) -> Bool {
-  every position in package.speedups { not is_idle(@plan, position) }
+spec fn Goal.repeats_no_estimate(self, package: Package) -> Bool {
+  every position in package.speedups { not repeats_estimate(@plan, position) }
 }
 
 // Every task's durations, once a package has been bought.
@@ -109,7 +110,8 @@ pub fn durations_with(plan: Plan, package: Package) -> List<Odds<Int>> {
     }
 
     speedup = plan.speedups[position]
-    durations[speedup.task] = speedup.durations
+    durations[speedup.task] =
+      speedup.durations else panic("no package has a speedup on a done task")
   }
 
   durations
@@ -148,8 +150,11 @@ pub fn best_purchases(plan: Plan, budget: Price, deadline: Int) -> List<Purchase
   claim result.last() is some(last) and goal.is_best(last.package, budget)
   claim result.last() is some(last) and goal.is_no_waste(last.package, budget)
 
-  // Nobody is offered a speedup for a task that's over.
-  claim every purchase in result { goal.has_nothing_idle(purchase.package) }
+  // Nobody is offered a speedup for a task that's done, or two for one task.
+  claim every purchase in result { go_together(plan.speedups, purchase.package.speedups) }
+
+  // Nor is anybody offered the durations that an unfinished task has anyway, even for free.
+  claim every purchase in result { goal.repeats_no_estimate(purchase.package) }
 
   fitting = packages.fitting(plan.speedups, budget) else panic("a plan with too many is refused")
 
@@ -175,8 +180,8 @@ pub fn best_purchases(plan: Plan, budget: Price, deadline: Int) -> List<Purchase
   }
 
   proof leaders_are_best(goal, best, by_price, budget)
-  prove every purchase in best { goal.has_nothing_idle(purchase.package) } by {
-    best_has_nothing_idle(goal, purchase.package, purchase.package.price)
+  prove every purchase in best { goal.repeats_no_estimate(purchase.package) } by {
+    best_repeats_no_estimate(goal, purchase.package, purchase.package.price)
   }
 
   best

@@ -37,9 +37,7 @@ pub fn Draft.finish(self) -> Plan {
   // No purchase can change a task that's over.
   claim if succeeds {
     every speedup in result.speedups {
-      if @done.has(result.names[speedup.task]) {
-        identical(speedup.durations, result.durations[speedup.task])
-      }
+      if @done.has(result.names[speedup.task]) { speedup.durations is none }
     }
   }
 
@@ -109,10 +107,15 @@ spec fn Draft.has_speedups_of(self, plan: Plan) -> Bool {
     written = @speedups.entry_list()[at]
     speedup.name == written.key
       and speedup.price == written.value.price
-      and @are_known(written.value.task, written.value.durations, speedup.durations)
-      and speedup.is_too_late == @done.has(written.value.task)
+      and @has_durations_of(written.value, speedup)
       and plan.names.get(speedup.task) == written.value.task
   }
+}
+
+// Whether a speedup has no durations if its task is done, and else those that its line gives.
+spec fn Draft.has_durations_of(self, written: SpeedupLine, speedup: Speedup) -> Bool {
+  durations = speedup.durations else return @done.has(written.task)
+  not @done.has(written.task) and identical(durations, written.durations)
 }
 
 // Whether `durations` are just the weeks that the task took if it's done, and else the estimate.
@@ -140,7 +143,7 @@ fn Draft.check_done_in_order(self) {
   }
 }
 
-// Once a task is done, what it took replaces any estimate for it, its own or a speedup's.
+// Once a task is done, what it took replaces its estimate.
 fn Draft.known_durations(self, task: Str, estimate: Odds<Int>) -> Odds<Int> {
   claim @are_known(task, estimate, result)
 
@@ -180,16 +183,15 @@ fn Draft.speedup(self, name: Str, offer: SpeedupLine, arranged: Arranged) -> Spe
   claim if succeeds {
     result.name == name
       and result.price == offer.price
-      and @are_known(offer.task, offer.durations, result.durations)
-      and result.is_too_late == @done.has(offer.task)
+      and @has_durations_of(offer, result)
       and arranged.originals.get(result.task) is some(position)
       and @is_position(offer.task, position)
   }
 
   task = arranged.originals.find(@position_of(offer.line, offer.task))
     else panic("every task is arranged")
-  durations = @known_durations(offer.task, offer.durations)
-  Speedup { name, task, price: offer.price, durations, is_too_late: @done.has(offer.task) }
+  durations: Odds<Int>? = if @done.has(offer.task) { none } else { offer.durations }
+  Speedup { name, task, price: offer.price, durations }
 }
 
 fn Draft.position_of(self, line: Int, name: Str) -> Int {

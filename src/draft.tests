@@ -69,7 +69,7 @@ test "a speedup stays with its task when the tasks are put in order" {
     parse("speedup rush on b costs 99.5: 1 1/2, 2 1/2\ntask b after a: 3\ntask a: 1\ndeadline 3")
   [speedup] = plan.speedups else panic("the plan has one speedup")
   expect (speedup.name, plan.names[speedup.task], "{speedup.price}") == ("rush", "b", "99.50")
-  expect speedup.durations.ways.keys() == [1, 2]
+  expect (try speedup.durations).ways.keys() == [1, 2]
   expect plan.deadline == 3
 }
 

@@ -12,7 +12,7 @@ pub data Package { speedups: List<Int>, price: Price }
 // task that's done.
 pub spec fn go_together(offered: [Speedup], held: [Int]) -> Bool {
   (every position in held {
-    0 <= position < offered.size and not offered[position].is_too_late
+    0 <= position < offered.size and not offered[position].is_on_done_task()
   })
     and every second in 0..held.size {
       every first in 0..second {
@@ -58,7 +58,7 @@ pub fn fitting(offered: [Speedup], budget: Price) -> List<Package>? {
     invariant found.size <= max_packages and are_listed(found, offered, budget, position)
 
     // Each speedup that gets past this adds a package, so the limit bounds the work too.
-    if speedup.is_too_late or speedup.price > budget { continue }
+    if speedup.is_on_done_task() or speedup.price > budget { continue }
 
     with_room = found.filter(package => package.has_room_for(speedup, offered, budget))
     larger = with_room.map(package => package.plus(position, speedup.price))

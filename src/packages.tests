@@ -2,13 +2,7 @@ import ./odds
 
 // Takes each speedup's task and price.
 fn offers(listed: [(Int, Price)]) -> List<Speedup> {
-  listed.map(((task, price)) => Speedup {
-    name: "s",
-    task,
-    price,
-    durations: odds.certainly(1),
-    is_too_late: false,
-  })
+  listed.map(((task, price)) => Speedup { name: "s", task, price, durations: odds.certainly(1) })
 }
 
 fn sets(listed: [(Int, Price)], budget: Price) -> List<List<Int>>? {

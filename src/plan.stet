@@ -17,5 +17,7 @@ pub data Plan {
 pub type Price = Decimal(2)
 
 // For its price, a task gets these durations in place of its own. No price changes the past, so a
-// speedup on a task that's done is too late, and they're the weeks that it took.
-pub data Speedup { name: Text, task: Int, price: Price, durations: Odds<Int>, is_too_late: Bool }
+// speedup on a task that's done has none.
+pub data Speedup { name: Text, task: Int, price: Price, durations: Odds<Int>? }
+
+pub fn Speedup.is_on_done_task(self) -> Bool { @durations is none }

@@ -14,19 +14,21 @@ pub fn appraise(plan: Plan, speedup: Speedup, deadline: Int) -> Offer {
   claim result.price == speedup.price
 
   // The odds are those of the whole project, with only the speedup's own task changed.
-  spec sped_up = plan.durations.with_item_at(speedup.task, speedup.durations)
+  spec sped_up =
+    plan.durations.with_item_at(speedup.task, speedup.durations else plan.durations[speedup.task])
   claim result.on_time.total.value() == ways_in_all(sped_up)
   claim result.on_time.ways.value() == ways_to_finish(plan.network, sped_up, :by_week(deadline))
 
-  // One that leaves its task as it was, as on a task that's done, gets just the plan's own odds.
-  claim if identical(speedup.durations, plan.durations[speedup.task]) {
+  // One that's on a task that's done, or only repeats its task's durations, gets the plan's own
+  // odds.
+  claim if speedup.is_on_done_task() or identical(speedup.durations, plan.durations[speedup.task]) {
     result.on_time.total.value() == ways_in_all(plan.durations)
       and result.on_time.ways.value()
         == ways_to_finish(plan.network, plan.durations, :by_week(deadline))
   }
 
   var durations = plan.durations
-  durations[speedup.task] = speedup.durations
+  if speedup.durations is some(offered) { durations[speedup.task] = offered }
   finish = forecast.finish(plan.network, durations)
   Offer { price: speedup.price, on_time: odds.chance_by(finish, deadline) }
 }

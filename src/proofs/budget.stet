@@ -162,17 +162,18 @@ proof fn best_is_no_waste(goal: Goal, package: Package, budget: Price) {
   }
 }
 
-// Leaving out an idle speedup would give the same odds with fewer speedups, for no more.
-proof fn best_has_nothing_idle(goal: Goal, package: Package, budget: Price) {
+// Leaving out a speedup that repeats its task's estimate would give the same odds with fewer
+// speedups, for no more.
+proof fn best_repeats_no_estimate(goal: Goal, package: Package, budget: Price) {
   spec plan = goal.plan
 
   require goal.is_best(package, budget), no_price_is_negative(plan.speedups)
 
-  claim goal.has_nothing_idle(package)
+  claim goal.repeats_no_estimate(package)
 
-  prove every at, position in package.speedups { not is_idle(plan, position) } by {
+  prove every at, position in package.speedups { not repeats_estimate(plan, position) } by {
     rest = leave_out(package, plan.speedups, budget, at)
-    if is_idle(plan, position) {
+    if repeats_estimate(plan, position) {
       prove every task in 0..plan.durations.size {
         identical(
           durations_of(plan, package.speedups, task),
