@@ -100,12 +100,17 @@ fn advance(case: Case, step: Step, weeks: Int) -> (Case, Int) {
   (times, delay)
 }
 
-// The odds of each length of the network's longest path, or none if that's more work than `limit`.
-pub fn finish(network: Network, durations: [Odds<Int>], limit: F64) -> Odds<Int>? {
-  claim if result is some(weeks) { are_finish_odds(weeks, network, durations) }
+// The odds of each length of the network's longest path. Before each piece of work, `check_work` is
+// told what the total will then be, and can stop it by failing.
+pub fn finish<E>(
+  network: Network,
+  durations: [Odds<Int>],
+  check_work: fn(F64) fails E,
+) -> Odds<Int> {
+  claim if succeeds { are_finish_odds(result, network, durations) }
 
   var work = route.work(network)
-  if work > limit { return none }
+  check_work(work)
 
   layout = route.choose(network, durations)
   spec fronts = layout.fronts
@@ -118,7 +123,7 @@ pub fn finish(network: Network, durations: [Odds<Int>], limit: F64) -> Odds<Int>
     invariant keeps_odds(fronts[at], cases, reached)
 
     work += step.work(reached.ways.size, durations[step.task])
-    if work > limit { return none }
+    check_work(work)
 
     split = split_cases(cases, step, durations[step.task])
     next = split.carry(reached, durations[step.task])

@@ -41,20 +41,25 @@ type Futures = Map<List<Int>, Nat>
 // A step, the cases before it, and how likely those are.
 type Stage { step: Step, cases: List<Case>, reached: Odds<Int>, split: Split }
 
-// Returns none if it's more work than `limit`.
-pub fn in_network(network: Network, durations: [Odds<Int>], limit: F64) -> List<CriticalWays>? {
-  claim if result is some(all) {
-    all.size == network.size()
-      and every task, ways in all { is_counted(ways, network, durations, task) }
+// Before each piece of work, `check_work` is told what the total will then be, and can stop it by
+// failing.
+pub fn in_network<E>(
+  network: Network,
+  durations: [Odds<Int>],
+  check_work: fn(F64) fails E,
+) -> List<CriticalWays> {
+  claim if succeeds {
+    result.size == network.size()
+      and every task, ways in result { is_counted(ways, network, durations, task) }
   }
 
   var work = route.work(network)
-  if work > limit { return none }
+  check_work(work)
 
   var critical = List.filled(network.size(), CriticalWays())
   layout = route.choose(network, durations)
   spec fronts = layout.fronts
-  var stages = try stages_of(layout, durations, edit work, limit)
+  var stages = stages_of(layout, durations, edit work, check_work)
 
   // After the last step there's one case, and one gate, at which every longest path ends.
   var at_end = Futures()
@@ -75,7 +80,7 @@ pub fn in_network(network: Network, durations: [Odds<Int>], limit: F64) -> List<
 
     task = stage.step.task
     work += stage.step.work(futures.sum(each => each.size), durations[task])
-    if work > limit { return none }
+    check_work(work)
 
     (before, ways) = stage.go_back(durations[task], futures)
     proof steps.same_project(layout, network, durations, stages.size)
@@ -94,10 +99,17 @@ pub fn in_network(network: Network, durations: [Odds<Int>], limit: F64) -> List<
   critical
 }
 
-fn stages_of(layout: Layout, durations: [Odds<Int>], edit work: F64, limit: F64) -> List<Stage>? {
+fn stages_of<E>(
+  layout: Layout,
+  durations: [Odds<Int>],
+  edit work: F64,
+  check_work: fn(F64) fails E,
+) -> List<Stage> {
   spec fronts = layout.fronts
   proved require fronts.size > 0 and layout.is_of(fronts[0].network, durations)
-  claim if result is some(all) { all.size == layout.steps.size and are_stages(all, fronts) }
+  claim if succeeds {
+    result.size == layout.steps.size and are_stages(result, fronts)
+  }
 
   var stages = List<Stage>(), current = cases.at_start, reached = odds.certainly(0)
   proof critical_at_start(fronts[0], current, reached)
@@ -108,7 +120,7 @@ fn stages_of(layout: Layout, durations: [Odds<Int>], edit work: F64, limit: F64)
     invariant at == 0 or stages[at - 1].split.cases == current
 
     work += step.work(current.size, durations[step.task])
-    if work > limit { return none }
+    check_work(work)
 
     proof steps.same_project(layout, fronts[0].network, durations, at)
     split = cases.split_cases(current, step, durations[step.task])

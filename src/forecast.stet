@@ -1,15 +1,18 @@
-// Answers questions about a whole project: collapses what it can, and splits the rest into cases.
-// If those are too many and the project falls into small groups, it goes by the groups instead.
+// Answers questions about a whole project, in one of two ways that give the same answers.
+//
+// It always begins by collapsing what it can, and splitting the rest into cases. If the project
+// doesn't fall into small groups, there's no other way, so splitting goes on however long it takes.
+// If it does, hubs.stet gives a fallback: splitting gives up at the fallback's limit, its work is
+// thrown away, and the answer is worked out by groups.
 import ./cases
 import ./chance { Chance }
-import ./collapse { Blocks }
+import ./collapse { Blocks, Collapsed }
 import ./critical
-import ./groups { Grouping }
-import ./hubs { Fallback }
+import ./hubs
 import ./network { Network }
-import ./odds { Odds, none_is_negative, ways_of, ways_where }
+import ./odds { Odds, are_durations, none_is_negative, ways_of, ways_where }
 import ./outcomes { ways_in_all }
-import ./paths { ways_on_longest_path, ways_to_finish }
+import ./paths { are_finish_odds, ways_on_longest_path, ways_to_finish }
 
 // The odds of each week in which the project may finish.
 pub fn finish(network: Network, durations: [Odds<Int>]) -> Odds<Int> {
@@ -24,27 +27,17 @@ pub fn finish(network: Network, durations: [Odds<Int>]) -> Odds<Int> {
       == ways_to_finish(network, durations, :by_week(week))
   }
 
-  collapsed = collapse.collapse(network)
-  lengths = collapsed.block_lengths(durations)
-  core_lengths = collapsed.core_blocks.map(block => lengths[block])
-  fallback = hubs.find(network, durations, collapsed.core)
-  weeks = cases.finish(
-    collapsed.core,
-    core_lengths,
-    fallback?.finish_limit else F64.infinity(),
-  ) else {
-    grouping = grouping_of(fallback)
-    by_groups = grouping.finish(durations)
-    proof paths.alike_keeps_ways(network, grouping.network, durations)
-    proof paths.read_finish_odds(by_groups, network, durations)
-    return by_groups
+  splitting = Splitting(network, durations)
+  weeks = if hubs.find(network, durations, splitting.collapsed.core) is some(fallback) {
+    limit = fallback.finish_limit
+    splitting.finish(work => give_up_past(limit, work)) catch TooMuchWork {} {
+      proof paths.alike_keeps_ways(network, fallback.grouping.network, durations)
+      fallback.grouping.finish(durations)
+    }
+  } else {
+    splitting.finish(never_give_up)
   }
 
-  proof collapse.collapse_keeps_odds(
-    Blocks { network, durations, collapsed, lengths },
-    core_lengths,
-    weeks,
-  )
   proof paths.read_finish_odds(weeks, network, durations)
   weeks
 }
@@ -58,24 +51,79 @@ pub fn criticality(network: Network, durations: [Odds<Int>]) -> List<Chance> {
       and chance.ways.value() == ways_on_longest_path(network, durations, task)
   }
 
+  splitting = Splitting(network, durations)
+  if hubs.find(network, durations, splitting.collapsed.core) is some(fallback) {
+    limit = fallback.criticality_limit
+    splitting.criticality(durations, work => give_up_past(limit, work)) catch TooMuchWork {} {
+      proof paths.alike_keeps_ways(network, fallback.grouping.network, durations)
+      fallback.grouping.criticality(durations)
+    }
+  } else {
+    splitting.criticality(durations, never_give_up)
+  }
+}
+
+type TooMuchWork {}
+
+fn give_up_past(limit: F64, work: F64) {
+  if work > limit { fail TooMuchWork {} }
+}
+
+fn never_give_up(_work: F64) {}
+
+// A project that's collapsed and ready to be split, with the odds of the length of each block, and
+// of each that's in the core.
+type Splitting {
+  collapsed: Collapsed,
+  lengths: List<Odds<Int>>,
+  core_lengths: List<Odds<Int>>,
+  blocks: ProofOnly<Blocks>,
+}
+
+spec fn Splitting.is_sound(self) -> Bool {
+  identical(@blocks.collapsed, @collapsed)
+    and identical(@blocks.lengths, @lengths)
+    and @blocks.is_sound()
+    and @blocks.has_core_lengths(@core_lengths)
+}
+
+fn Splitting.new(network: Network, durations: [Odds<Int>]) -> Splitting {
+  proved require durations.size == network.size() and are_durations(durations)
+  claim result.is_sound()
+  claim identical(result.blocks.network, network) and identical(result.blocks.durations, durations)
+
   collapsed = collapse.collapse(network)
   lengths = collapsed.block_lengths(durations)
   core_lengths = collapsed.core_blocks.map(block => lengths[block])
-  fallback = hubs.find(network, durations, collapsed.core)
-  limit = fallback?.criticality_limit else F64.infinity()
-  core = critical.in_network(collapsed.core, core_lengths, limit) else {
-    grouping = grouping_of(fallback)
-    proof paths.alike_keeps_ways(network, grouping.network, durations)
-    return grouping.criticality(durations)
+  spec blocks = Blocks { network, durations, collapsed, lengths }
+  Splitting { collapsed, lengths, core_lengths, blocks: proof_only(blocks) }
+}
+
+fn Splitting.finish<E>(self, check_work: fn(F64) fails E) -> Odds<Int> {
+  proved require @is_sound()
+  claim if succeeds { are_finish_odds(result, @blocks.network, @blocks.durations) }
+
+  weeks = cases.finish(@collapsed.core, @core_lengths, check_work)
+  proof collapse.collapse_keeps_odds(@blocks, @core_lengths, weeks)
+  weeks
+}
+
+fn Splitting.criticality<E>(
+  self,
+  durations: [Odds<Int>],
+  check_work: fn(F64) fails E,
+) -> List<Chance> {
+  spec network = @blocks.network
+  proved require @is_sound() and identical(@blocks.durations, durations)
+  claim if succeeds {
+    result.size == network.size() and every task, chance in result {
+      chance.total.value() == ways_in_all(durations)
+        and chance.ways.value() == ways_on_longest_path(network, durations, task)
+    }
   }
 
-  ways = critical.in_tasks(
-    collapsed,
-    lengths,
-    core,
-    proof_only(Blocks { network, durations, collapsed, lengths }),
-    proof_only(core_lengths),
-  )
+  core = critical.in_network(@collapsed.core, @core_lengths, check_work)
+  ways = critical.in_tasks(@collapsed, @lengths, core, @blocks, proof_only(@core_lengths))
   prove every task, own in ways {
     critical.weighed(own, durations[task]) == ways_on_longest_path(network, durations, task)
   } by {
@@ -83,8 +131,4 @@ pub fn criticality(network: Network, durations: [Odds<Int>]) -> List<Chance> {
   }
 
   critical.chances(ways, durations)
-}
-
-fn grouping_of(take fallback: Fallback?) -> Grouping {
-  (fallback else panic("splitting has a limit only if there's a fallback")).grouping
 }

@@ -9,8 +9,8 @@ fn try_with_and_without_collapsing(tasks: [model.Task]) {
   modeled.expect_forecast(finish(network, durations), criticality(network, durations))
 
   // Splitting into cases has to be right by itself too, since few small networks have a large core.
-  weeks = cases.finish(network, durations, F64.infinity()) else panic("there's no limit")
-  ways = critical.in_network(network, durations, F64.infinity()) else panic("there's no limit")
+  weeks = cases.finish(network, durations, never_give_up)
+  ways = critical.in_network(network, durations, never_give_up)
   modeled.expect_forecast(weeks, critical.chances(ways, durations))
 }
 
@@ -54,7 +54,17 @@ test "splitting gives up at its limit, whether the cases or their futures are to
   }
 
   project = reading.parse(text)
-  limit = route.work(project.network) + 1e6
-  expect (cases.finish(project.network, project.durations, limit) is not none) == is_done
-  expect critical.in_network(project.network, project.durations, limit) is none
+  (network, durations) = (project.network, project.durations)
+  limit = route.work(network) + 1e6
+  if is_done {
+    _ = cases.finish(network, durations, work => give_up_past(limit, work))
+  } else {
+    expect cases.finish(network, durations, work => give_up_past(limit, work)) fails TooMuchWork {}
+  }
+
+  expect critical.in_network(
+    network,
+    durations,
+    work => give_up_past(limit, work),
+  ) fails TooMuchWork {}
 }

@@ -21,6 +21,11 @@ const most_joined_cases = 1e5
 // Splitting keeps its cases, so it's given up after a few hundred MB, however slow the groups are.
 const most_work_on_cases = 3e7
 
+// The work of the groups is estimated in pairs of outcomes to combine, and this turns those into
+// the units of `Step.work`. It's a rough exchange rate: at 8, on plans of 12 to 20 sites, the
+// splitting that's given up takes from half to twice as long as the groups then do. With more,
+// splitting is given longer, and with less it's given up on more plans that it would soon have
+// finished.
 const work_per_pair = 8.0
 
 // By groups, the longest paths seldom cost more than this many finishes.
@@ -29,7 +34,8 @@ const finishes_per_criticality = 32.0
 // Joining keeps only the longest waits, which take few values even if they're spread widely.
 const most_values_when_joined = 30.0
 
-// What to do if splitting into cases goes past these limits.
+// The groups to go by if splitting into cases passes its limit on work, which is `finish_limit` for
+// the finish and `criticality_limit` for the longest paths.
 pub data Fallback { grouping: Grouping, finish_limit: F64, criticality_limit: F64 }
 
 type Proposal { groups: List<List<Int>>, hubs: List<Int>, work: F64 }
@@ -38,7 +44,8 @@ type Proposal { groups: List<List<Int>>, hubs: List<Int>, work: F64 }
 // work so far.
 type Estimate { least: Waits, most: Waits, cases: F64 = 1.0, work: F64 = 0.0 }
 
-// `core` is what's left of the network once it's collapsed.
+// Returns none if no small groups are found. `core` is what's left of the network once it's
+// collapsed.
 pub fn find(network: Network, durations: [Odds<Int>], core: Network) -> Fallback? {
   claim if result is some(found) {
     found.grouping.network.size() == network.size()

@@ -37,9 +37,9 @@ test "the groups that are found give the same answers as splitting" (seed: u64) 
   project = reading.parse(sites(5, edit rng).join("\n"))
   (network, durations) = (project.network, project.durations)
   grouping = (try fallback_for(project)).grouping
-  expect grouping.finish(durations) == try cases.finish(network, durations, F64.infinity())
+  expect grouping.finish(durations) == cases.finish(network, durations, _ => {})
   expect grouping.criticality(durations)
-    == critical.chances(try critical.in_network(network, durations, F64.infinity()), durations)
+    == critical.chances(critical.in_network(network, durations, _ => {}), durations)
 }
 
 test "a tangle with no small groups is left to splitting, with no limit" {
