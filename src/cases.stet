@@ -5,7 +5,9 @@
 // have come to the same times are merged, so the work grows with how many branches are open at once
 // and not with the length of the project.
 import ./network { Network }
-import ./odds { Odds, fitted, is_certain, is_combined, over_pairs, ways_where, weighted }
+import ./odds {
+  Odds, fitted, is_certain, is_combined, is_mapped, over_mapped, over_pairs, ways_where, weighted,
+}
 import ./outcomes { all_are_allowed, given, one_outcome, same_ways, split_on }
 import ./paths { Period, are_finish_odds, finish_week, ways_to_finish }
 import ./route
@@ -133,9 +135,8 @@ pub fn finish<E>(
   }
 
   // Only the project's end is left, so its earliest week is its actual one.
-  nothing = odds.certainly(0)
-  weeks = odds.combine(reached, nothing, (end, _) => end.delay)
-  proof odds_at_end(fronts[layout.steps.size], cases, reached, nothing, weeks)
+  weeks = odds.map(reached, end => end.delay)
+  proof odds_at_end(fronts[layout.steps.size], cases, reached, weeks)
   weeks
 }
 

@@ -204,6 +204,30 @@ pub fn combine<A: Key + Copy + Owned, B: Key + Copy + Owned, T: Key + Copy + Own
 // This has a name so that a claim can say that the call returned.
 fn joined<A, B, T>(a: A, b: B, join: pure fn(A, B) -> T uses nothing) -> T { join(a, b) }
 
+// The odds of what `change` makes of an outcome.
+pub fn map<A: Key + Copy + Owned, T: Key + Copy + Owned>(
+  odds: Odds<A>,
+  change: pure fn(A) -> T uses nothing,
+) -> Odds<T> {
+  claim is_mapped(odds, result, change)
+
+  entries = odds.ways.entry_list()
+  var ways = Map<T, Nat>()
+  for at, entry in entries {
+    invariant all_ways(ways) == entries[..at].sum(done => done.value.value())
+    invariant every outcome: T {
+      ways_of(ways, outcome) == ways_where(entries[..at], done => change(done) == outcome)
+    }
+
+    invariant every _, count in ways { count.value() > 0 }
+    invariant every done in entries[..at] { ways.has(change(done.key)) }
+
+    add_ways(edit ways, change(entry.key), entry.value)
+  }
+
+  Odds { ways, total: odds.total }
+}
+
 // The chance of a number that's no more than `limit`.
 pub fn chance_by(odds: Odds<Int>, limit: Int) -> Chance {
   claim result.total == odds.total

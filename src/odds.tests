@@ -10,6 +10,12 @@ test "the sum and the higher of two dice" {
   expect chance_by(combine(die(6), certainly(4), max), 3).fraction() == "0"
 }
 
+test "outcomes that are mapped to the same one share its chance" {
+  thirds = map(die(6), face => face / 3)
+  expect "{thirds.total}" == "6"
+  expect thirds.ways.map((third, ways) => "{third}: {ways}") == ["0: 2", "1: 3", "2: 1"]
+}
+
 test "chances get their least denominator, and what can't happen is left out" {
   odds = from_chances(Map.of_pairs([
     (1, Chance.of(50, 100)),

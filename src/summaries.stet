@@ -1,5 +1,7 @@
 // Sums up part of a project as the odds of the waits that it leaves.
-import ./odds { Odds, fitted, is_certain, is_combined, over_pairs, ways_where, weighted }
+import ./odds {
+  Odds, fitted, is_combined, is_mapped, over_mapped, over_pairs, ways_where, weighted,
+}
 import ./outcomes { Draw, are_distinct, draw_of }
 import ./paths { Period }
 import ./waits { Bypass, Wait, Waits, are_both, is_bypass, same_ways_with, touch, ways_with }
@@ -89,8 +91,7 @@ pub fn lengths_of(left: Odds<Waits>) -> Odds<Int> {
     if all.size != 1 { panic("only the project's start and end are left") }
   }
 
-  nothing = odds.certainly(0)
-  weeks = odds.combine(left, nothing, (all, _) => all.first()?.weeks else 0)
-  proof lengths_are_kept(left, nothing, weeks)
+  weeks = odds.map(left, all => all.first()?.weeks else 0)
+  proof lengths_are_kept(left, weeks)
   weeks
 }

@@ -309,15 +309,9 @@ proof fn odds_after_step(
   }
 }
 
-proof fn odds_at_end(
-  front: Front,
-  cases: [Case],
-  reached: Odds<Move>,
-  nothing: Odds<Int>,
-  finish: Odds<Int>,
-) {
-  require front.is_end(), keeps_odds(front, cases, reached), is_certain(nothing, 0)
-  require is_combined(reached, nothing, finish, (end, _) => end.delay)
+proof fn odds_at_end(front: Front, cases: [Case], reached: Odds<Move>, finish: Odds<Int>) {
+  require front.is_end(), keeps_odds(front, cases, reached)
+  require is_mapped(reached, finish, end => end.delay)
   claim are_finish_odds(finish, front.network, front.draw.durations)
 
   one_outcome(front.draw)
@@ -334,11 +328,10 @@ proof fn odds_at_end(
       finish_at_end(front, case_at(cases, move.case), weeks)
     }
 
-    over_pairs(
+    over_mapped(
       reached,
-      nothing,
       finish,
-      (end, _) => end.delay,
+      end => end.delay,
       week => Int(period.has(week)),
       move => ways_from(front, case_at(cases, move.case), move.delay, period),
     )

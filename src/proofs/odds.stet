@@ -116,6 +116,38 @@ pub proof fn over_pairs<A: Key + Copy + Owned, B: Key + Copy + Owned, T: Key + C
   through(first.ways, both.ways, (a, t) => ways_to(second, join, a, t), worth, row_sum)
 }
 
+// What `map` claims.
+pub spec fn is_mapped<A: Key + Copy + Owned, T: Key + Copy + Owned>(
+  before: Odds<A>,
+  after: Odds<T>,
+  change: fn(A) -> T,
+) -> Bool {
+  (every outcome: T {
+    ways_of(after.ways, outcome) == ways_where(before.ways.entry_list(), a => change(a) == outcome)
+  }) and every a, _ in before.ways { after.ways.has(change(a)) }
+}
+
+// A sum over mapped odds is a sum over the outcomes that were mapped.
+pub proof fn over_mapped<A: Key + Copy + Owned, T: Key + Copy + Owned>(
+  before: Odds<A>,
+  after: Odds<T>,
+  change: fn(A) -> T,
+  worth: fn(T) -> Int,
+  worth_before: fn(A) -> Int,
+) {
+  require is_mapped(before, after, change)
+  require every outcome, _ in before.ways { worth_before(outcome) == worth(change(outcome)) }
+  claim weighted(after.ways, worth) == weighted(before.ways, worth_before)
+
+  // A change is a join that ignores its first outcome.
+  by_outcome(before, after, (_, a) => change(a), 0, worth)
+  prove every t in after.ways.entry_list() {
+    t.value.value() == ways_to(before, (_, a) => change(a), 0, t.key)
+  } by {
+    prove ways_of(after.ways, t.key) == t.value.value()
+  }
+}
+
 // The ways in which the second outcome can go, and make `outcome` when it's joined to `a`.
 spec fn ways_to<A: Key + Copy + Owned, B: Key + Copy + Owned, T: Key + Copy + Owned>(
   second: Odds<B>,

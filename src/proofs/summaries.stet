@@ -287,8 +287,8 @@ pub spec fn are_lengths(left: Odds<Waits>, weeks: Odds<Int>) -> Bool {
   }
 }
 
-proof fn lengths_are_kept(left: Odds<Waits>, nothing: Odds<Int>, weeks: Odds<Int>) {
-  require is_certain(nothing, 0), is_combined(left, nothing, weeks, (all, _) => length_of(all))
+proof fn lengths_are_kept(left: Odds<Waits>, weeks: Odds<Int>) {
+  require is_mapped(left, weeks, all => length_of(all))
   require every all, _ in left.ways { all.size == 1 }
   claim are_lengths(left, weeks)
 
@@ -296,11 +296,10 @@ proof fn lengths_are_kept(left: Odds<Waits>, nothing: Odds<Int>, weeks: Odds<Int
     weighted(weeks.ways, week => Int(period.has(week)))
       == weighted(left.ways, all => Int(period.has(length_of(all))))
   } by {
-    over_pairs(
+    over_mapped(
       left,
-      nothing,
       weeks,
-      (all, _) => length_of(all),
+      all => length_of(all),
       week => Int(period.has(week)),
       all => Int(period.has(length_of(all))),
     )
