@@ -6,7 +6,7 @@
 // and not with the length of the project.
 import ./network { Network }
 import ./odds {
-  Odds, fitted, is_certain, is_combined, is_mapped, over_mapped, over_pairs, ways_where, weighted,
+  Odds, fitted, is_certain, is_combined, is_mapped, over_mapped, over_pairs, weighted,
 }
 import ./outcomes { all_are_allowed, given, one_outcome, same_ways, split_on }
 import ./paths { Period, are_finish_odds, finish_week, ways_to_finish }
@@ -150,19 +150,18 @@ fn Split.carry(self, reached: Odds<Move>, durations: Odds<Int>) -> Odds<Move> {
   }
 
   next = odds.combine(reached, durations, (so_far, weeks) => @then(so_far, weeks))
+
+  // Here `same_join` isn't enough by itself, and the prover has to be told that `then` returned.
   prove every so_far, _ in reached.ways {
-    every weeks, _ in durations.ways {
-      @then(so_far, weeks) returns _ and @then(so_far, weeks) == @exact_then(so_far, weeks)
-    }
+    every weeks, _ in durations.ways { @then(so_far, weeks) returns _ }
   }
 
-  prove every move: Move {
-    every a in reached.ways.entry_list() {
-      ways_where(durations.ways.entry_list(), b => @then(a.key, b) == move)
-        == ways_where(durations.ways.entry_list(), b => @exact_then(a.key, b) == move)
-    }
-  }
-
+  proof odds.same_join(
+    reached,
+    durations,
+    (so_far, weeks) => @then(so_far, weeks),
+    (so_far, weeks) => @exact_then(so_far, weeks),
+  )
   next
 }
 

@@ -3,7 +3,7 @@
 // Two blocks are merged only if the rest of the network can't tell them apart from one task. They
 // have no task in common, so their durations are independent.
 import ./network { Network, are_renumbered }
-import ./odds { Odds, are_durations, fitted, is_combined, over_pairs, ways_where, weighted }
+import ./odds { Odds, are_durations, fitted, is_combined, over_pairs, weighted }
 import ./outcomes {
   Draw, Outcome, all_are_allowed, are_distinct, draw_of, given, picked, renaming_keeps_ways,
   same_outcomes, same_ways, split_last, split_on, weeks_at,
@@ -123,19 +123,11 @@ fn Link.odds(self, first: Odds<Int>, second: Odds<Int>) -> Odds<Int> {
   claim is_linked(self, first, second, result)
 
   both = odds.combine(first, second, (a, b) => @length(a, b))
-  prove every a, _ in first.ways {
-    every b, _ in second.ways {
-      @length(a, b) returns _
-        and @length(a, b) == @exact_length(a, b) == fitted(@exact_length(a, b))
-    }
-  }
-
-  prove every length: Int {
-    every a in first.ways.entry_list() {
-      ways_where(second.ways.entry_list(), b => @length(a.key, b) == length)
-        == ways_where(second.ways.entry_list(), b => fitted(@exact_length(a.key, b)) == length)
-    }
-  }
-
+  proof odds.same_join(
+    first,
+    second,
+    (a, b) => @length(a, b),
+    (a, b) => fitted(@exact_length(a, b)),
+  )
   both
 }

@@ -10,9 +10,7 @@ import ./cases {
 import ./chance { Chance }
 import ./collapse { Blocks, Collapsed, Link, Merge }
 import ./network { Network }
-import ./odds {
-  Odds, add_ways, fitted, is_certain, is_combined, over_pairs, ways_of, ways_where, weighted,
-}
+import ./odds { Odds, add_ways, fitted, is_certain, is_combined, over_pairs, ways_of, weighted }
 import ./outcomes {
   all_are_allowed, draw_of, given, one_outcome, picked, renaming_keeps_ways, same_outcomes,
   same_ways, split_last, split_on, totals_multiply, ways_in_all, ways_of_first, weeks_at,
@@ -143,19 +141,12 @@ fn reached_after(split: Split, reached: Odds<Int>, durations: Odds<Int>) -> Odds
   claim is_combined(reached, durations, result, (case, weeks) => split.exact_move(case, weeks).case)
 
   next = odds.combine(reached, durations, (case, weeks) => split.move(case, weeks).case)
-  prove every case, _ in reached.ways {
-    every weeks, _ in durations.ways {
-      split.move(case, weeks) returns _ and split.move(case, weeks) == split.exact_move(case, weeks)
-    }
-  }
-
-  prove every number: Int {
-    every a in reached.ways.entry_list() {
-      ways_where(durations.ways.entry_list(), b => split.move(a.key, b).case == number)
-        == ways_where(durations.ways.entry_list(), b => split.exact_move(a.key, b).case == number)
-    }
-  }
-
+  proof odds.same_join(
+    reached,
+    durations,
+    (case, weeks) => split.move(case, weeks).case,
+    (case, weeks) => split.exact_move(case, weeks).case,
+  )
   next
 }
 

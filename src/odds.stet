@@ -119,7 +119,8 @@ pub fn from_chances<T: Key + Copy + Owned>(chances: Map<T, Chance>) -> Odds<T> {
   Odds { ways, total }
 }
 
-// The odds of what `join` makes of two independent outcomes.
+// The odds of what `join` makes of two independent outcomes. Callers follow it with
+// `proof same_join`, and proofs/odds.stet says why.
 pub fn combine<A: Key + Copy + Owned, B: Key + Copy + Owned, T: Key + Copy + Owned>(
   first: Odds<A>,
   second: Odds<B>,

@@ -1,7 +1,5 @@
 // Sums up part of a project as the odds of the waits that it leaves.
-import ./odds {
-  Odds, fitted, is_combined, is_mapped, over_mapped, over_pairs, ways_where, weighted,
-}
+import ./odds { Odds, fitted, is_combined, is_mapped, over_mapped, over_pairs, weighted }
 import ./outcomes { Draw, are_distinct, draw_of }
 import ./paths { Period }
 import ./waits { Bypass, Wait, Waits, are_both, is_bypass, same_ways_with, touch, ways_with }
@@ -45,20 +43,12 @@ fn bypass(before: Odds<Waits>, task: Int, durations: Odds<Int>) -> Odds<Waits> {
   claim is_bypassed(before, task, durations, result)
 
   after = odds.combine(before, durations, (all, own) => waits.bypass(all, task, own))
-  prove every all, _ in before.ways {
-    every own, _ in durations.ways {
-      waits.bypass(all, task, own) returns _
-        and waits.bypass(all, task, own) == bypassed(all, task, own)
-    }
-  }
-
-  prove every around: Waits {
-    every a in before.ways.entry_list() {
-      ways_where(durations.ways.entry_list(), b => waits.bypass(a.key, task, b) == around)
-        == ways_where(durations.ways.entry_list(), b => bypassed(a.key, task, b) == around)
-    }
-  }
-
+  proof odds.same_join(
+    before,
+    durations,
+    (all, own) => waits.bypass(all, task, own),
+    (all, own) => bypassed(all, task, own),
+  )
   after
 }
 
@@ -67,19 +57,7 @@ pub fn join(first: Odds<Waits>, second: Odds<Waits>) -> Odds<Waits> {
   claim is_joined(first, second, result)
 
   joined = odds.combine(first, second, (a, b) => waits.both(a, b))
-  prove every a, _ in first.ways {
-    every b, _ in second.ways {
-      waits.both(a, b) returns _ and waits.both(a, b) == both_of(a, b)
-    }
-  }
-
-  prove every all: Waits {
-    every a in first.ways.entry_list() {
-      ways_where(second.ways.entry_list(), b => waits.both(a.key, b) == all)
-        == ways_where(second.ways.entry_list(), b => both_of(a.key, b) == all)
-    }
-  }
-
+  proof odds.same_join(first, second, (a, b) => waits.both(a, b), (a, b) => both_of(a, b))
   joined
 }
 

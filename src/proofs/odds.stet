@@ -88,6 +88,30 @@ pub spec fn is_combined<A: Key + Copy + Owned, B: Key + Copy + Owned, T: Key + C
     }
 }
 
+// The `join` that code gives to `combine` may panic, on an overflow for one, but lemmas such as
+// `over_pairs` need one that has a value for any arguments. So each caller has such a twin,
+// `exact`, and swaps it in with this. They only have to agree on the pairs that were combined, and
+// `combine` claims that `join` returned for those.
+pub proof fn same_join<A: Key + Copy + Owned, B: Key + Copy + Owned, T: Key + Copy + Owned>(
+  first: Odds<A>,
+  second: Odds<B>,
+  join: pure fn(A, B) -> T uses nothing,
+  exact: fn(A, B) -> T,
+) {
+  require every a, _ in first.ways {
+    every b, _ in second.ways {
+      joined(a, b, join) returns _ and joined(a, b, join) == exact(a, b)
+    }
+  }
+
+  claim every outcome: T {
+    every a in first.ways.entry_list() {
+      ways_where(second.ways.entry_list(), b => join(a.key, b) == outcome)
+        == ways_where(second.ways.entry_list(), b => exact(a.key, b) == outcome)
+    }
+  }
+}
+
 // A sum over combined odds is a sum over the pairs that were combined.
 pub proof fn over_pairs<A: Key + Copy + Owned, B: Key + Copy + Owned, T: Key + Copy + Owned>(
   first: Odds<A>,
