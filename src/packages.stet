@@ -3,7 +3,9 @@ import ./plan { Price, Speedup }
 
 part proofs/packages
 
-pub const max_packages = 4096  // This limit comes from the ticket, and counts the empty package.
+// Each package that fits a budget costs one more forecast, so a plan with more than this is
+// refused. It counts the empty package, and allows all the combinations of twelve speedups.
+pub const max_packages = 4096
 
 // Speedups that are bought together, each by its position in the plan's list, and their price.
 pub data Package { speedups: List<Int>, price: Price }

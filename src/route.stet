@@ -6,7 +6,7 @@
 import bitset { BitSet }
 import ./network { Network }
 import ./odds { Odds }
-import ./steps { Groups, Layout, Outlook, Step }
+import ./steps { Crowds, Layout, Outlook, Step }
 
 // Once this many ways to take the next step have been tried, less promising routes are dropped.
 const tries_per_step = 256
@@ -16,7 +16,7 @@ const tries_per_step = 256
 type Route {
   order: List<Int> = [],
   passed: BitSet = BitSet.new(),
-  groups: Groups,
+  crowds: Crowds,
   earliest: List<Int> = [0],
   latest: List<Int> = [0],
   effort: F64 = 0.0,
@@ -41,7 +41,7 @@ pub fn work(network: Network) -> F64 { F64(2 * tries_per_step) * F64(network.siz
 // branches that each look cheap.
 fn search(network: Network, durations: [Odds<Int>]) -> Route {
   outlook = Outlook.new(network, durations)
-  var routes: List<Route> = [Route { groups: [network.first_tasks()] }]
+  var routes: List<Route> = [Route { crowds: [network.first_tasks()] }]
   for _ in 0..network.size() {
     var longer = List<Route>()
     for route in routes {
@@ -68,9 +68,9 @@ fn branch_by_branch(network: Network, durations: [Odds<Int>]) -> Route {
   var ancestors = network.ancestors()
   ancestors.push(BitSet.new().complement(network.size()))  // The project's end needs everything.
 
-  var route = Route { groups: [network.first_tasks()] }
+  var route = Route { crowds: [network.first_tasks()] }
   for _ in 0..network.size() {
-    chores = route.groups.map(group => route.tasks_to_pass(group, ancestors))
+    chores = route.crowds.map(crowd => route.tasks_to_pass(crowd, ancestors))
     nearest = chores.min_by(tasks => tasks.count()) else panic("there's always a gate")
 
     // A task's needs have lower numbers, so the lowest is ready.
@@ -81,9 +81,9 @@ fn branch_by_branch(network: Network, durations: [Odds<Int>]) -> Route {
   route
 }
 
-fn Route.tasks_to_pass(self, group: [Int], ancestors: [BitSet]) -> BitSet {
+fn Route.tasks_to_pass(self, crowd: [Int], ancestors: [BitSet]) -> BitSet {
   var tasks = BitSet.new()
-  for task in group {
+  for task in crowd {
     tasks.add(task)
     tasks.add_all(ancestors[task])
   }
@@ -93,19 +93,19 @@ fn Route.tasks_to_pass(self, group: [Int], ancestors: [BitSet]) -> BitSet {
 }
 
 fn Route.ready_tasks(self, network: Network) -> List<Int> {
-  @groups
-    .flat_map(group => group)
+  @crowds
+    .flat_map(crowd => crowd)
     .filter(task => task < network.size() and network.needs[task].all(need => @passed.has(need)))
 }
 
 fn Route.then(self, outlook: Outlook, task: Int, durations: Odds<Int>) -> Route {
-  (step, groups) = outlook.pass(@groups, task)
+  (step, crowds) = outlook.pass(@crowds, task)
   earliest = times_after(step, @earliest, odds.lowest(durations))
   latest = times_after(step, @latest, odds.highest(durations))
   effort = @effort + estimate_cases(step, earliest, latest)
   var passed = copy @passed
   passed.add(task)
-  Route { order: (copy @order) + [task], passed, groups, earliest, latest, effort }
+  Route { order: (copy @order) + [task], passed, crowds, earliest, latest, effort }
 }
 
 fn times_after(step: Step, before: [Int], weeks: Int) -> List<Int> {

@@ -1,8 +1,8 @@
 // Lays out a pass through a network, one task at a time.
 //
 // Partway through, all that the passed tasks mean to the rest is when they let those start. Tasks
-// that have waited for the same passed tasks share that time, and are said to stand at one gate.
-// At first the only gate is the project's start, and at last it's the project's end.
+// that have waited for the same passed tasks share that time, and are said to stand at one gate,
+// as its crowd. At first the only gate is the project's start, and at last it's the project's end.
 import ./network { Network }
 import ./odds { Odds, are_durations, none_is_negative }
 import ./outcomes { Draw, draw_of, given, weeks_at }
@@ -40,8 +40,8 @@ pub data Gate { opening: Opening, left: Span }
 // The fewest and the most weeks that there can be from some point to the project's end.
 pub data Span { least: Int, most: Int }
 
-// The tasks that stand at each gate.
-pub type Groups = List<List<Int>>
+// Each gate's crowd, which is the tasks that stand at it.
+pub type Crowds = List<List<Int>>
 
 // What lies ahead of each task.
 pub type Outlook { followers: List<List<Int>>, left: List<Span> }
@@ -54,20 +54,20 @@ pub fn Outlook.new(network: Network, durations: [Odds<Int>]) -> Outlook {
 }
 
 // The step for a task whose needs have all passed, and who stands where after it.
-pub fn Outlook.pass(self, groups: Groups, task: Int) -> (Step, Groups) {
-  claim result.0.task == task and @is_pass(groups, result.0, result.1)
+pub fn Outlook.pass(self, crowds: Crowds, task: Int) -> (Step, Crowds) {
+  claim result.0.task == task and @is_pass(crowds, result.0, result.1)
 
-  gate = groups.find_where(group => group.has(task)) else panic("all that it needs has passed")
-  var gates = List<Gate>(), after = Groups()
-  regrouped = regroup(groups, task, @followers[task])
-  spec pairs = regrouped
-  for at, (opening, group) in take regrouped {
+  gate = crowds.find_where(crowd => crowd.has(task)) else panic("all that it needs has passed")
+  var gates = List<Gate>(), after = Crowds()
+  gathered = gather(crowds, task, @followers[task])
+  spec pairs = gathered
+  for at, (opening, crowd) in take gathered {
     invariant gates.size == at and after.size == at
     invariant every i in 0..at { gates[i].opening == pairs[i].0 and after[i] == pairs[i].1 }
     invariant every i in 0..at { is_longest_of(after[i], @left, gates[i].left) }
 
-    gates.push(Gate { opening, left: longest_of(group, @left) })
-    after.push(group)
+    gates.push(Gate { opening, left: longest_of(crowd, @left) })
+    after.push(crowd)
   }
 
   (Step { task, gate, gates }, after)
@@ -83,10 +83,10 @@ pub fn lay_out(network: Network, durations: [Odds<Int>], order: [Int]) -> Layout
   claim result.is_of(network, durations)
 
   outlook = Outlook.new(network, durations)
-  var groups: Groups = [network.first_tasks()]
+  var crowds: Crowds = [network.first_tasks()]
   var steps = List<Step>(), has_passed = List.filled(network.size(), false)
   spec var fronts: List<Front> = [
-    Front { network, left: outlook.left, draw: draw_of(durations), groups },
+    Front { network, left: outlook.left, draw: draw_of(durations), crowds },
   ]
   proof at_first(fronts[0])
   for task in order {
@@ -95,7 +95,7 @@ pub fn lay_out(network: Network, durations: [Odds<Int>], order: [Int]) -> Layout
     invariant fronts.size == steps.size + 1 and fronts[0].is_start(network, durations)
     invariant every at, step in steps { fronts[at].leads_to(step, fronts[at + 1]) }
     invariant front.is_sound()
-      and identical(front.groups, groups)
+      and identical(front.crowds, crowds)
       and identical(front.left, outlook.left)
     invariant identical(front.network, network) and identical(front.draw.durations, durations)
     invariant has_passed.size == network.size()
@@ -105,13 +105,13 @@ pub fn lay_out(network: Network, durations: [Odds<Int>], order: [Int]) -> Layout
       panic("a task passes once, after all that it needs")
     }
 
-    (step, after) = outlook.pass(groups, task)
-    spec next = Front { network, left: outlook.left, draw: front.draw.without(task), groups: after }
+    (step, after) = outlook.pass(crowds, task)
+    spec next = Front { network, left: outlook.left, draw: front.draw.without(task), crowds: after }
     proof passes(outlook, front, step, next)
     spec fronts = fronts + [next]
     has_passed[task] = true
     steps.push(step)
-    groups = after
+    crowds = after
   }
 
   if has_passed.has(false) { panic("every task passes") }
@@ -167,10 +167,10 @@ fn longest_of(tasks: [Int], left: [Span]) -> Span {
 }
 
 // Who stands together once `passed` has left its gate. Its followers part from the others.
-fn regroup(groups: [List<Int>], passed: Int, followers: [Int]) -> List<(Opening, List<Int>)> {
-  claim every (opening, group) in result { opening.suits(group, groups, passed, followers) }
-  claim every gate, group in groups {
-    every task in group {
+fn gather(crowds: [List<Int>], passed: Int, followers: [Int]) -> List<(Opening, List<Int>)> {
+  claim every (opening, crowd) in result { opening.suits(crowd, crowds, passed, followers) }
+  claim every gate, crowd in crowds {
+    every task in crowd {
       task == passed or any (opening, now) in result { opening.keeps(gate) and now.has(task) }
     }
   }
@@ -180,55 +180,55 @@ fn regroup(groups: [List<Int>], passed: Int, followers: [Int]) -> List<(Opening,
   }
 
   claim every task: Int {
-    places(result.map(pair => pair.1), task) <= max(places(groups, task), 1)
+    places(result.map(pair => pair.1), task) <= max(places(crowds, task), 1)
   }
 
-  var regrouped = List<(Opening, List<Int>)>(), newcomers = Set.of(followers)
-  for gate, group in groups {
-    invariant every (opening, now) in regrouped { opening.suits(now, groups, passed, followers) }
+  var gathered = List<(Opening, List<Int>)>(), newcomers = Set.of(followers)
+  for gate, crowd in crowds {
+    invariant every (opening, now) in gathered { opening.suits(now, crowds, passed, followers) }
     invariant every done in 0..gate {
-      every task in groups[done] {
-        task == passed or any (opening, now) in regrouped { opening.keeps(done) and now.has(task) }
+      every task in crowds[done] {
+        task == passed or any (opening, now) in gathered { opening.keeps(done) and now.has(task) }
       }
     }
 
     invariant every task in followers {
       newcomers.has(task)
-        or any (opening, now) in regrouped { opening is not :unchanged(_) and now.has(task) }
+        or any (opening, now) in gathered { opening is not :unchanged(_) and now.has(task) }
     }
 
     invariant every task: Int {
-      if newcomers.has(task) { followers.has(task) and places(groups[..gate], task) == 0 }
+      if newcomers.has(task) { followers.has(task) and places(crowds[..gate], task) == 0 }
     }
 
     invariant every task: Int {
-      places(regrouped.map(pair => pair.1), task) <= places(groups[..gate], task)
+      places(gathered.map(pair => pair.1), task) <= places(crowds[..gate], task)
     }
 
-    (following, others) = part_followers(group, passed, edit newcomers)
-    if not others.is_empty() { regrouped.push((:unchanged(gate), others)) }
-    if not following.is_empty() { regrouped.push((:after_both(gate), following)) }
+    (following, others) = part_followers(crowd, passed, edit newcomers)
+    if not others.is_empty() { gathered.push((:unchanged(gate), others)) }
+    if not following.is_empty() { gathered.push((:after_both(gate), following)) }
   }
 
   prove every task: Int {
-    places(regrouped.map(pair => pair.1), task) <= places(groups, task)
+    places(gathered.map(pair => pair.1), task) <= places(crowds, task)
   }
 
   prove every task: Int {
     newcomers.keys().count_of(task) <= if newcomers.has(task) { 1 } else { 0 }
   }
 
-  if not newcomers.is_empty() { regrouped.push((:after_task, newcomers.keys())) }
-  regrouped
+  if not newcomers.is_empty() { gathered.push((:after_task, newcomers.keys())) }
+  gathered
 }
 
-// Returns a group's followers, which it takes out of `newcomers`, and its others but `passed`.
-fn part_followers(group: [Int], passed: Int, edit newcomers: Set<Int>) -> (List<Int>, List<Int>) {
-  claim is_parted(group, passed, old newcomers, newcomers, result.0, result.1)
+// Returns a crowd's followers, which it takes out of `newcomers`, and its others but `passed`.
+fn part_followers(crowd: [Int], passed: Int, edit newcomers: Set<Int>) -> (List<Int>, List<Int>) {
+  claim is_parted(crowd, passed, old newcomers, newcomers, result.0, result.1)
 
   var following = List<Int>(), others = List<Int>()
-  for at, task in group {
-    invariant is_parted(group[..at], passed, old newcomers, newcomers, following, others)
+  for at, task in crowd {
+    invariant is_parted(crowd[..at], passed, old newcomers, newcomers, following, others)
 
     if newcomers.swap_remove(task) {
       following.push(task)

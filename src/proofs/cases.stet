@@ -42,7 +42,7 @@ pub spec fn is_move(case: [Int], step: Step, weeks: Int, move: Move, cases: [Cas
 }
 
 pub spec fn is_case(front: Front, case: [Int]) -> Bool {
-  case.size == front.groups.size and if front.is_end() { case[0] == 0 } else { true }
+  case.size == front.crowds.size and if front.is_end() { case[0] == 0 } else { true }
 }
 
 pub proof fn stays_a_case(
@@ -74,8 +74,8 @@ pub proof fn raising_is_harmless(
   spec times = step.times(case, own)
 
   require is_advance(case, step, own, next, delay),
-    front.groups.size > 0,
-    front.groups.size == step.gates.size == next.size == late.size == late_next.size
+    front.crowds.size > 0,
+    front.crowds.size == step.gates.size == next.size == late.size == late_next.size
   require every at, gate in step.gates {
     0 <= late[at] - times[at] == late_next[at] - next[at]
       and gate.left.least <= front.ahead(at, weeks) <= gate.left.most + 1 - (late[at] - times[at])

@@ -7,8 +7,8 @@ pub spec fn Front.ahead(self, gate: Int, weeks: [Int]) -> Int {
 
   claim result >= 0
 
-  group = @groups.get(gate) else return 0
-  greatest(group.map(task => longest_from(@network, weeks, task)))
+  crowd = @crowds.get(gate) else return 0
+  greatest(crowd.map(task => longest_from(@network, weeks, task)))
 }
 
 // When the project finishes, given the time at each gate and the open tasks' durations.
@@ -17,7 +17,7 @@ pub spec fn Front.finish(self, times: [Int], weeks: [Int]) -> Int {
 
   first = weeks_at(times, 0)
   first + greatest(
-    range_list(0, @groups.size).map(gate => weeks_at(times, gate) + @ahead(gate, weeks) - first)
+    range_list(0, @crowds.size).map(gate => weeks_at(times, gate) + @ahead(gate, weeks) - first)
   )
 }
 
@@ -42,7 +42,7 @@ pub spec fn Step.times(self, before: [Int], own: Int) -> [Int] {
 }
 
 pub proof fn latest_gate(front: Front, times: [Int], weeks: [Int]) {
-  require 0 < front.groups.size == times.size
+  require 0 < front.crowds.size == times.size
   claim every gate, time in times {
     time + front.ahead(gate, weeks) <= front.finish(times, weeks)
   }
@@ -53,14 +53,14 @@ pub proof fn latest_gate(front: Front, times: [Int], weeks: [Int]) {
 }
 
 proof fn longest_at_gate(front: Front, gate: Int, weeks: [Int]) {
-  require front.is_sound(), 0 <= gate < front.groups.size, none_negative(weeks)
+  require front.is_sound(), 0 <= gate < front.crowds.size, none_negative(weeks)
 
   spec ahead = front.ahead(gate, weeks)
-  claim every task in front.groups[gate] {
+  claim every task in front.crowds[gate] {
     front.is_ahead(task) and longest_from(front.network, weeks, task) <= ahead
   }
 
-  claim any task in front.groups[gate] { longest_from(front.network, weeks, task) == ahead }
+  claim any task in front.crowds[gate] { longest_from(front.network, weeks, task) == ahead }
 }
 
 pub proof fn allowed_are_durations(front: Front, weeks: [Int]) {
@@ -107,7 +107,7 @@ pub proof fn step_keeps_finish(
   weeks: [Int],
   own: Int,
 ) {
-  require front.leads_to(step, next), times.size == front.groups.size
+  require front.leads_to(step, next), times.size == front.crowds.size
   require weeks.size == front.network.size(), none_negative(weeks), own >= 0
   claim front.finish(times, given(weeks, step.task, own))
     == next.finish(step.times(times, own), weeks)
@@ -118,7 +118,7 @@ pub proof fn step_keeps_finish(
   prove every gate in 0..after.size { next.ahead(gate, all) == next.ahead(gate, weeks) } by {
     longest_at_gate(next, gate, all)
     longest_at_gate(next, gate, weeks)
-    prove every task in next.groups[gate] {
+    prove every task in next.crowds[gate] {
       longest_from(next.network, all, task) == longest_from(next.network, weeks, task)
     } by {
       passed_is_ignored(next, weeks, step.task, own, task)
@@ -131,7 +131,7 @@ pub proof fn step_keeps_finish(
 
   prove every gate, time in times { time + front.ahead(gate, all) <= next.finish(after, all) } by {
     longest_at_gate(front, gate, all)
-    prove every task in front.groups[gate] {
+    prove every task in front.crowds[gate] {
       time + longest_from(front.network, all, task) <= next.finish(after, all)
     } by {
       no_sooner(front, step, next, times, all, gate, task)
@@ -159,7 +159,7 @@ proof fn passed_is_ignored(front: Front, weeks: [Int], passed: Int, own: Int, ta
 
 proof fn no_later(front: Front, step: Step, next: Front, times: [Int], weeks: [Int], gate: Int) {
   require front.leads_to(step, next),
-    times.size == front.groups.size,
+    times.size == front.crowds.size,
     none_negative(weeks),
     0 <= gate < step.gates.size
   claim step.times(times, weeks_at(weeks, step.task))[gate] + next.ahead(gate, weeks)
@@ -170,7 +170,7 @@ proof fn no_later(front: Front, step: Step, next: Front, times: [Int], weeks: [I
   longest_at_gate(next, gate, weeks)
   if opening is :unchanged(before) | :after_both(before) {
     longest_at_gate(front, before, weeks)
-    prove every task in next.groups[gate] { front.groups[before].has(task) }
+    prove every task in next.crowds[gate] { front.crowds[before].has(task) }
   }
 
   if opening is not :unchanged(_) {
@@ -188,21 +188,21 @@ proof fn no_sooner(
   gate: Int,
   task: Int,
 ) {
-  require front.leads_to(step, next), times.size == front.groups.size, none_negative(weeks)
-  require 0 <= gate < times.size, front.groups[gate].has(task)
+  require front.leads_to(step, next), times.size == front.crowds.size, none_negative(weeks)
+  require 0 <= gate < times.size, front.crowds[gate].has(task)
 
   spec after = step.times(times, weeks_at(weeks, step.task))
   claim times[gate] + longest_from(front.network, weeks, task) <= next.finish(after, weeks)
 
   unfold front.hands_over(step, next) 1
-  prove every at, group in next.groups {
-    every other in group {
+  prove every at, crowd in next.crowds {
+    every other in crowd {
       after[at] + longest_from(front.network, weeks, other) <= next.finish(after, weeks)
     }
   }
 
   if task == step.task {
-    one_place(front.groups, task, gate, step.gate)
+    one_place(front.crowds, task, gate, step.gate)
     paths_from(front.network, weeks, task)
   }
 }
@@ -214,7 +214,7 @@ pub proof fn within_span(front: Front, step: Step, next: Front, weeks: [Int], ga
   spec span = step.gates[gate].left
   claim 0 <= span.least <= next.ahead(gate, weeks) <= span.most
 
-  prove every task in next.groups[gate] {
+  prove every task in next.crowds[gate] {
     next.left[task].least <= longest_from(next.network, weeks, task) <= next.left[task].most
   } by {
     task_within_span(next, weeks, task)
@@ -248,14 +248,14 @@ pub proof fn none_left_at_end(front: Front, step: Step, next: Front) {
 
 pub proof fn slip_ahead(front: Front, gate: Int, weeks: [Int], task: Int) {
   require front.is_sound(),
-    0 <= gate < front.groups.size,
+    0 <= gate < front.crowds.size,
     none_negative(weeks),
     0 <= task < weeks.size
   claim front.ahead(gate, weeks)
     <= front.ahead(gate, slipped(weeks, task))
     <= front.ahead(gate, weeks) + 1
 
-  prove every from in front.groups[gate] {
+  prove every from in front.crowds[gate] {
     longest_from(front.network, weeks, from)
       <= longest_from(front.network, slipped(weeks, task), from)
       <= longest_from(front.network, weeks, from) + 1

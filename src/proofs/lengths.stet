@@ -100,12 +100,6 @@ pub proof fn finish_of_tasks(blocks: Blocks, weeks: [Int]) {
   prove blocks.collapsed.merges[0..] == blocks.collapsed.merges
 }
 
-pub proof fn finish_of_core(blocks: Blocks, weeks: [Int]) {
-  spec merges = blocks.collapsed.merges
-  claim blocks.finish(merges.size, weeks)
-    == finish_week(blocks.collapsed.core, picked(weeks, blocks.collapsed.core_blocks))
-}
-
 // Whether a merge's two parts are open in `draw`, and its block is the next to be made.
 pub spec fn Merge.fits(self, draw: Draw) -> Bool {
   @first != @second

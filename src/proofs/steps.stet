@@ -6,7 +6,7 @@ spec fn is_project(network: Network, durations: [Odds<Int>]) -> Bool {
 }
 
 // How things stand between two steps. The tasks that haven't passed are open in `draw`.
-pub spec data Front { network: Network, left: List<Span>, draw: Draw, groups: List<List<Int>> }
+pub spec data Front { network: Network, left: List<Span>, draw: Draw, crowds: List<List<Int>> }
 
 pub spec fn Layout.is_of(self, network: Network, durations: [Odds<Int>]) -> Bool {
   @fronts.size == @steps.size + 1
@@ -19,16 +19,16 @@ pub spec fn Front.is_start(self, network: Network, durations: [Odds<Int>]) -> Bo
   @is_sound()
     and identical(@network, network)
     and identical(@draw, draw_of(durations))
-    and @groups.size == 1
+    and @crowds.size == 1
     and every task, needs in network.needs {
-      if needs.is_empty() { @groups[0].has(task) }
+      if needs.is_empty() { @crowds[0].has(task) }
     }
 }
 
 pub spec fn Front.is_end(self) -> Bool {
   @is_sound()
-    and @groups.size == 1
-    and @groups[0].all(task => task == @network.size())
+    and @crowds.size == 1
+    and @crowds[0].all(task => task == @network.size())
     and @draw.open.all(is_open => not is_open)
 }
 
@@ -40,7 +40,7 @@ pub spec fn Front.is_sound(self) -> Bool {
   opaque
 
   claim if result {
-    @groups.size > 0
+    @crowds.size > 0
       and @draw.open.size == @network.size()
       and is_project(@network, @draw.durations)
   }
@@ -53,11 +53,11 @@ pub spec fn Front.is_sound(self) -> Bool {
         if @draw.is_open(task) { @draw.is_open(next) }
       }
     })
-    and @groups.size > 0
-    and (every group in @groups {
-      group.size > 0 and every task in group { @is_ahead(task) }
+    and @crowds.size > 0
+    and (every crowd in @crowds {
+      crowd.size > 0 and every task in crowd { @is_ahead(task) }
     })
-    and every task: Int { places(@groups, task) <= 1 }
+    and every task: Int { places(@crowds, task) <= 1 }
 }
 
 pub spec fn Front.leads_to(self, step: Step, next: Front) -> Bool {
@@ -66,9 +66,9 @@ pub spec fn Front.leads_to(self, step: Step, next: Front) -> Bool {
     and @draw.is_open(step.task)
     and identical(next.network, @network)
     and identical(next.draw, @draw.without(step.task))
-    and 0 <= step.gate < @groups.size
-    and step.gates.size == next.groups.size
-    and (every gate in step.gates { gate.opening.is_among(@groups.size) })
+    and 0 <= step.gate < @crowds.size
+    and step.gates.size == next.crowds.size
+    and (every gate in step.gates { gate.opening.is_among(@crowds.size) })
     and @hands_over(step, next)
 }
 
@@ -76,35 +76,35 @@ pub spec fn Front.leads_to(self, step: Step, next: Front) -> Bool {
 spec fn Front.hands_over(self, step: Step, next: Front) -> Bool {
   opaque
 
-  0 <= step.gate < @groups.size
-    and step.gates.size == next.groups.size
-    and @groups[step.gate].has(step.task)
-    and (every at, gate in step.gates { is_longest_of(next.groups[at], next.left, gate.left) })
+  0 <= step.gate < @crowds.size
+    and step.gates.size == next.crowds.size
+    and @crowds[step.gate].has(step.task)
+    and (every at, gate in step.gates { is_longest_of(next.crowds[at], next.left, gate.left) })
     and (every at, gate in step.gates {
-      every task in next.groups[at] {
+      every task in next.crowds[at] {
         gate.opening is :unchanged(_)
           or task == @network.size()
           or follows(@network, task, step.task)
       }
     })
     and (every at, gate in step.gates {
-      every before, group in @groups {
+      every before, crowd in @crowds {
         if gate.opening.keeps(before) {
-          every task in next.groups[at] { group.has(task) }
+          every task in next.crowds[at] { crowd.has(task) }
         }
       }
     })
-    and (every before, group in @groups {
-      every task in group {
+    and (every before, crowd in @crowds {
+      every task in crowd {
         task == step.task
-          or any at, gate in step.gates { gate.opening.keeps(before) and next.groups[at].has(task) }
+          or any at, gate in step.gates { gate.opening.keeps(before) and next.crowds[at].has(task) }
       }
     })
     and (any gate in step.gates { gate.opening is not :unchanged(_) })
     and every task in 0..@network.size() {
       if follows(@network, task, step.task) {
         any at, gate in step.gates {
-          gate.opening is not :unchanged(_) and next.groups[at].has(task)
+          gate.opening is not :unchanged(_) and next.crowds[at].has(task)
         }
       }
     }
@@ -120,12 +120,12 @@ pub spec fn Opening.is_among(self, gates: Int) -> Bool {
 
 spec fn Opening.suits(
   self,
-  group: [Int],
+  crowd: [Int],
   before: [List<Int>],
   passed: Int,
   followers: [Int],
 ) -> Bool {
-  group.size > 0 and @is_among(before.size) and every task in group {
+  crowd.size > 0 and @is_among(before.size) and every task in crowd {
     match self {
       :unchanged(gate) => before[gate].has(task) and task != passed
       :after_task => followers.has(task)
@@ -135,10 +135,10 @@ spec fn Opening.suits(
 }
 
 // How many times a task stands at any gate.
-spec fn places(groups: [List<Int>], task: Int) -> Int { groups.sum(group => group.count_of(task)) }
+spec fn places(crowds: [List<Int>], task: Int) -> Int { crowds.sum(crowd => crowd.count_of(task)) }
 
 spec fn is_parted(
-  group: [Int],
+  crowd: [Int],
   passed: Int,
   before: Set<Int>,
   after: Set<Int>,
@@ -146,11 +146,11 @@ spec fn is_parted(
   others: [Int],
 ) -> Bool {
   every task: Int {
-    following.has(task) == (group.has(task) and before.has(task))
-      and after.has(task) == (before.has(task) and not group.has(task))
-      and (if others.has(task) { group.has(task) and task != passed })
-      and (if group.has(task) { task == passed or following.has(task) or others.has(task) })
-      and following.count_of(task) + others.count_of(task) <= group.count_of(task)
+    following.has(task) == (crowd.has(task) and before.has(task))
+      and after.has(task) == (before.has(task) and not crowd.has(task))
+      and (if others.has(task) { crowd.has(task) and task != passed })
+      and (if crowd.has(task) { task == passed or following.has(task) or others.has(task) })
+      and following.count_of(task) + others.count_of(task) <= crowd.count_of(task)
   }
 }
 
@@ -199,17 +199,17 @@ pub spec fn Outlook.is_of(self, network: Network, durations: [Odds<Int>]) -> Boo
     and every task, followers in @followers { are_next(network, task, followers) }
 }
 
-pub spec fn Outlook.is_pass(self, groups: [List<Int>], step: Step, after: [List<Int>]) -> Bool {
+pub spec fn Outlook.is_pass(self, crowds: [List<Int>], step: Step, after: [List<Int>]) -> Bool {
   0 <= step.task < @followers.size
-    and 0 <= step.gate < groups.size
-    and groups[step.gate].has(step.task)
+    and 0 <= step.gate < crowds.size
+    and crowds[step.gate].has(step.task)
     and step.gates.size == after.size
     and (every at, gate in step.gates { is_longest_of(after[at], @left, gate.left) })
     and (every at, gate in step.gates {
-      gate.opening.suits(after[at], groups, step.task, @followers[step.task])
+      gate.opening.suits(after[at], crowds, step.task, @followers[step.task])
     })
-    and (every before, group in groups {
-      every task in group {
+    and (every before, crowd in crowds {
+      every task in crowd {
         task == step.task
           or any at, gate in step.gates { gate.opening.keeps(before) and after[at].has(task) }
       }
@@ -217,23 +217,23 @@ pub spec fn Outlook.is_pass(self, groups: [List<Int>], step: Step, after: [List<
     and (every task in @followers[step.task] {
       any at, gate in step.gates { gate.opening is not :unchanged(_) and after[at].has(task) }
     })
-    and every task: Int { places(after, task) <= max(places(groups, task), 1) }
+    and every task: Int { places(after, task) <= max(places(crowds, task), 1) }
 }
 
 proof fn at_first(front: Front) {
   require is_project(front.network, front.draw.durations),
     identical(front.draw, draw_of(front.draw.durations))
-  require are_spans(front.network, front.draw.durations, front.left), front.groups.size == 1
-  require front.groups[0].size > 0,
-    every task in front.groups[0] { 0 <= task < front.network.size() }
-  require every task: Int { front.groups[0].count_of(task) <= 1 }
+  require are_spans(front.network, front.draw.durations, front.left), front.crowds.size == 1
+  require front.crowds[0].size > 0,
+    every task in front.crowds[0] { 0 <= task < front.network.size() }
+  require every task: Int { front.crowds[0].count_of(task) <= 1 }
   claim front.is_sound()
 }
 
 proof fn passes(outlook: Outlook, front: Front, step: Step, next: Front) {
   require front.is_sound(),
     outlook.is_of(front.network, front.draw.durations),
-    outlook.is_pass(front.groups, step, next.groups)
+    outlook.is_pass(front.crowds, step, next.crowds)
   require front.draw.is_open(step.task),
     every need in front.network.needs[step.task] { not front.draw.is_open(need) }
   require identical(next.network, front.network),
@@ -244,10 +244,10 @@ proof fn passes(outlook: Outlook, front: Front, step: Step, next: Front) {
   followers = outlook.followers[step.task]
   prove are_next(front.network, step.task, followers)
 
-  prove every at, group in next.groups {
-    group.size > 0 and every task in group { next.is_ahead(task) }
+  prove every at, crowd in next.crowds {
+    crowd.size > 0 and every task in crowd { next.is_ahead(task) }
   } by {
-    prove step.gates[at].opening.suits(group, front.groups, step.task, followers)
+    prove step.gates[at].opening.suits(crowd, front.crowds, step.task, followers)
   }
 
   prove front.hands_over(step, next)
@@ -258,11 +258,11 @@ proof fn at_last(front: Front) {
   claim front.is_end()
 
   end = front.network.size()
-  if front.groups.size > 1 { one_place(front.groups, end, 0, 1) }
+  if front.crowds.size > 1 { one_place(front.crowds, end, 0, 1) }
 }
 
-proof fn one_place(groups: [List<Int>], task: Int, first: Int, second: Int) {
-  require places(groups, task) <= 1, 0 <= first < groups.size, 0 <= second < groups.size
-  require groups[first].has(task), groups[second].has(task)
+proof fn one_place(crowds: [List<Int>], task: Int, first: Int, second: Int) {
+  require places(crowds, task) <= 1, 0 <= first < crowds.size, 0 <= second < crowds.size
+  require crowds[first].has(task), crowds[second].has(task)
   claim first == second
 }
