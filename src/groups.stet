@@ -10,7 +10,7 @@ import ./chance { Chance }
 import ./network { Network }
 import ./odds { Odds, are_durations, is_certain, weighted }
 import ./outcomes { draw_of, ways_in_all }
-import ./paths { Period, are_finish_odds, are_late_odds, ways_on_longest_path }
+import ./paths { Period, are_finish_odds, are_slipped_odds, ways_on_longest_path }
 import ./summaries {
   Pair, Part, all_are_bypassed, are_lengths, bypass_all, is_joined, join, length_of, lengths_of,
   nothing_bypassed, parts_join,
@@ -72,12 +72,13 @@ pub fn Grouping.finish(self, durations: [Odds<Int>]) -> Odds<Int> {
   var known = Summaries()
   shares = @share_out(durations, none)
   weeks = @finish_from(@join_groups(shares, durations, edit known), durations)
-  proof paths.nobody_is_late(weeks, @network, durations)
+  proof paths.nothing_slips(weeks, @network, durations)
   weeks
 }
 
-// Each task's chance of lying on a longest path. With a week more for a task, the project takes a
-// week more in just those outcomes, so their number is what that adds to all the finishes together.
+// Each task's chance of lying on a longest path. If a task slips, which means that it takes a week
+// more, the project takes a week more in just those outcomes, so their number is what that adds to
+// all the finishes together.
 pub fn Grouping.criticality(self, durations: [Odds<Int>]) -> List<Chance> {
   proved require @is_for(durations)
   claim result.size == @network.size()
@@ -103,21 +104,21 @@ pub fn Grouping.criticality(self, durations: [Odds<Int>]) -> List<Chance> {
   for task in 0..@network.size() {
     invariant @are_known(known, durations) and chances.size == task
 
-    late = @finish_with(task, planned, others, durations, edit known)
+    with_slip = @finish_with(task, planned, others, durations, edit known)
     ways =
-      all_weeks(late).checked_sub(all_weeks(as_planned)) else panic("a late task hastens nothing")
-    proof paths.slips_add_up(as_planned, late, @network, durations, task)
-    chances.push(Chance { ways, total: late.total })
+      all_weeks(with_slip).checked_sub(all_weeks(as_planned)) else panic("a slip hastens nothing")
+    proof paths.slips_add_up(as_planned, with_slip, @network, durations, task)
+    chances.push(Chance { ways, total: with_slip.total })
   }
 
   chances
 }
 
-// The finish with a task late. Unless that's a hub or a settled task, only its own group changes,
+// The finish if a task slips. Unless that's a hub or a settled task, only its own group changes,
 // and `others` has all the rest joined already.
 fn Grouping.finish_with(
   self,
-  late: Int?,
+  slipped_task: Int?,
   planned: [Waits],
   others: [Odds<Waits>],
   durations: [Odds<Int>],
@@ -128,10 +129,10 @@ fn Grouping.finish_with(
     and @are_known(known, durations)
     and @are_shares(planned)
     and scope.are_others(others)
-  claim @are_known(known, durations) and are_late_odds(result, @network, durations, late)
+  claim @are_known(known, durations) and are_slipped_odds(result, @network, durations, slipped_task)
 
-  shares = @share_out(durations, late)
-  spec sharing = Sharing { grouping: self, durations, late, shares }
+  shares = @share_out(durations, slipped_task)
+  spec sharing = Sharing { grouping: self, durations, slipped_task, shares }
   joined = if only_change(planned, shares) is some(number) {
     summary = @summary(number, shares[number], durations, edit known)
     all = join(others[number], summary)
@@ -230,12 +231,12 @@ fn all_weeks(finish: Odds<Int>) -> Nat {
 }
 
 // Gives each wait to the group that it touches. Any that touch none go to the first.
-fn Grouping.share_out(self, durations: [Odds<Int>], late: Int?) -> List<Waits> {
+fn Grouping.share_out(self, durations: [Odds<Int>], slipped_task: Int?) -> List<Waits> {
   claim if @is_for(durations) {
-    Sharing { grouping: self, durations, late, shares: result }.is_sound()
+    Sharing { grouping: self, durations, slipped_task, shares: result }.is_sound()
   }
 
-  all = waits.of(@network, durations, late)
+  all = waits.of(@network, durations, slipped_task)
   var shares = List.filled(@groups.size, Waits())
   for wait in all {
     (first, second) = (@group_at(wait.from), @group_at(wait.to))
@@ -247,7 +248,7 @@ fn Grouping.share_out(self, durations: [Odds<Int>], late: Int?) -> List<Waits> {
   }
 
   proof if @is_for(durations) {
-    sharing_is_sound(Sharing { grouping: self, durations, late, shares }, all)
+    sharing_is_sound(Sharing { grouping: self, durations, slipped_task, shares }, all)
   }
 
   shares
@@ -308,7 +309,7 @@ fn Grouping.join_groups(
 fn Grouping.finish_from(self, joined: Odds<Waits>, durations: [Odds<Int>]) -> Odds<Int> {
   claim every sharing: Sharing {
     if sharing.is_of(self, durations) and sharing.whole().part().is_summed_by(joined) {
-      are_late_odds(result, @network, durations, sharing.late)
+      are_slipped_odds(result, @network, durations, sharing.slipped_task)
     }
   }
 
@@ -316,7 +317,7 @@ fn Grouping.finish_from(self, joined: Odds<Waits>, durations: [Odds<Int>]) -> Od
   weeks = lengths_of(left)
   prove every sharing: Sharing {
     if sharing.is_of(self, durations) and sharing.whole().part().is_summed_by(joined) {
-      are_late_odds(weeks, @network, durations, sharing.late)
+      are_slipped_odds(weeks, @network, durations, sharing.slipped_task)
     }
   } by {
     hubs_finish(sharing, left, weeks)

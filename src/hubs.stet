@@ -71,7 +71,7 @@ pub fn find(network: Network, durations: [Odds<Int>], core: Network) -> Fallback
   }
 }
 
-// Groups find the longest paths by making each task a week late.
+// Groups find the longest paths by letting each task slip a week.
 fn has_week_to_spare(durations: [Odds<Int>]) -> Bool {
   durations.sum(own => i128(odds.highest(own))) < Int.max_value()
 }

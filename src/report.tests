@@ -322,7 +322,7 @@ test "speedups on tasks that are done never change what a budget buys" (seed: u6
 
   before = spending(lines)
   for n in 0..rng.below(40) {
-    line = "speedup late{n} on past{rng.below(20)} costs {rng.below(2)}: {rng.below(4)}"
+    line = "speedup moot{n} on past{rng.below(20)} costs {rng.below(2)}: {rng.below(4)}"
     lines.insert(rng.below(lines.size + 1), line)
   }
 

@@ -7,7 +7,7 @@ import ./odds { Odds, are_durations }
 import ./outcomes { Draw, all_are_allowed, draw_of, given, weeks_at }
 import ./paths {
   Period, finish_week, follows, longest_after, longest_from, none_negative, paths_from, paths_of,
-  slipped, ways_if_late,
+  slipped, ways_if_slipped,
 }
 
 part proofs/waits, proofs/settled
@@ -76,18 +76,18 @@ pub fn bypass(waits: [Wait], task: Int, own: Int) -> Waits {
 }
 
 // The week in which each task ends, if it's settled: it and all that it waits for are certain, as
-// those that are done are. The task that's `late`, if there is one, takes a week more.
-pub fn settled_ends(network: Network, durations: [Odds<Int>], late: Int?) -> List<Int?> {
-  claim result.size == network.size() and are_ends(result, network, durations, late)
+// those that are done are. The `slipped_task`, if there is one, takes a week more.
+pub fn settled_ends(network: Network, durations: [Odds<Int>], slipped_task: Int?) -> List<Int?> {
+  claim result.size == network.size() and are_ends(result, network, durations, slipped_task)
 
   var ends = List<Int?>()
   for task, needs in network.needs {
-    invariant ends.size == task and are_ends(ends, network, durations, late)
+    invariant ends.size == task and are_ends(ends, network, durations, slipped_task)
 
     is_settled = durations[task].ways.size == 1 and needs.all(need => ends[need] is not none)
     ends.push(
       if is_settled {
-        settled_by(needs, ends) + odds.lowest(durations[task]) + Int(late == task)
+        settled_by(needs, ends) + odds.lowest(durations[task]) + Int(slipped_task == task)
       } else {
         none
       }
@@ -111,26 +111,26 @@ fn settled_by(tasks: [Int], ends: [Int?]) -> Int {
 
 // A whole project's waits. Settled tasks have none, and link nothing: whatever needs one just waits
 // that long from the start.
-pub fn of(network: Network, durations: [Odds<Int>], late: Int?) -> Waits {
+pub fn of(network: Network, durations: [Odds<Int>], slipped_task: Int?) -> Waits {
   claim if durations.size == network.size() and are_durations(durations) {
     every period: Period {
       ways_with(draw_of(durations), result, period)
-        == ways_if_late(network, durations, late, period)
+        == ways_if_slipped(network, durations, slipped_task, period)
     }
   }
 
-  (ends, lasts) = (settled_ends(network, durations, late), network.last_tasks())
-  spec project = Project { network, durations, late, ends, lasts }
+  (ends, lasts) = (settled_ends(network, durations, slipped_task), network.last_tasks())
+  spec project = Project { network, durations, slipped_task, ends, lasts }
   var waits = Waits()
   for task, needs in network.needs {
     invariant every schedule: Schedule {
       schedule.keeps_all(waits) == project.is_followed(schedule, task)
     }
 
-    if ends[task] is none { waits.append(for_needs(task, needs, ends, late)) }
+    if ends[task] is none { waits.append(for_needs(task, needs, ends, slipped_task)) }
   }
 
-  waits.append(for_needs(network.size(), lasts, ends, late))
+  waits.append(for_needs(network.size(), lasts, ends, slipped_task))
   proof if durations.size == network.size() and are_durations(durations) {
     waits_keep_ways(project, waits)
   }
@@ -138,14 +138,14 @@ pub fn of(network: Network, durations: [Odds<Int>], late: Int?) -> Waits {
   waits
 }
 
-fn for_needs(task: Int, needs: [Int], ends: [Int?], late: Int?) -> Waits {
+fn for_needs(task: Int, needs: [Int], ends: [Int?], slipped_task: Int?) -> Waits {
   claim every schedule: Schedule {
-    schedule.keeps_all(result) == schedule.waits_for(task, needs, ends, late)
+    schedule.keeps_all(result) == schedule.waits_for(task, needs, ends, slipped_task)
   }
 
   var waits = needs
     .filter(need => ends[need] is none)
-    .map(need => Wait { from: need, to: task, weeks: Int(late == need) })
+    .map(need => Wait { from: need, to: task, weeks: Int(slipped_task == need) })
   weeks = settled_by(needs, ends)
   if weeks > 0 or waits.is_empty() { waits.push(Wait { from: start, to: task, weeks }) }
   waits

@@ -18,7 +18,7 @@ test "a task is bypassed from all that it waits for to all that wait for it" {
   expect listed(bypass(waits, 1, 10)) == [(start, 2, 13), (start, 3, 12), (0, 2, 11), (0, 3, 20)]
 }
 
-test "settled tasks link nothing, and a late task delays all that wait for it" {
+test "settled tasks link nothing, and a task that slips delays all that wait for it" {
   project = reading.parse("""
     task a: 1 50%, 2 50%
     task b after a: 2

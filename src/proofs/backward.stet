@@ -1,13 +1,13 @@
 // Why going back through the cases counts just the ways in which a task is critical.
 //
 // A longest path runs through one of some gates just if the project would slip when all of those
-// open a week late. So futures are right if they say, for any such gates, how often it would.
+// do. So futures are right if they say, for any such gates, how often it would.
 part of critical
 
-// The gates that open a week late.
-spec data Slip { is_late: List<Bool> }
+// The gates that have slipped, and so open a week later.
+spec data Slip { has_slipped: List<Bool> }
 
-spec fn Slip.has(self, gate: Int) -> Bool { 0 <= gate < @is_late.size and @is_late[gate] }
+spec fn Slip.has(self, gate: Int) -> Bool { 0 <= gate < @has_slipped.size and @has_slipped[gate] }
 
 spec fn Slip.has_any(self, gates: [Int]) -> Bool {
   any gate in gates { @has(gate) }
@@ -22,25 +22,26 @@ spec fn Slip.times(self, case: [Int]) -> [Int] {
   range_list(0, case.size).map(gate => weeks_at(case, gate) + Int(@has(gate)))
 }
 
-// The gates that are late after a step, if these were before it, and its task ends late or doesn't.
-spec fn Slip.after(self, step: Step, case: [Int], own: Int, ends_late: Bool) -> Slip {
+// The gates that have slipped after a step, if these had before it, and its task slips or doesn't.
+spec fn Slip.after(self, step: Step, case: [Int], own: Int, task_slips: Bool) -> Slip {
   opaque
 
-  claim result.is_late.size == step.gates.size
+  claim result.has_slipped.size == step.gates.size
   claim every at, gate in step.gates {
-    result.is_late[at] == @delays(gate.opening, case, weeks_at(case, step.gate) + own, ends_late)
+    result.has_slipped[at]
+      == @delays(gate.opening, case, weeks_at(case, step.gate) + own, task_slips)
   }
 
   end = weeks_at(case, step.gate) + own
-  Slip { is_late: step.gates.map(gate => @delays(gate.opening, case, end, ends_late)) }
+  Slip { has_slipped: step.gates.map(gate => @delays(gate.opening, case, end, task_slips)) }
 }
 
-spec fn Slip.delays(self, opening: Opening, case: [Int], end: Int, ends_late: Bool) -> Bool {
+spec fn Slip.delays(self, opening: Opening, case: [Int], end: Int, task_slips: Bool) -> Bool {
   match opening {
     :unchanged(gate) => @has(gate)
-    :after_task => ends_late
+    :after_task => task_slips
     :after_both(gate) =>
-      (ends_late and end >= weeks_at(case, gate)) or (@has(gate) and weeks_at(case, gate) >= end)
+      (task_slips and end >= weeks_at(case, gate)) or (@has(gate) and weeks_at(case, gate) >= end)
   }
 }
 
@@ -48,9 +49,9 @@ spec fn Slip.passed_on(self, step: Step, case: [Int], own: Int) -> Slip {
   @after(step, case, own, @has(step.gate))
 }
 
-// The gates that are late if only the step's task is.
+// The gates that slip if only the step's task does.
 spec fn task_slip(step: Step, case: [Int], own: Int) -> Slip {
-  Slip { is_late: [] }.after(step, case, own, true)
+  Slip { has_slipped: [] }.after(step, case, own, true)
 }
 
 // The ways in which the open tasks can go, and have the project slip with these gates.
@@ -95,7 +96,7 @@ proof fn crossing_passes_slip(crossing: Crossing, slip: Slip, extra: Int, weeks:
   claim front.finish(slip.times(case), given(weeks, step.task, own + extra))
     == crossing.delay + after.finish(slip.after(step, case, own, lost == 1).times(next), weeks)
 
-  (later, late) =
+  (later, slipped_times) =
     (slip.after(step, case, own, lost == 1), step.times(slip.times(case), own + extra))
   step_keeps_finish(front, step, after, slip.times(case), weeks, own + extra)
 
@@ -105,7 +106,17 @@ proof fn crossing_passes_slip(crossing: Crossing, slip: Slip, extra: Int, weeks:
     within_span(front, step, after, weeks, at)
   }
 
-  raising_is_harmless(after, step, case, own, next, crossing.delay, late, later.times(next), weeks)
+  raising_is_harmless(
+    after,
+    step,
+    case,
+    own,
+    next,
+    crossing.delay,
+    slipped_times,
+    later.times(next),
+    weeks,
+  )
 }
 
 proof fn crossing_keeps_ways(crossing: Crossing, slip: Slip) {
@@ -141,7 +152,7 @@ proof fn critical_at_crossing(crossing: Crossing) {
   claim critical_from(front, case, step.task, own) == ways_to_slip(after, next, later)
 
   all_are_allowed(after.draw)
-  on_time = Slip { is_late: [] }
+  on_time = Slip { has_slipped: [] }
   prove every outcome in after.draw.outcomes() {
     slips_from(front, case, given(outcome.weeks, step.task, own), step.task)
       == (after.finish(later.times(next), outcome.weeks) > after.finish(next, outcome.weeks))

@@ -59,7 +59,7 @@ pub proof fn stays_a_case(
 }
 
 // Raising a gate that's too early doesn't change the finish, even if one more week is lost on the
-// way to it or after it. `late` and `late_next` are the times with that week.
+// way to it or after it. `slipped_times` and `slipped_next` are the times with that week.
 pub proof fn raising_is_harmless(
   front: Front,
   step: Step,
@@ -67,21 +67,23 @@ pub proof fn raising_is_harmless(
   own: Int,
   next: [Int],
   delay: Int,
-  late: [Int],
-  late_next: [Int],
+  slipped_times: [Int],
+  slipped_next: [Int],
   weeks: [Int],
 ) {
   spec times = step.times(case, own)
 
   require is_advance(case, step, own, next, delay),
     front.crowds.size > 0,
-    front.crowds.size == step.gates.size == next.size == late.size == late_next.size
+    front.crowds.size == step.gates.size == next.size == slipped_times.size == slipped_next.size
   require every at, gate in step.gates {
-    0 <= late[at] - times[at] == late_next[at] - next[at]
-      and gate.left.least <= front.ahead(at, weeks) <= gate.left.most + 1 - (late[at] - times[at])
+    0 <= slipped_times[at] - times[at] == slipped_next[at] - next[at]
+      and gate.left.least
+        <= front.ahead(at, weeks)
+        <= gate.left.most + 1 - (slipped_times[at] - times[at])
   }
 
-  claim front.finish(late, weeks) == delay + front.finish(late_next, weeks)
+  claim front.finish(slipped_times, weeks) == delay + front.finish(slipped_next, weeks)
 }
 
 pub proof fn advance_keeps_finish(

@@ -111,17 +111,27 @@ proof fn crossing_keeps_slip(crossing: Crossing, weeks: [Int], task: Int) {
   ) == slips_from(crossing.after, crossing.next, weeks, task)
 
   Crossing { front, step, after, case, own, next, delay } = crossing
-  late = slipped(weeks, task)
+  slipped_weeks = slipped(weeks, task)
   advance_keeps_finish(front, step, after, case, own, next, delay, weeks)
-  step_keeps_finish(front, step, after, case, late, own)
+  step_keeps_finish(front, step, after, case, slipped_weeks, own)
   prove every at, gate in step.gates {
-    gate.left.least <= after.ahead(at, late) <= gate.left.most + 1
+    gate.left.least <= after.ahead(at, slipped_weeks) <= gate.left.most + 1
   } by {
     within_span(front, step, after, weeks, at)
     slip_ahead(after, at, weeks, task)
   }
 
-  raising_is_harmless(after, step, case, own, next, delay, step.times(case, own), next, late)
+  raising_is_harmless(
+    after,
+    step,
+    case,
+    own,
+    next,
+    delay,
+    step.times(case, own),
+    next,
+    slipped_weeks,
+  )
 }
 
 proof fn crossing_keeps_critical(crossing: Crossing, task: Int, own: Int) {

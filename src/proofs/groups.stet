@@ -142,11 +142,11 @@ spec fn Scope.are_others(self, others: [Odds<Waits>]) -> Bool {
   }
 }
 
-// A project's waits, shared out, with the task that's late in them.
+// A project's waits, shared out, with the task that has slipped in them.
 spec data Sharing {
   grouping: Grouping,
   durations: List<Odds<Int>>,
-  late: Int?,
+  slipped_task: Int?,
   shares: List<Waits>,
 }
 
@@ -169,7 +169,7 @@ spec fn Sharing.is_sound(self) -> Bool {
 spec fn Sharing.has_ways(self, all: [Wait]) -> Bool {
   every period: Period {
     ways_with(draw_of(@durations), all, period)
-      == paths.ways_if_late(@grouping.network, @durations, @late, period)
+      == paths.ways_if_slipped(@grouping.network, @durations, @slipped_task, period)
   }
 }
 
@@ -198,7 +198,7 @@ proof fn hubs_finish(sharing: Sharing, left: Odds<Waits>, weeks: Odds<Int>) {
     groups.plus(grouping.hubs).is_summed_by(left)
   }
 
-  claim are_late_odds(weeks, grouping.network, durations, sharing.late)
+  claim are_slipped_odds(weeks, grouping.network, durations, sharing.slipped_task)
 
   prove groups.can_add(grouping.hubs, durations)
   all = groups.plus(grouping.hubs)

@@ -161,7 +161,7 @@ proof fn prompt_task_is_in_time(network: Network, weeks: [Int], starts: [Int], t
   }
 }
 
-// These durations, but with one task taking a week longer.
+// These durations, but with one task slipped. A slip is always of just one week.
 pub spec fn slipped(weeks: [Int], task: Int) -> [Int] {
   given(weeks, task, weeks_at(weeks, task) + 1)
 }

@@ -11,12 +11,17 @@ spec fn is_settled_by(tasks: [Int], ends: [Int?], week: Int) -> Bool {
     and (week == 0 or any task in tasks { settled_end(ends, task) is some(end) and end == week })
 }
 
-spec fn are_ends(ends: [Int?], network: Network, durations: [Odds<Int>], late: Int?) -> Bool {
+spec fn are_ends(
+  ends: [Int?],
+  network: Network,
+  durations: [Odds<Int>],
+  slipped_task: Int?,
+) -> Bool {
   ends.size <= network.size() and ends.size <= durations.size and every task, known in ends {
     if known is some(end) {
       (every need in network.needs[task] { settled_end(ends, need) is not none })
         and every own, _ in durations[task].ways {
-          is_settled_by(network.needs[task], ends, end - own - Int(late == task))
+          is_settled_by(network.needs[task], ends, end - own - Int(slipped_task == task))
         }
     }
   }
@@ -24,13 +29,19 @@ spec fn are_ends(ends: [Int?], network: Network, durations: [Odds<Int>], late: I
 
 // What `for_needs` asks of a schedule. A task that waits for an unsettled one needn't be told to
 // wait for the start too.
-spec fn Schedule.waits_for(self, task: Int, needs: [Int], ends: [Int?], late: Int?) -> Bool {
+spec fn Schedule.waits_for(
+  self,
+  task: Int,
+  needs: [Int],
+  ends: [Int?],
+  slipped_task: Int?,
+) -> Bool {
   begins = @begins(task)
   (begins >= 0 or any need in needs { settled_end(ends, need) is none }) and every need in needs {
     if settled_end(ends, need) is some(end) {
       end <= max(begins, 0)
     } else {
-      @ends(need) + Int(late == need) <= begins
+      @ends(need) + Int(slipped_task == need) <= begins
     }
   }
 }
@@ -39,7 +50,7 @@ spec fn Schedule.waits_for(self, task: Int, needs: [Int], ends: [Int?], late: In
 spec data Project {
   network: Network,
   durations: List<Odds<Int>>,
-  late: Int?,
+  slipped_task: Int?,
   ends: List<Int?>,
   lasts: List<Int>,
 }
@@ -47,7 +58,7 @@ spec data Project {
 spec fn Project.is_sound(self) -> Bool {
   @ends.size == @durations.size == @network.size()
     and are_durations(@durations)
-    and are_ends(@ends, @network, @durations, @late)
+    and are_ends(@ends, @network, @durations, @slipped_task)
     and @network.are_last(@lasts)
 }
 
@@ -58,7 +69,8 @@ spec fn Project.needs(self, task: Int) -> [Int] {
 
 spec fn Project.is_followed(self, schedule: Schedule, count: Int) -> Bool {
   every task in 0..count {
-    settled_end(@ends, task) is not none or schedule.waits_for(task, @needs(task), @ends, @late)
+    settled_end(@ends, task) is not none
+      or schedule.waits_for(task, @needs(task), @ends, @slipped_task)
   }
 }
 
@@ -72,10 +84,10 @@ spec fn Project.actual(self, weeks: [Int]) -> [Int] {
   opaque
 
   claim result.size == weeks.size,
-    every task, own in weeks { result[task] == own + Int(@late == task) }
-  claim result == slipped(weeks, @late else -1)
+    every task, own in weeks { result[task] == own + Int(@slipped_task == task) }
+  claim result == slipped(weeks, @slipped_task else -1)
 
-  slipped(weeks, @late else -1)
+  slipped(weeks, @slipped_task else -1)
 }
 
 proof fn waits_keep_ways(project: Project, waits: [Wait]) {
@@ -83,16 +95,18 @@ proof fn waits_keep_ways(project: Project, waits: [Wait]) {
 
   spec (network, draw) = (project.network, draw_of(project.durations))
   claim every period: Period {
-    ways_with(draw, waits, period) == ways_if_late(network, project.durations, project.late, period)
+    ways_with(draw, waits, period)
+      == ways_if_slipped(network, project.durations, project.slipped_task, period)
   }
 
   all_are_allowed(draw)
   prove every period: Period {
-    ways_with(draw, waits, period) == ways_if_late(network, project.durations, project.late, period)
+    ways_with(draw, waits, period)
+      == ways_if_slipped(network, project.durations, project.slipped_task, period)
   } by {
     prove every outcome in draw.outcomes() {
       finishes_in(waits, outcome.weeks, period)
-        == period.has(finish_week(network, slipped(outcome.weeks, project.late else -1)))
+        == period.has(finish_week(network, slipped(outcome.weeks, project.slipped_task else -1)))
     } by {
       waits_keep_finish(project, waits, outcome.weeks, week_of(period))
 
@@ -122,7 +136,7 @@ proof fn waits_keep_finish(project: Project, waits: [Wait], weeks: [Int], deadli
       range_list(0, network.size()).map(task => deadline - longest_from(network, actual, task))
     latest = Schedule { starts, weeks, deadline }
     prove every task in 0..network.size() + 1 {
-      latest.waits_for(task, project.needs(task), project.ends, project.late)
+      latest.waits_for(task, project.needs(task), project.ends, project.slipped_task)
     } by {
       latest_waits(project, latest, task)
     }
@@ -202,14 +216,14 @@ proof fn latest_waits(project: Project, latest: Schedule, task: Int) {
   decreases task
 
   claim latest.begins(task) >= 0
-    and latest.waits_for(task, project.needs(task), project.ends, project.late)
+    and latest.waits_for(task, project.needs(task), project.ends, project.slipped_task)
   claim if settled_end(project.ends, task) is some(end) {
     end <= latest.begins(task) + weeks_at(actual, task)
   }
 
   paths_of(network, actual)
   prove every need in project.needs(task) {
-    latest.ends(need) + Int(project.late == need) <= latest.begins(task)
+    latest.ends(need) + Int(project.slipped_task == need) <= latest.begins(task)
       and if settled_end(project.ends, need) is some(end) {
         end <= latest.begins(task)
       } else {

@@ -1,44 +1,52 @@
-// Why the finishes with a task late say how often it lies on a longest path.
+// Why the finishes when a task slips say how often it lies on a longest path.
 part of paths
 
-// The ways to finish in a period if the task that's `late`, if there is one, takes a week more.
-pub spec fn ways_if_late(
+// The ways to finish in a period if the `slipped_task`, if there is one, takes a week more.
+pub spec fn ways_if_slipped(
   network: Network,
   durations: [Odds<Int>],
-  late: Int?,
+  slipped_task: Int?,
   period: Period,
 ) -> Int {
   opaque
 
-  draw_of(durations).ways(weeks => period.has(finish_week(network, slipped(weeks, late else -1))))
+  draw_of(durations)
+    .ways(weeks => period.has(finish_week(network, slipped(weeks, slipped_task else -1))))
 }
 
-pub spec fn are_late_odds(
+pub spec fn are_slipped_odds(
   finish: Odds<Int>,
   network: Network,
   durations: [Odds<Int>],
-  late: Int?,
+  slipped_task: Int?,
 ) -> Bool {
   every period: Period {
     weighted(finish.ways, week => Int(period.has(week)))
-      == ways_if_late(network, durations, late, period)
+      == ways_if_slipped(network, durations, slipped_task, period)
   }
 }
 
-pub proof fn nobody_is_late(finish: Odds<Int>, network: Network, durations: [Odds<Int>]) {
-  require are_late_odds(finish, network, durations, none)
+pub proof fn nothing_slips(finish: Odds<Int>, network: Network, durations: [Odds<Int>]) {
+  require are_slipped_odds(finish, network, durations, none)
   claim are_finish_odds(finish, network, durations)
 
   prove every period: Period {
-    ways_if_late(network, durations, none, period) == ways_to_finish(network, durations, period)
+    ways_if_slipped(network, durations, none, period) == ways_to_finish(network, durations, period)
   }
 }
 
 // The sum of the finishes of all the ways in which the tasks can go, with none counted past `cap`.
-spec fn finishes_up_to(network: Network, durations: [Odds<Int>], late: Int, cap: Int) -> Int {
+spec fn finishes_up_to(
+  network: Network,
+  durations: [Odds<Int>],
+  slipped_task: Int,
+  cap: Int,
+) -> Int {
   draw_of(durations)
     .outcomes()
-    .sum(outcome => outcome.ways * min(finish_week(network, slipped(outcome.weeks, late)), cap))
+    .sum(
+      outcome => outcome.ways * min(finish_week(network, slipped(outcome.weeks, slipped_task)), cap)
+    )
 }
 
 // Raising the cap by a week adds one for each way that finishes after it.
@@ -46,52 +54,57 @@ proof fn capped_sums_agree(
   finish: Odds<Int>,
   network: Network,
   durations: [Odds<Int>],
-  late: Int?,
+  slipped_task: Int?,
   cap: Int,
 ) {
-  require are_late_odds(finish, network, durations, late),
+  require are_slipped_odds(finish, network, durations, slipped_task),
     cap >= 0,
     every week, _ in finish.ways { week >= 0 }
   decreases cap
   claim weighted(finish.ways, week => min(week, cap))
-    == finishes_up_to(network, durations, late else -1, cap)
+    == finishes_up_to(network, durations, slipped_task else -1, cap)
 
-  (all, task) = (draw_of(durations).outcomes(), late else -1)
+  (all, task) = (draw_of(durations).outcomes(), slipped_task else -1)
   if cap == 0 {
     prove finishes_up_to(network, durations, task, cap) == 0
   } else {
-    capped_sums_agree(finish, network, durations, late, cap - 1)
+    capped_sums_agree(finish, network, durations, slipped_task, cap - 1)
     sooner = Period.by_week(cap - 1)
-    unfold ways_if_late(network, durations, late, :ever) 1
-    unfold ways_if_late(network, durations, late, sooner) 1
+    unfold ways_if_slipped(network, durations, slipped_task, :ever) 1
+    unfold ways_if_slipped(network, durations, slipped_task, sooner) 1
     prove weighted(finish.ways, week => min(week, cap))
         + weighted(finish.ways, week => Int(sooner.has(week)))
       == weighted(finish.ways, week => min(week, cap - 1))
         + weighted(finish.ways, week => Int(Period.ever.has(week)))
     prove finishes_up_to(network, durations, task, cap)
-        + ways_if_late(network, durations, late, sooner)
+        + ways_if_slipped(network, durations, slipped_task, sooner)
       == finishes_up_to(network, durations, task, cap - 1)
-        + ways_if_late(network, durations, late, :ever)
+        + ways_if_slipped(network, durations, slipped_task, :ever)
   }
 }
 
-spec fn all_finishes(network: Network, durations: [Odds<Int>], late: Int) -> Int {
+spec fn all_finishes(network: Network, durations: [Odds<Int>], slipped_task: Int) -> Int {
   draw_of(durations)
     .outcomes()
-    .sum(outcome => outcome.ways * finish_week(network, slipped(outcome.weeks, late)))
+    .sum(outcome => outcome.ways * finish_week(network, slipped(outcome.weeks, slipped_task)))
 }
 
-proof fn sums_agree(finish: Odds<Int>, network: Network, durations: [Odds<Int>], late: Int?) {
-  require are_late_odds(finish, network, durations, late),
+proof fn sums_agree(
+  finish: Odds<Int>,
+  network: Network,
+  durations: [Odds<Int>],
+  slipped_task: Int?,
+) {
+  require are_slipped_odds(finish, network, durations, slipped_task),
     every week, _ in finish.ways { week >= 0 }
 
-  spec task = late else -1
+  spec task = slipped_task else -1
   claim weighted(finish.ways, week => week) == all_finishes(network, durations, task)
 
   all = draw_of(durations).outcomes()
   latest = greatest(all.map(outcome => finish_week(network, slipped(outcome.weeks, task))))
   cap = max(latest, Int.max_value())
-  capped_sums_agree(finish, network, durations, late, cap)
+  capped_sums_agree(finish, network, durations, slipped_task, cap)
   prove every outcome in all { finish_week(network, slipped(outcome.weeks, task)) <= cap }
 }
 
@@ -113,24 +126,24 @@ proof fn slip_adds_a_week(network: Network, weeks: [Int], task: Int) {
 
 pub proof fn slips_add_up(
   as_planned: Odds<Int>,
-  late: Odds<Int>,
+  with_slip: Odds<Int>,
   network: Network,
   durations: [Odds<Int>],
   task: Int,
 ) {
-  require are_late_odds(as_planned, network, durations, none),
+  require are_slipped_odds(as_planned, network, durations, none),
     every week, _ in as_planned.ways { week >= 0 }
   require 0 <= task < durations.size,
-    are_late_odds(late, network, durations, task),
-    every week, _ in late.ways { week >= 0 }
-  claim weighted(late.ways, week => week) - weighted(as_planned.ways, week => week)
+    are_slipped_odds(with_slip, network, durations, task),
+    every week, _ in with_slip.ways { week >= 0 }
+  claim weighted(with_slip.ways, week => week) - weighted(as_planned.ways, week => week)
     == ways_on_longest_path(network, durations, task)
-  claim late.total.value() == ways_in_all(durations)
+  claim with_slip.total.value() == ways_in_all(durations)
 
   sums_agree(as_planned, network, durations, none)
 
   // Both sums are over the same outcomes, so they can be compared one outcome at a time.
-  sums_agree(late, network, durations, task)
+  sums_agree(with_slip, network, durations, task)
   all_are_allowed(draw_of(durations))
   prove every outcome in draw_of(durations).outcomes() {
     finish_week(network, slipped(outcome.weeks, task))
@@ -143,8 +156,8 @@ pub proof fn slips_add_up(
   unfold ways_on_longest_path(network, durations, task) 1
   prove all_finishes(network, durations, task)
     == all_finishes(network, durations, -1) + ways_on_longest_path(network, durations, task)
-  unfold ways_if_late(network, durations, task, :ever) 1
-  prove weighted(late.ways, week => Int(Period.ever.has(week))) == late.total.value()
+  unfold ways_if_slipped(network, durations, task, :ever) 1
+  prove weighted(with_slip.ways, week => Int(Period.ever.has(week))) == with_slip.total.value()
 }
 
 // Networks that finish alike have the same answers.
@@ -178,8 +191,8 @@ pub proof fn alike_keeps_ways(network: Network, other: Network, durations: [Odds
       lies_on_longest_path(network, outcome.weeks, task)
         == lies_on_longest_path(other, outcome.weeks, task)
     } by {
-      late = Outcome { weeks: slipped(outcome.weeks, task), ways: 1 }
-      prove none_negative(late.weeks)
+      with_slip = Outcome { weeks: slipped(outcome.weeks, task), ways: 1 }
+      prove none_negative(with_slip.weeks)
       critical_if_slip_matters(network, outcome.weeks, task)
       critical_if_slip_matters(other, outcome.weeks, task)
     }
