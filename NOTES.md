@@ -50,18 +50,12 @@
   are worked out. Any other mistake is shown first.
 
 ### The report
-- Tasks are independent. One storm that delays two tasks has to be written as a task that both wait
-  for.
-- A `done` line says nothing of today's date, so the other tasks keep all their durations, even those
-  that would have ended by now.
 - Finishing in the deadline's week is on time.
 - The weekly table runs from the earliest possible finish to the latest. A run of weeks in which the
   project can't finish shares one row, such as `5-6`.
 - Percentages are rounded one by one, so a column may not seem to total 100%. What would round to 0%
   or 100%, but isn't, is shown as `<0.01%` or `>99.99%`.
-- Tasks are listed likeliest first, and equal ones in dependency order. With ties, the chances of
-  parallel tasks can add up to more than one.
-- The best single speedup has the largest gain, even if it's over budget. Price only breaks ties.
+- Tasks are listed likeliest first, and equal ones in dependency order.
 - A change is in percentage points from the plan's own odds. A speedup that makes things worse is
   shown with a minus.
 - A package fits if the exact sum of its prices is no more than the budget. A sum that's too large to

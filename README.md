@@ -1,21 +1,13 @@
 # Where Project Delays Meet
 
-`delays` computes exact completion odds for a network of uncertain tasks. It prints the chance of
-finishing by each week, each task's chance of lying on a longest path, and the paid speedup that
-most improves the odds of meeting a deadline. Given a budget, it also finds the best package of
-speedups to spend it on.
+`delays` tells a project office how likely its project is to finish on time. You list the tasks, what
+each waits for, and how long each may take. It prints the exact chance of finishing by each week, how
+often each task decides the finish, and the paid speedup that most improves the odds of meeting a
+deadline. Given a budget, it also finds the best package of speedups to spend it on.
 
-    stet build
-    tmp/main sample/bridge.plan            # prints what's in sample/bridge.out
-    tmp/main --exact sample/bridge.plan    # fractions in place of rounded percentages
-
-With no file, or `-`, it reads standard input. It exits with 1 if the plan is refused, 2 for a wrong
-command line or a file that can't be read, and 3 if the output can't be written. A pipe that
-its reader has closed ends it quietly with 141.
-
-## Writing a plan
-Each line gives a task, a speedup, the deadline, the budget or a task that's done, in any order. `#`
-starts a comment.
+## An example
+This plan is in sample/opening.plan. The road and the rail each take 2 or 4 weeks, and an extra crew
+could speed up the road.
 
     task survey: 1
     task road after survey: 2 50%, 4 50%
@@ -24,19 +16,12 @@ starts a comment.
     deadline 5
     speedup crew on road costs 1200: 2 90%, 3 10%
 
-- A task starts as soon as all that it's `after` have finished, or at week 0.
-- After the colon come its possible durations in whole weeks, each with a percentage or a fraction.
-  These have to total exactly one. A duration by itself is certain.
-- A speedup gives one task new durations for a price, and needs a deadline to be judged by.
-- A name is one word, with no `,`, `:` or `#`.
-- A line is refused if it has U+200B, U+2060 or U+FEFF outside its comment. These invisible
-  characters come with pasted text, and can lose a link. One U+FEFF at the very start of the plan is
-  allowed. So are U+200C and U+200D, which some languages need in names.
-- Other invisible characters aren't looked for. Names that only look alike, such as `café` typed in
-  two ways, are different names.
+Build the program and run it, from the top of this project:
 
-Road and rail each average 3 weeks, so the averages meet that deadline. But the opening waits for
-whichever is later:
+    stet build
+    tmp/main sample/opening.plan
+
+It prints this report:
 
     Chance of finishing
       week  in that week  by that week
@@ -58,8 +43,46 @@ whichever is later:
 
     Best speedup: crew, for 1,200.00, raises the deadline odds from 25.00% to 50.00%.
 
-Paths that tie are all longest. A circle is refused, as in
-`delays: line 1: circular dependency: a after b after a`.
+The road and the rail each average 3 weeks, so the averages meet the deadline. But the opening waits
+for whichever is later, so the odds are only 25%. A task on a longest path is one that can't take a
+week more without delaying the project. Paths that tie are all longest, so the chances of parallel
+tasks can add up to more than 100%. There's a larger example in sample/bridge.plan.
+
+## Running it
+The program reads the plan from the file that you name. With no file, or `-`, it reads standard input.
+With `--exact`, it prints fractions in place of rounded percentages.
+
+It exits with 1 if the plan is refused, with 2 if the command line is wrong or the file can't be read,
+and with 3 if the output can't be written. If the reader of its pipe has gone, it ends quietly with 141.
+
+## Four limits to know before you rely on a report
+- **A plan has no date for today.** An unfinished task keeps all its durations, even those that have
+  been ruled out. If a permit is listed as `2 90%, 20 10%` and hasn't come after ten weeks, the report
+  still gives it a 90% chance of taking two. The office has to revise such durations itself.
+- **Tasks are independent.** If one cause, such as a hard winter, delays several tasks, the odds can be
+  too hopeful. Write such a cause as a task that they all wait for.
+- **"Best speedup" ignores the budget.** It's the speedup with the largest gain, even if you can't
+  afford it. With a budget, follow "Best package".
+- **Price only breaks ties.** So a gain that's too small to show can be recommended at any price. A
+  speedup for 1,000,000 beats one for 10 if it does the least bit more, even when both are shown as
+  `+<0.01%`. Look at the prices and changes in the table before you buy.
+
+## Writing a plan
+Each line gives a task, a speedup, the deadline, the budget or a task that's done, in any order. A `#`
+starts a comment.
+
+- A task starts as soon as all that it's `after` have finished, or at week 0.
+- After the colon come its possible durations in whole weeks, each with a percentage or a fraction.
+  These have to total exactly one. A duration by itself is certain.
+- A speedup gives one task new durations for a price, and needs a deadline to be judged by.
+- Tasks can't wait for each other in a circle. Such a plan is refused, as in
+  `delays: line 1: circular dependency: a after b after a`.
+- A name is one word, with no `,`, `:` or `#`.
+- A line is refused if it has U+200B, U+2060 or U+FEFF outside its comment. These invisible
+  characters come with pasted text, and can lose a link. One U+FEFF at the very start of the plan is
+  allowed. So are U+200C and U+200D, which some languages need in names.
+- Other invisible characters aren't looked for. Names that only look alike, such as `café` typed in
+  two ways, are different names.
 
 ## Recording the tasks that are done
 As tasks finish, leave their estimates as they are, and add a line `done TASK took WEEKS` for each,
@@ -69,7 +92,8 @@ anywhere in the plan.
     task road after survey: 2 50%, 4 50%
     done survey took 3
 
-The report then gives the odds from what's now known. Weeks still count from the project's start:
+The report then gives the odds from what's now known, and weeks still count from the project's start.
+It begins like this:
 
     Chance of finishing
       week  in that week  by that week
@@ -111,53 +135,6 @@ and the longest paths with the best package bought. If no package helps, one lin
 A plan is refused if more than 4,096 packages fit its budget, counting the empty one. That allows all
 the combinations of twelve speedups, or hundreds of speedups if few can be bought together.
 
-## How it works, and how large a plan can be
-It collapses chains and parallel branches (src/collapse.stet), and then splits what's left into
-cases where branches share a task (src/cases.stet). All chances are fractions of any size.
-
-There's no limit on a plan's tasks, but the cases grow exponentially with the number of branches
-that are cross-linked at the same time. So when they get too many, it tries another way, which is
-just as exact (src/groups.stet). It sets aside the tasks that are done, and up to five that are
-widely shared, such as a review. If what's left falls into four or more small groups, it works those
-out one at a time. Such plans are quick, whatever their tasks are called. With three durations for
-every task:
-
-| Plan | Time | Memory |
-|-|-|-|
-| 20 sites, each with a design, an order and a build, and one review between designs and builds | under 1 s | 30 to 250 MB |
-| The same with durations anywhere from 1 to 52 weeks | 4 s | 170 MB |
-| The same with five durations for every task, or seven | 2 to 9 s, or 22 s | 130 MB |
-| 200 such sites | 1 to 3 s | 20 to 210 MB |
-| 200 such sites, with the designs and the review done | 0.4 s | 4 MB |
-| 1,000 of those | 13 s | 40 MB |
-| 30 groups of 12 tasks, linked only through tasks that are done | 1 s | 10 MB |
-| 300 groups of 5, linked that way | 2 s | 15 MB |
-
-Other tangles are costly, and get no limit and no estimate. A plan is one of those if any of its
-groups has more than 24 tasks, or too many outcomes: about 16 cross-linked tasks can be too many,
-and so can a site with ten durations for every task. It may be one if its sites go through several
-reviews in turn, or if many unfinished tasks are shared. With three durations for every task:
-
-| Plan | Time | Memory |
-|-|-|-|
-| 50 tasks, linked at random | usually under 1 s, up to 4 s | 20 to 350 MB |
-| 100 tasks, each after up to three of the eight before it | under 1 s to 8 s | 20 to 650 MB |
-| 5,000 parallel tasks | 1 to 2 s | 60 MB |
-| A chain of 1,000 tasks | 4 to 7 s | 800 MB |
-| Five crews that follow each other through ten sites (50 tasks) | 9 s | 400 MB |
-| The same with six crews (60 tasks) | over 5 minutes | 10 GB |
-| 100 tasks, linked at random | 5 to 50 s | 1 to 5 GB |
-| Five cross-linked teams of 20 tasks | 1 s to over 100 s | up to 6 GB or more |
-
-These are samples, and not bounds. A plan that's more tangled can run out of memory, with no warning.
-Each speedup works out the finish again. Just choosing the order of work takes about 6 s for 1,000
-tasks that are linked at random, even if all their durations are certain.
-
-Each package that fits a budget works out the finish again too, so multiply by their number. A tangle
-of 32 tasks took 0.4 s with twelve speedups, and 110 s with a budget for all 4,096 of their packages.
-It needed under 20 MB both times, since only the odds of the table's rows are kept. Twenty sites with a
-review took 17 s with a budget for 256 packages.
-
 ## What's proved, and what's only tested
 The proofs cover the working out, from the plan as it was read to the numbers for the report. Reading
 the text and writing the report are only tested. The proofs hold for every run that gives an answer,
@@ -165,9 +142,10 @@ however large the plan, but don't promise that it will give one.
 
 An *outcome* gives each task one duration, so a shared task takes the same time on every path. Its
 chance is the product of those durations' chances. src/outcomes.stet and src/paths.stet define this
-and the longest paths, src/forecast.stet has the main claims, and src/proofs/ has the reasons.
+and the longest paths, src/forecast.stet has the main claims, and src/proofs/ has the reasons. Run
+`stet prove` to check the proofs, and `stet test --scripts` to run the tests.
 
-Proved about the plan:
+These things are proved about the plan:
 - Each duration keeps exactly the chance that was read for it. A task's chances are accepted only if
   they total one, and are never refused for their total if they do.
 - Putting the tasks in order loses no task and no link, so no circle is accepted. It changes no name,
@@ -177,10 +155,11 @@ Proved about the plan:
 - A plan is accepted only if each `done` line names a task, and all the tasks that it's after are done
   too.
 
-Proved about the odds:
+These are proved about the odds:
 - The chance of finishing in a week, or by it, is exactly that of the outcomes whose longest path
-  ends in that week, or by it. So collapsing, splitting and going by groups change nothing. The longest
-  path ends just when the work does if each task starts as soon as it can, and no schedule ends sooner.
+  ends in that week, or by it. That holds whichever way the odds are worked out.
+- The finish is the length of the longest path (`finish_is_longest_path`). That's just when the work
+  ends if each task starts as soon as it can, and no schedule ends sooner (`finish_is_when_work_ends`).
 - A task's chance of lying on a longest path is exactly that of the outcomes in which it lies on
   one, counting ties.
 - The finishing chances total exactly one. Each week in which the project can finish gets one row,
@@ -188,7 +167,7 @@ Proved about the odds:
 - A chance is rounded to the nearest 0.01%, with a half going up. It counts as impossible or certain
   only if it's exactly that.
 
-Proved about speedups and budgets:
+These are proved about speedups and budgets:
 - A speedup's odds are the whole project's chance of meeting the deadline, with only its own task's
   durations replaced. The subtraction that gives its change is exact.
 - The best speedup raises the odds, and no other raises them more, or as much for less. Of equal ones
@@ -203,36 +182,59 @@ Proved about speedups and budgets:
 - A speedup on a task that's done leaves the odds as they were, and is in no package at all.
 - The search for packages gives up if more than 4,096 fit, and only then.
 
-Checked on every run, which stops with a panic if one is false:
+These are checked on every run, which stops with a panic if one is false:
 - A circle that's found really is one. Given that, it's proved that the names in it follow the plan's
   own `after` lists.
-- Splitting takes each task once, after all the tasks that it waits for.
+- Splitting into cases takes each task once, after all the tasks that it waits for.
 - Going by groups takes each task once, and no task that's still uncertain links two groups unless it
   was set aside.
 
-Only tested:
-- reading the plan's text, including refusing a task's second `done` line, and the words and line
-  number of a refusal
-- that moving a `done` line doesn't change the report
-- that the report asks the proved code the right questions: with the plan's own deadline and odds,
-  about every speedup, with the plan's own budget, and about the project with the best package bought
-- that a plan with too many packages is refused, before any odds are worked out
-- writing the report: which number and name go where, including the best speedup's and the best
-  package's, leaving out the row for buying nothing, the rows for weeks with no chance, the order of
-  the tasks, the sign of a change, and the text of a percentage, fraction or price
-- that a valid plan gets an answer at all, with no panic, and the time and memory that it takes,
-  including that groups are found and used when they should be
+These are only tested:
+- The plan's text is read correctly. A task's second `done` line is refused, and each refusal has the
+  right words and line number.
+- Moving a `done` line doesn't change the report.
+- The report asks the proved code the right questions: with the plan's own deadline and odds, about
+  every speedup, with the plan's own budget, and about the project with the best package bought.
+- A plan with too many packages is refused before any odds are worked out.
+- The report is written correctly. That covers which number and name go where, including the best
+  speedup's and the best package's, leaving out the row for buying nothing, the rows for weeks with no
+  chance, the order of the tasks, the sign of a change, and the text of a percentage, fraction or price.
+- A valid plan gets an answer at all, with no panic, in reasonable time and memory. Groups are found
+  and used when they should be.
 
 The proofs take as given the claims of Stet's own libraries, such as its big numbers.
 
-The tests compare with a model that tries every combination of durations and measures every path, on
-every network of five tasks and on random ones of up to eight. For the random ones they compare
-whole reports, row by row, in both notations. For a budget, the model tries every set of six
-speedups on up to five tasks. Whole reports are compared with some tasks done too, and with their
-lines moved. Circles are drawn at random, and their message is read back against the plan's text.
-Line endings, prices, deadlines, budgets and the weeks taken are drawn too, and invisible characters
-are tried at every place in a plan. The small networks are also worked out by groups, which are
-drawn at random. test/sites_and_groups.py checks sites with a review, and groups that share only tasks that
-are done, against formulas and a limit on time and memory. test/large.py checks plans of 100 to
-5,000 tasks, some with a deadline and speedups or with tasks done, and budgets for up to 4,096
-packages or 300 speedups.
+The tests compare the odds with a slow model that tries every combination of durations and measures
+every path (src/model.tests). They do so on every network of five tasks, and on random plans of up to
+eight, for which they compare whole reports, with speedups, budgets and tasks that are done. They also
+draw circles, line endings, amounts and invisible characters. test/large.py checks plans of up to 5,000
+tasks and budgets for up to 4,096 packages. test/sites_and_groups.py checks plans with widely shared
+tasks against formulas, and against a limit on time and memory.
+
+## How it works, and what it costs
+The program reads a plan's lines (src/reading.stet) and checks that they fit together (src/draft.stet).
+It collapses chains and parallel branches (src/collapse.stet), and splits what's left into cases where
+branches share a task (src/cases.stet and src/critical.stet). Then it writes the report
+(src/report.stet).
+
+The cases grow exponentially with the number of branches that are cross-linked at once. So if the plan
+falls into four or more small groups around its done tasks and up to five shared ones, splitting gives
+up when it gets costly, and the groups are worked out one at a time (src/forecast.stet and
+src/groups.stet). That's just as exact. A plan may take longer when splitting gives up just before it
+would have finished.
+
+These are samples, and not bounds. Each task has three durations, unless it says otherwise.
+
+| Plan | Time | Memory |
+|-|-|-|
+| 50 tasks, linked at random | usually under 1 s, up to 4 s | 20 to 350 MB |
+| 20 to 200 sites of three tasks each, which share one review | up to 4 s | up to 250 MB |
+| 20 such sites, with seven durations for every task | 22 s | 130 MB |
+| A chain of 1,000 tasks | 4 to 7 s | 800 MB |
+| 100 tasks, linked at random | 5 to 50 s | 1 to 5 GB |
+| Six crews that follow each other through ten sites | over 5 minutes | 10 GB |
+
+A tangled plan gets no limit and never an estimate, so it can run out of memory with no warning. A group
+is too large to help if it has over 24 tasks, about 16 cross-linked ones, or as many outcomes as a site
+with ten durations for every task. Each speedup, and each package that fits a budget, works out the
+finish again. So one plan that took 0.4 s with twelve speedups took 110 s with a budget for them all.

@@ -15,8 +15,10 @@ expect_text() {
 }
 
 sample=$(dirname "$0")/../sample
-expect_exit 0 "$PROGRAM" "$sample/bridge.plan"
-diff "$sample/bridge.out" out
+for name in opening bridge; do
+  expect_exit 0 "$PROGRAM" "$sample/$name.plan"
+  diff "$sample/$name.out" out
+done
 
 printf 'task a after b: 1\ntask b after a: 1\n' | expect_exit 1 "$PROGRAM"
 expect_text err 'circular dependency: a after b after a'
