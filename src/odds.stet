@@ -220,9 +220,6 @@ pub fn map<A: Key + Copy + Owned, T: Key + Copy + Owned>(
       ways_of(ways, outcome) == ways_where(entries[..at], done => change(done) == outcome)
     }
 
-    invariant every _, count in ways { count.value() > 0 }
-    invariant every done in entries[..at] { ways.has(change(done.key)) }
-
     add_ways(edit ways, change(entry.key), entry.value)
   }
 
