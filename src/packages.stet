@@ -14,7 +14,7 @@ pub data Package { speedups: List<Int>, price: Price }
 // task that's done.
 pub spec fn go_together(offered: [Speedup], held: [Int]) -> Bool {
   (every position in held {
-    0 <= position < offered.size and not offered[position].is_on_done_task()
+    0 <= position < offered.size and offered[position].durations is not none
   })
     and every second in 0..held.size {
       every first in 0..second {

@@ -21,7 +21,7 @@ pub fn appraise(plan: Plan, speedup: Speedup, deadline: Int) -> Offer {
 
   // One that's on a task that's done, or only repeats its task's durations, gets the plan's own
   // odds.
-  claim if speedup.is_on_done_task() or identical(speedup.durations, plan.durations[speedup.task]) {
+  claim if speedup.durations is none or identical(speedup.durations, plan.durations[speedup.task]) {
     result.on_time.total.value() == ways_in_all(plan.durations)
       and result.on_time.ways.value()
         == ways_to_finish(plan.network, plan.durations, :by_week(deadline))

@@ -82,7 +82,7 @@ proof fn list_grows(
   position: Int,
 ) {
   require no_price_is_negative(offered), 0 <= position < offered.size
-  require are_listed(found, offered, budget, position), not offered[position].is_on_done_task()
+  require are_listed(found, offered, budget, position), offered[position].durations is not none
   require with_room == found.filter(package => can_add(package, offered, budget, position))
   require larger.size == with_room.size,
     every at, package in larger { is_grown(package, with_room[at], offered, position) }
